@@ -1,0 +1,22 @@
+// The tables.
+import server/db
+
+pub type Migrations {}
+
+// At startup the server runs any of these that it hasn't run before. To change a table, add a step
+// at the end, and never edit one that has run.
+pub Migrations is db.Schema {
+  steps = [
+    // Another app has another id, so neither starts on the other's database.
+    db.app_id("93bf91ecc41bd0a4"),
+    db.step(
+      "create_cell",
+      """
+        create table cell (
+          id bigserial primary key,
+          name text not null unique,
+          revision bigint not null check (revision >= 1))
+        """,
+    ),
+  ]
+}
