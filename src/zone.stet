@@ -104,3 +104,20 @@ pub fn shortfall_of(box: Rect, outer_zone: Zone, margin: Margin) -> Shortfall? {
     shortfall_mm,
   }
 }
+
+// Returns the shortfall of each box of `inner_zone` that has one.
+pub fn shortfalls(inner_zone: Zone, outer_zone: Zone, margin: Margin) -> List<Shortfall> {
+  claim result.is_empty() == every box in inner_zone {
+    any outer in outer_zone { encloses(outer, box, margin) }
+  }
+
+  claim every box in inner_zone {
+    if shortfall_of(box, outer_zone, margin) is some(short) { result.has(short) }
+  }
+
+  claim every short in result {
+    any box in inner_zone { shortfall_of(box, outer_zone, margin) == short }
+  }
+
+  inner_zone.filter_map(box => shortfall_of(box, outer_zone, margin))
+}

@@ -1,0 +1,98 @@
+// A cell's three zones with the parameters that space them, and the check that they hold together.
+import json { Json }
+import ./margin { Length, Margin, Speed, StoppingTime }
+import ./zone { Rect, Shortfall, Zone }
+
+pub data Parameters is Json {
+  warning_speed_mm_per_s: Speed,
+  slowdown_speed_mm_per_s: Speed,
+  stopping_time_ms: StoppingTime,
+  reach_mm: Length,
+}
+
+pub data Zones is Json { warning: Zone, slowdown: Zone, stop: Zone }
+pub data Layout is Json { parameters: Parameters, zones: Zones }
+
+// ## The rule
+// It's worded apart from the code below, and calls none of it.
+
+pub spec fn holds(layout: Layout, floor: Int) -> Bool {
+  (zones, given) = (layout.zones, layout.parameters)
+  is_nested(zones.slowdown, zones.warning, given.warning_speed_mm_per_s, given, floor)
+    and is_nested(zones.stop, zones.slowdown, given.slowdown_speed_mm_per_s, given, floor)
+}
+
+spec fn is_nested(inner: [Rect], outer: [Rect], speed: Int, given: Parameters, floor: Int) -> Bool {
+  every box in inner {
+    any around in outer {
+      leaves_room(box.min_x - around.min_x, speed, given, floor)
+        and leaves_room(box.min_y - around.min_y, speed, given, floor)
+        and leaves_room(around.max_x - box.max_x, speed, given, floor)
+        and leaves_room(around.max_y - box.max_y, speed, given, floor)
+    }
+  }
+}
+
+spec fn leaves_room(gap: Int, speed: Int, given: Parameters, floor: Int) -> Bool {
+  margin.is_enough(gap, speed, given.stopping_time_ms, given.reach_mm, floor)
+}
+
+spec fn covers(boxes: [Rect], x: Int, y: Int) -> Bool {
+  any box in boxes { box.min_x <= x <= box.max_x and box.min_y <= y <= box.max_y }
+}
+
+// The harm that the rule is for. Someone who is close enough to the stop zone for the slowed arm to
+// get to them is already in the slowdown zone, and so on outward.
+pub proof fn nobody_gets_close_unnoticed(
+  layout: Layout,
+  floor: Length,
+  x: Int,
+  y: Int,
+  dx: Int,
+  dy: Int,
+) {
+  require holds(layout, floor)
+
+  spec given = layout.parameters
+  spec distance = max(dx.abs(), dy.abs())
+  claim if covers(layout.zones.stop, x, y)
+      and is_within_danger(distance, given.slowdown_speed_mm_per_s, given, floor) {
+    covers(layout.zones.slowdown, x + dx, y + dy)
+  }
+
+  claim if covers(layout.zones.slowdown, x, y)
+      and is_within_danger(distance, given.warning_speed_mm_per_s, given, floor) {
+    covers(layout.zones.warning, x + dx, y + dy)
+  }
+}
+
+spec fn is_within_danger(distance: Int, speed: Int, given: Parameters, floor: Int) -> Bool {
+  distance <= floor or (distance - given.reach_mm) * 1000 <= speed * given.stopping_time_ms
+}
+
+// ## The check
+
+// The gap that each inner zone has to keep from the edge of the zone around it.
+pub data Margins is Json { slowdown_mm: Margin, stop_mm: Margin }
+
+pub fn Parameters.margins(self, floor: Length) -> Margins {
+  Margins {
+    slowdown_mm: margin.required(@warning_speed_mm_per_s, @stopping_time_ms, @reach_mm, floor),
+    stop_mm: margin.required(@slowdown_speed_mm_per_s, @stopping_time_ms, @reach_mm, floor),
+  }
+}
+
+// The boxes of each inner zone that miss their margin, in the order that the zone lists them.
+pub data Shortfalls is Json { slowdown: List<Shortfall>, stop: List<Shortfall> }
+
+pub fn Shortfalls.is_empty(self) -> Bool { @slowdown.is_empty() and @stop.is_empty() }
+
+pub fn Layout.shortfalls(self, floor: Length) -> Shortfalls {
+  claim result.is_empty() == holds(self, floor)
+
+  margins = @parameters.margins(floor)
+  Shortfalls {
+    slowdown: zone.shortfalls(@zones.slowdown, @zones.warning, margins.slowdown_mm),
+    stop: zone.shortfalls(@zones.stop, @zones.slowdown, margins.stop_mm),
+  }
+}

@@ -1,0 +1,28 @@
+// Layouts for the other tests to start from.
+import ./layout { Layout, Parameters, Zones }
+import ./zone { Coordinate, Name, Rect }
+
+pub const floor_mm = 100
+
+// A square around the origin.
+pub fn square(name: Name, half_width: Coordinate) -> Rect {
+  Rect { name, min_x: -half_width, min_y: -half_width, max_x: half_width, max_y: half_width }
+}
+
+// Its margins are 800 mm around the slowdown zone and 275 mm around the stop zone, and it has no
+// room to spare.
+pub fn snug_layout() -> Layout {
+  Layout {
+    parameters: Parameters {
+      warning_speed_mm_per_s: 2000,
+      slowdown_speed_mm_per_s: 250,
+      stopping_time_ms: 300,
+      reach_mm: 200,
+    },
+    zones: Zones {
+      warning: [square("aisle", 2075)],
+      slowdown: [square("fence", 1275)],
+      stop: [square("arm", 1000)],
+    },
+  }
+}
