@@ -1,8 +1,21 @@
-// Which rows a statement may reach. Each takes its tables from one of these functions.
+// Who is calling, and which rows they may reach. A statement takes each table from one of these
+// functions.
 import sql
+import server/auth
+import server/http { SignedIn }
+import server/members_sql
 import server/tables
+import ./database { accounts }
+
+// Engineers have the role 0.
+pub const admin_role = 1
+
+pub fn sign_in(request: http.SignInRequest) -> auth.SignIn<Text> {
+  members_sql.identify_caller(request, accounts)
+}
 
 pub type Cells {}
 Cells is tables.Shared { name = "cell" }
 
-pub fn cells() -> sql.Rows<Cells> { Cells.rows().read_only() }
+// A registry serves one site, whose engineers all work on every cell.
+pub fn cells(_engineer: SignedIn<Text>) -> sql.Rows<Cells> { Cells.rows().read_only() }

@@ -2,7 +2,7 @@
 import json { Json }
 import sql { Row }
 import server/db { Page }
-import server/http { Anyone }
+import server/http { SignedIn }
 import server/owned
 import server/verbs { Verbs }
 import ./access
@@ -11,6 +11,6 @@ pub fn add_routes(edit router: http.Router<Text>) { router.read("GET /cells", li
 
 data CellSummary is Json, Row { id: Int, name: Text, revision: Int }
 
-fn list_cells(_: Anyone, paging: owned.Wanted<100>) -> Page<CellSummary> {
-  db.page<CellSummary>(access.cells(), "id", paging.page())
+fn list_cells(engineer: SignedIn<Text>, paging: owned.Wanted<100>) -> Page<CellSummary> {
+  db.page<CellSummary>(access.cells(engineer), "id", paging.page())
 }

@@ -1,5 +1,10 @@
 // The tables.
 import server/db
+import server/idempotency_sql
+import server/members_sql
+import server/session_sql
+
+pub const accounts: members_sql.Accounts = members_sql.Accounts {}
 
 pub type Migrations {}
 
@@ -18,5 +23,8 @@ pub Migrations is db.Schema {
           revision bigint not null check (revision >= 1))
         """,
     ),
+    members_sql.create_table,
+    session_sql.create_table,
+    idempotency_sql.create_table,
   ]
 }

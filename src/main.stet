@@ -5,10 +5,16 @@ import system
 import server/config
 import server/db { Db }
 import server/http
+import server/members
+import server/session
+import server/session_sql
+import ./access
+import ./accounts
 import ./cells
 import ./database
 
 fn add_routes(edit router: http.Router<Text>) {
+  accounts.add_routes(edit router)
   cells.add_routes(edit router)
   router.health("/healthz", () => true)
 }
@@ -17,17 +23,22 @@ fn main() {
   system.private_file_modes()
   host = settings.host("HOST") else "127.0.0.1"
   port = settings.port("PORT") else 8080
-  http_config = http.Config { max_body: 65_536 }
+  http_config = http.Config { max_body: 65_536, staff_role: access.admin_role }
 
   // Check the settings first, since a migration can't be undone.
   http_config.validate(host)
 
   var opened = db.open_from_settings(db.all_serializable())
   opened.migrate<database.Migrations>()
+  with Db = opened {
+    members.add_admin_from_env("ADMIN_NAME", "ADMIN_PASSWORD", database.accounts, access.admin_role)
+  }
+
+  session.bearer_only()
 
   cores.each(config.core_count(port), _ => {
-    with Db = opened {
-      http.serve(host, port, http_config, _ => :unknown, http.json_errors, add_routes)
+    with Db = opened, session.Sessions = session_sql.in_db() {
+      http.serve(host, port, http_config, access.sign_in, http.json_errors, add_routes)
     }
   })
 }
