@@ -19,3 +19,8 @@ Cells is tables.Shared { name = "cell" }
 
 // A registry serves one site, whose engineers all work on every cell.
 pub fn cells(_engineer: SignedIn<Text>) -> sql.Rows<Cells> { Cells.rows().read_only() }
+
+// package.stet lets only registry.stet call this.
+pub fn writable_cells(_engineer: SignedIn<Text>) -> sql.Writable<Cells, sql.Everyone> {
+  Cells.rows()
+}

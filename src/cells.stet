@@ -1,16 +1,52 @@
 // The routes for a site's cells.
 import json { Json }
 import sql { Row }
-import server/db { Page }
-import server/http { SignedIn }
+import server/db { Page, Tx }
+import server/http { Created, SignedIn }
 import server/owned
 import server/verbs { Verbs }
 import ./access
+import ./layout { Layout, Margins }
+import ./refusals
+import ./registry { Edit, Refusal }
+import ./site_floor
+import ./zone { Name }
 
-pub fn add_routes(edit router: http.Router<Text>) { router.read("GET /cells", list_cells) }
+pub fn add_routes(edit router: http.Router<Text>) {
+  router.read("GET /cells", list_cells)
+
+  // This has room for three full zones.
+  router.with(http.Options { max_body: 4_000_000 }, group => {
+    group.change("POST /cells", add_cell)
+  })
+}
 
 data CellSummary is Json, Row { id: Int, name: Text, revision: Int }
 
 fn list_cells(engineer: SignedIn<Text>, paging: owned.Wanted<100>) -> Page<CellSummary> {
   db.page<CellSummary>(access.cells(engineer), "id", paging.page())
+}
+
+type Note = Text where it.char_count() <= 2000, "can't have over 2000 characters"
+
+data NewCell is Json { name: Name, layout: Layout, note: Note = "" }
+data Saved is Json { id: Int, revision: Int, margins: Margins }
+
+fn add_cell(engineer: SignedIn<Text>, edit tx: Tx, new: NewCell) -> Created<Saved> {
+  id = registry.add_cell(edit tx, engineer, new.name)
+  save(edit tx, id, Edit {
+    based_on: 0,
+    author_id: engineer.id,
+    note: new.note,
+    layout: new.layout,
+  })
+}
+
+fn save(edit tx: Tx, id: Int, change: Edit) -> Created<Saved> {
+  floor = site_floor.mm()
+  revision = registry.revise(edit tx, id, change, floor) catch Refusal(refusal) {
+    fail refusals.of_edit(refusal)
+  }
+
+  Created(Saved { id, revision, margins: change.layout.parameters.margins(floor) })
 }

@@ -1,5 +1,6 @@
 // The tables.
 import server/db
+import server/db_group
 import server/idempotency_sql
 import server/members_sql
 import server/session_sql
@@ -20,11 +21,30 @@ pub Migrations is db.Schema {
         create table cell (
           id bigserial primary key,
           name text not null unique,
-          revision bigint not null check (revision >= 1))
+          revision bigint not null)
         """,
     ),
     members_sql.create_table,
     session_sql.create_table,
     idempotency_sql.create_table,
+    db_group.create_table,
+
+    // A layout is only kept in its revision, and the cell's row says which of those is current.
+    db.step(
+      "create_revision",
+      """
+        create table revision (
+          cell_id bigint not null references cell,
+          number bigint not null check (number >= 1),
+          author_id text not null references st_member,
+          made_at timestamptz not null default now(),
+          note text not null,
+          floor_mm bigint not null,
+          layout jsonb not null,
+          primary key (cell_id, number));
+        alter table cell add constraint current_revision_exists
+          foreign key (id, revision) references revision deferrable initially deferred
+        """,
+    ),
   ]
 }

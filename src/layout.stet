@@ -11,7 +11,8 @@ pub data Parameters is Json {
 }
 
 pub data Zones is Json { warning: Zone, slowdown: Zone, stop: Zone }
-pub data Layout is Json { parameters: Parameters, zones: Zones }
+pub data Layout { parameters: Parameters, zones: Zones }
+pub Layout is Json { is_saved = true }
 
 // ## The rule
 // It's worded apart from the code below, and calls none of it.

@@ -12,6 +12,12 @@ import ./access
 import ./accounts
 import ./cells
 import ./database
+import ./refusals
+import ./registry
+import ./site_floor
+
+// Only these functions write to the registry's tables.
+claim never uses Db.write except [registry.add_cell, registry.revise]
 
 fn add_routes(edit router: http.Router<Text>) {
   accounts.add_routes(edit router)
@@ -23,6 +29,7 @@ fn main() {
   system.private_file_modes()
   host = settings.host("HOST") else "127.0.0.1"
   port = settings.port("PORT") else 8080
+  floor = site_floor.from_settings()
   http_config = http.Config { max_body: 65_536, staff_role: access.admin_role }
 
   // Check the settings first, since a migration can't be undone.
@@ -37,8 +44,10 @@ fn main() {
   session.bearer_only()
 
   cores.each(config.core_count(port), _ => {
-    with Db = opened, session.Sessions = session_sql.in_db() {
-      http.serve(host, port, http_config, access.sign_in, http.json_errors, add_routes)
+    with Db = opened,
+        session.Sessions = session_sql.in_db(),
+        settings.Given = settings.give(floor) {
+      http.serve(host, port, http_config, access.sign_in, refusals.respond, add_routes)
     }
   })
 }

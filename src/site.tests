@@ -5,10 +5,16 @@ import server/db { Schema }
 import server/scenarios { Reply, TestClient, anonymous, as_user }
 import server/test_db
 import ./database
+import ./layout { Layout }
 import ./main
+import ./samples { floor_mm }
 
 pub fn with_server(scene: fn()) {
-  settings = ["ADMIN_NAME=admin", "ADMIN_PASSWORD={password_of("admin")}"]
+  settings = [
+    "ADMIN_NAME=admin",
+    "ADMIN_PASSWORD={password_of("admin")}",
+    "MARGIN_FLOOR_MM={floor_mm}",
+  ]
   test_db.run(main.main, database.Migrations.steps, settings: settings, scene)
 }
 
@@ -20,4 +26,8 @@ pub fn try_login(name: Str, password: Str) -> Reply {
 
 pub fn log_in(name: Str) -> TestClient {
   as_user(name).with_login(try_login(name, password_of(name)))
+}
+
+pub fn add_cell(engineer: TestClient, name: Str, layout: Layout) -> Reply {
+  engineer.post("/cells", json.object().put("name", name).put("layout", layout).finish())
 }

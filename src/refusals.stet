@@ -1,0 +1,32 @@
+// Words a refused edit for the client.
+import error
+import json
+import server/http
+import ./layout { Shortfalls }
+import ./registry { Refusal }
+
+pub fn of_edit(refusal: Refusal) -> error.Error {
+  match refusal {
+    :no_such_cell => error.not_found()
+    :stale(current) =>
+      error.conflict("The cell is at revision {current}. Base the edit on that.", code: "stale")
+    :falls_short(shortfalls) => {
+      listing(shortfalls, error.new(422, "A box falls short of its margin.", code: "shortfall"))
+    }
+  }
+}
+
+// Boxes' names come from the client, so they travel beside the message, which is logged.
+fn listing(shortfalls: Shortfalls, take e: error.Error) -> error.Error {
+  error.with_attachment(e, "Shortfalls", json.encode(shortfalls).into_bytes())
+}
+
+// The library's format for a failure, with a field "shortfalls" if it lists any.
+pub fn respond(request: http.Request, e: error.Error) -> http.Response {
+  [("Shortfalls", shortfalls)] = e.attachments() else return http.json_errors(request, e)
+  body = json.object()
+    .put("error", e.public_message())
+    .put("code", e.client_code())
+    .raw("shortfalls", shortfalls.utf8() else panic("JSON is text"))
+  http.json(e.status, body.finish())
+}

@@ -1,0 +1,89 @@
+// Saves cells and their revisions. Nothing else writes to those tables.
+import error
+import json
+import sql { Row }
+import server/db { Tx }
+import server/db_group
+import server/http { SignedIn }
+import ./access
+import ./layout { Layout, Shortfalls }
+import ./margin { Length }
+
+// There's always room for the next one.
+pub type RevisionNumber = Int where 0 <= it < Int.max_value()
+
+// `based_on` is the revision that the engineer started from, or 0 for a cell's first.
+pub data Edit { based_on: RevisionNumber, author_id: Text, note: Text, layout: Layout }
+
+pub type Refusal = no_such_cell | stale(Int) | falls_short(Shortfalls)
+
+data Cell is Row { revision: Int }
+data Revision is Row { author_id: Text, note: Text, floor_mm: Length, layout: json.AsText<Layout> }
+
+// The rows that an edit locks and saves together: the cell's own, and that of the revision after
+// `based_on`. The earlier revisions aren't loaded, so an edit can't touch them.
+data Rows { cell: Cell? = none, next: Revision? = none }
+
+fn Rows.accept(edit self, change: Edit, floor: Length) {
+  // An edit is accepted exactly if it starts from the current revision and its layout holds.
+  claim succeeds
+    == ((old self).cell?.revision == change.based_on and layout.holds(change.layout, floor))
+  claim if fails { identical(self, old self) }
+
+  // The number goes up by one, and the new revision is the whole edit.
+  claim if succeeds { @cell is some(cell) and cell.revision == change.based_on + 1 }
+  claim if succeeds {
+    @next is some(saved)
+      and saved.layout.value == change.layout
+      and saved.floor_mm == floor
+      and saved.author_id == change.author_id
+      and saved.note == change.note
+  }
+
+  current = @cell?.revision else fail Refusal.no_such_cell
+  if current != change.based_on { fail Refusal.stale(current) }
+
+  shortfalls = change.layout.shortfalls(floor)
+  if not shortfalls.is_empty() { fail Refusal.falls_short(shortfalls) }
+
+  @cell = Cell { revision: current + 1 }
+  @next = Revision {
+    author_id: change.author_id,
+    note: change.note,
+    floor_mm: floor,
+    layout: json.AsText(change.layout),
+  }
+}
+
+fn cell_table(edit cell: Cell?, edit tables: db_group.Tables) { tables.row("cell (id)", edit cell) }
+
+fn revision_table(edit revision: Revision?, edit tables: db_group.Tables) {
+  tables.lock_by(["cell_id"])
+  tables.row("revision (cell_id, number)", edit revision)
+}
+
+// Saves the edit as the cell's next revision, and returns that revision's number.
+pub fn revise(edit tx: Tx, cell_id: Int, change: Edit, floor: Length) -> Int {
+  number = change.based_on + 1
+  _ = db_group.update_several(
+    edit tx,
+    Rows {},
+    (rows, groups) => {
+      groups.add(db_group.key(["{cell_id}"]), edit rows.cell, cell_table, _ => true)
+      groups.add(db_group.key(["{cell_id}", "{number}"]), edit rows.next, revision_table, _ => true)
+    },
+    rows => rows.accept(change, floor),
+  )
+
+  number
+}
+
+// Adds a cell at revision 0, and returns its id. The transaction can't commit until `revise` has
+// given the cell its first revision.
+pub fn add_cell(edit tx: Tx, engineer: SignedIn<Text>, name: Str) -> Int {
+  tx.execute_one<Int>("""
+    insert into {access.writable_cells(engineer)} (name, revision) values ({name}, 0)
+    on conflict (name) do nothing returning id
+    """)
+    else fail error.conflict("Another cell has that name.", code: "name_taken")
+}
