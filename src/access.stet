@@ -17,8 +17,12 @@ pub fn sign_in(request: http.SignInRequest) -> auth.SignIn<Text> {
 pub type Cells {}
 Cells is tables.Shared { name = "cell" }
 
+pub type Revisions {}
+Revisions is tables.Shared { name = "revision" }
+
 // A registry serves one site, whose engineers all work on every cell.
 pub fn cells(_engineer: SignedIn<Text>) -> sql.Rows<Cells> { Cells.rows().read_only() }
+pub fn revisions(_engineer: SignedIn<Text>) -> sql.Rows<Revisions> { Revisions.rows().read_only() }
 
 // package.stet lets only registry.stet call this.
 pub fn writable_cells(_engineer: SignedIn<Text>) -> sql.Writable<Cells, sql.Everyone> {

@@ -6,18 +6,20 @@ import server/http { Created, SignedIn }
 import server/owned
 import server/verbs { Verbs }
 import ./access
-import ./layout { Layout, Margins }
+import ./layout { Layout, Margins, Shortfalls }
 import ./refusals
-import ./registry { Edit, Refusal }
+import ./registry { Edit, Refusal, RevisionNumber }
 import ./site_floor
 import ./zone { Name }
 
 pub fn add_routes(edit router: http.Router<Text>) {
   router.read("GET /cells", list_cells)
+  router.read("GET /cells/:id", show_cell)
 
   // This has room for three full zones.
   router.with(http.Options { max_body: 4_000_000 }, group => {
     group.change("POST /cells", add_cell)
+    group.change("POST /cells/:id/revisions", edit_cell)
   })
 }
 
@@ -25,6 +27,32 @@ data CellSummary is Json, Row { id: Int, name: Text, revision: Int }
 
 fn list_cells(engineer: SignedIn<Text>, paging: owned.Wanted<100>) -> Page<CellSummary> {
   db.page<CellSummary>(access.cells(engineer), "id", paging.page())
+}
+
+// `margins` and `shortfalls` go by today's floor. There are no shortfalls unless that has been
+// raised since the revision was saved.
+data CellView is Json {
+  id: Int,
+  name: Text,
+  revision: Int,
+  layout: Layout,
+  floor_mm: Int,
+  margins: Margins,
+  shortfalls: Shortfalls,
+}
+
+fn show_cell(engineer: SignedIn<Text>, id: Int) -> CellView {
+  cell = registry.current(access.cells(engineer).where("id = {id}"), access.revisions(engineer))
+  (layout, floor) = (cell.layout.value, site_floor.mm())
+  CellView {
+    id,
+    name: cell.name,
+    revision: cell.revision,
+    layout,
+    floor_mm: floor,
+    margins: layout.parameters.margins(floor),
+    shortfalls: layout.shortfalls(floor),
+  }
 }
 
 type Note = Text where it.char_count() <= 2000, "can't have over 2000 characters"
@@ -36,6 +64,17 @@ fn add_cell(engineer: SignedIn<Text>, edit tx: Tx, new: NewCell) -> Created<Save
   id = registry.add_cell(edit tx, engineer, new.name)
   save(edit tx, id, Edit {
     based_on: 0,
+    author_id: engineer.id,
+    note: new.note,
+    layout: new.layout,
+  })
+}
+
+data NewRevision is Json { based_on: RevisionNumber, layout: Layout, note: Note = "" }
+
+fn edit_cell(engineer: SignedIn<Text>, edit tx: Tx, id: Int, new: NewRevision) -> Created<Saved> {
+  save(edit tx, id, Edit {
+    based_on: new.based_on,
     author_id: engineer.id,
     note: new.note,
     layout: new.layout,

@@ -1,9 +1,10 @@
 import json
 import keys { FakeKeys }
-import server/scenarios { anonymous }
-import ./samples { snug_layout, square }
-import ./site { add_cell, log_in, password_of, try_login, with_server }
-import ./layout { Parameters }
+import tasks
+import server/scenarios { TestClient, anonymous, kill, start }
+import ./samples { roomy_layout, snug_layout, square }
+import ./site { add_cell, edit_cell, log_in, password_of, try_login, with_server }
+import ./layout { Layout, Parameters }
 
 with scenarios
 
@@ -82,5 +83,90 @@ test "the site's floor holds even for a robot that is said to stand still" {
     layout.zones.stop = [square("arm", 1176)]
     expect add_cell(log_in("admin"), "Welding", layout).int_at("shortfalls.stop.0.shortfall_mm")
       == 1
+  })
+}
+
+// ## Editing a cell
+
+// Starts a scene with cell 1 at revision 1, and gives it an engineer.
+fn with_cell(scene: fn(TestClient)) {
+  with_server(() => {
+    admin = log_in("admin")
+    expect add_cell(admin, "Welding", snug_layout()).int_at("id") == 1
+    scene(admin)
+  })
+}
+
+fn is_at(engineer: TestClient, revision: Int, layout: Layout) -> Bool {
+  cell = engineer.get("/cells/1")
+  cell.int_at("revision") == revision and cell.json_at("layout") == json.encode(layout)
+}
+
+test "zones and parameters that only hold together are accepted together, and outlast a restart" {
+  with_cell(engineer => {
+    var faster = roomy_layout(300)
+    faster.parameters.warning_speed_mm_per_s = 3000
+    expect edit_cell(engineer, 1, 1, Layout { ..snug_layout(), parameters: faster.parameters })
+        .status()
+      == 422
+    expect edit_cell(engineer, 1, 1, faster).int_at("revision") == 2
+
+    kill()
+    start([])
+    expect is_at(engineer, 2, faster)
+    expect engineer.get("/cells/1").int_at("margins.slowdown_mm") == 1100
+  })
+}
+
+test "nothing of a refused edit is saved" {
+  with_cell(engineer => {
+    var partly_good = roomy_layout(500)
+    partly_good.parameters.reach_mm = 201
+    expect edit_cell(engineer, 1, 1, partly_good).text_at("shortfalls.stop.0.box") == "arm"
+    expect is_at(engineer, 1, snug_layout())
+  })
+}
+
+test "an edit has to start from the cell's current revision" {
+  with_cell(engineer => {
+    expect edit_cell(engineer, 1, 1, roomy_layout(1)).status() == 201
+    for based_on in [0, 1, 3, Int.max_value() - 1] {
+      expect edit_cell(engineer, 1, based_on, roomy_layout(2)).text_at("code") == "stale"
+    }
+
+    expect is_at(engineer, 2, roomy_layout(1))
+    expect edit_cell(engineer, 2, 0, snug_layout()).status() == 404
+    expect engineer.get("/cells/2").status() == 404
+  })
+}
+
+test "of several edits at once, exactly one is saved" {
+  with_cell(engineer => {
+    statuses = tasks.map_index(4, i => edit_cell(engineer, 1, 1, roomy_layout(i + 1)).status())
+    expect statuses.sorted() == [201, 409, 409, 409]
+    winner = statuses.find(201) else panic("one was saved")
+    expect is_at(engineer, 2, roomy_layout(winner + 1))
+  })
+}
+
+test "a malformed layout gets 400" {
+  with_cell(engineer => {
+    good = json.encode(snug_layout())
+    for (from, to) in [
+      (`"stopping_time_ms":300`, `"stopping_time_ms":299.5`),
+      (`"stopping_time_ms":300,`, ""),
+      (`"reach_mm":200`, `"reach_mm":-200`),
+      (`"reach_mm":200`, `"reach_mm":200,"floor_mm":0`),
+      (`"max_x":1000`, `"max_x":-1001`),
+      (`"max_x":2075`, `"max_x":9223372036854775807`),
+      (json.encode(snug_layout().zones.stop), "[]"),
+      (`"arm"`, `"arm\u0000"`),
+    ] {
+      body = json.object().put("based_on", 1).raw("layout", good.replace(from, to)).finish()
+      expect engineer.post("/cells/1/revisions", body).status() == 400
+    }
+
+    expect edit_cell(engineer, 1, 1, snug_layout(), note: "\0").status() == 400
+    expect is_at(engineer, 1, snug_layout())
   })
 }

@@ -40,13 +40,13 @@ fn Rows.accept(edit self, change: Edit, floor: Length) {
       and saved.note == change.note
   }
 
-  current = @cell?.revision else fail Refusal.no_such_cell
-  if current != change.based_on { fail Refusal.stale(current) }
+  latest = @cell?.revision else fail Refusal.no_such_cell
+  if latest != change.based_on { fail Refusal.stale(latest) }
 
   shortfalls = change.layout.shortfalls(floor)
   if not shortfalls.is_empty() { fail Refusal.falls_short(shortfalls) }
 
-  @cell = Cell { revision: current + 1 }
+  @cell = Cell { revision: latest + 1 }
   @next = Revision {
     author_id: change.author_id,
     note: change.note,
@@ -86,4 +86,14 @@ pub fn add_cell(edit tx: Tx, engineer: SignedIn<Text>, name: Str) -> Int {
     on conflict (name) do nothing returning id
     """)
     else fail error.conflict("Another cell has that name.", code: "name_taken")
+}
+
+pub data Current is Row { id: Int, name: Text, revision: Int, layout: json.AsText<Layout> }
+
+// Reads the one cell in `cell` with its current layout, or fails with 404.
+pub fn current(cell: sql.Rows<access.Cells>, revisions: sql.Rows<access.Revisions>) -> Current {
+  error.found(db.one<Current>("""
+    select cell.id, cell.name, cell.revision, revision.layout
+    from {cell} join {revisions} on revision.cell_id = cell.id and revision.number = cell.revision
+    """))
 }

@@ -26,3 +26,10 @@ pub fn snug_layout() -> Layout {
     },
   }
 }
+
+// The snug layout with a warning zone that's wider by `extra` on every side.
+pub fn roomy_layout(extra: Int) -> Layout {
+  var layout = snug_layout()
+  layout.zones.warning = [square("aisle", 2075 + extra)]
+  layout
+}

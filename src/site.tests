@@ -31,3 +31,14 @@ pub fn log_in(name: Str) -> TestClient {
 pub fn add_cell(engineer: TestClient, name: Str, layout: Layout) -> Reply {
   engineer.post("/cells", json.object().put("name", name).put("layout", layout).finish())
 }
+
+pub fn edit_cell(
+  engineer: TestClient,
+  id: Int,
+  based_on: Int,
+  layout: Layout,
+  note: Str = "",
+) -> Reply {
+  body = json.object().put("based_on", based_on).put("layout", layout).put("note", note)
+  engineer.post("/cells/{id}/revisions", body.finish())
+}
