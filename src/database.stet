@@ -1,6 +1,7 @@
 // The tables.
 import server/db
 import server/db_group
+import server/db_rules
 import server/idempotency_sql
 import server/members_sql
 import server/session_sql
@@ -46,5 +47,10 @@ pub Migrations is db.Schema {
           foreign key (id, revision) references revision deferrable initially deferred
         """,
     ),
+
+    // These bind every writer, including routes that are added later and other programs.
+    db_rules.on_update("revision_never_changes", "revision", "false"),
+    db_rules.on_delete("revision_is_kept", "revision", "false"),
+    db_rules.on_update("revision_never_falls", "cell", "new.revision >= old.revision"),
   ]
 }

@@ -1,7 +1,9 @@
 import json
 import keys { FakeKeys }
+import sql
 import tasks
 import server/scenarios { TestClient, anonymous, kill, start }
+import server/test_db
 import ./samples { roomy_layout, snug_layout, square }
 import ./site { add_cell, edit_cell, log_in, password_of, try_login, with_server }
 import ./layout { Layout, Parameters }
@@ -168,5 +170,49 @@ test "a malformed layout gets 400" {
 
     expect edit_cell(engineer, 1, 1, snug_layout(), note: "\0").status() == 400
     expect is_at(engineer, 1, snug_layout())
+  })
+}
+
+// ## Keeping revisions
+
+fn stored_numbers() -> List<Text?> {
+  test_db.rows("select number from revision order by number").map(row => row[0])
+}
+
+fn is_refused(statement: sql.Statement) -> Bool {
+  with db.Pool = db.new_pool(), db.Db = test_db.of_scene() {
+    db.transaction(tx => tx.execute(statement)) catch _ { return true }
+  }
+
+  false
+}
+
+test "the database itself refuses to rewrite history or to go back in it" {
+  with_cell(engineer => {
+    expect edit_cell(engineer, 1, 1, roomy_layout(1)).status() == 201
+
+    expect is_refused("update revision set note = 'forged' where number = 1")
+    expect is_refused("delete from revision where number = 1")
+    expect is_refused("update cell set revision = 1")
+    expect is_refused("update cell set revision = 3")
+    expect is_refused("delete from cell")
+    expect not is_refused("update cell set name = 'Painting'")
+    expect is_at(engineer, 2, roomy_layout(1))
+  })
+}
+
+test "whatever fails, an edit is saved whole or not at all, and its retry is saved once" {
+  set_time_limit(5m)
+  with_cell(engineer => {
+    retrying = engineer.with_header("idempotency-key", "wider aisle")
+    first = simulate(() => edit_cell(retrying, 1, 1, roomy_layout(1)))
+
+    if first.end is :status(201) or not is_at(engineer, 1, snug_layout()) {
+      expect is_at(engineer, 2, roomy_layout(1))
+    }
+
+    expect edit_cell(retrying, 1, 1, roomy_layout(1)).int_at("revision") == 2
+    expect is_at(engineer, 2, roomy_layout(1))
+    expect stored_numbers() == ["1", "2"]
   })
 }
