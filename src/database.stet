@@ -3,6 +3,7 @@ import server/db
 import server/db_group
 import server/db_rules
 import server/idempotency_sql
+import server/jobs_sql
 import server/members_sql
 import server/session_sql
 
@@ -52,5 +53,9 @@ pub Migrations is db.Schema {
     db_rules.on_update("revision_never_changes", "revision", "false"),
     db_rules.on_delete("revision_is_kept", "revision", "false"),
     db_rules.on_update("revision_never_falls", "cell", "new.revision >= old.revision"),
+
+    // Invitations need these.
+    jobs_sql.create_calls_table,
+    members_sql.create_reset_table,
   ]
 }

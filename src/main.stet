@@ -12,6 +12,7 @@ import ./access
 import ./accounts
 import ./cells
 import ./database
+import ./engineers
 import ./refusals
 import ./registry
 import ./site_floor
@@ -21,6 +22,7 @@ claim never uses Db.write except [registry.add_cell, registry.revise]
 
 fn add_routes(edit router: http.Router<Text>) {
   accounts.add_routes(edit router)
+  engineers.add_routes(edit router)
   cells.add_routes(edit router)
   router.health("/healthz", () => true)
 }

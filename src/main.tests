@@ -5,7 +5,9 @@ import tasks
 import server/scenarios { TestClient, anonymous, kill, start }
 import server/test_db
 import ./samples { roomy_layout, snug_layout, square }
-import ./site { add_cell, edit_cell, log_in, password_of, try_login, with_server }
+import ./site {
+  add_cell, add_engineer, edit_cell, invite, join, log_in, password_of, try_login, with_server,
+}
 import ./layout { Layout, Parameters }
 
 with scenarios
@@ -40,6 +42,39 @@ test "a new password ends the old one and its sessions" {
     expect admin.get("/cells").status() == 401
     expect try_login("admin", password_of("admin")).status() == 401
     expect try_login("admin", "a better secret").status() == 200
+  })
+}
+
+test "an engineer chooses their own password, with a code that works once" {
+  with_server(() => {
+    admin = log_in("admin")
+    (lost_code, code) = (invite(admin, "ann").text_at("code"), invite(admin, "ann").text_at("code"))
+    expect admin.get("/engineers").json_at("items.1.is_invited") == "true"
+
+    expect join(lost_code, "a thief's password").status() == 403
+    expect join(code, password_of("ann")).status() == 204
+    expect join(code, "a thief's password").status() == 403
+    expect invite(admin, "ann").status() == 409
+
+    ann = log_in("ann")
+    expect ann.get("/cells").status() == 200
+    expect invite(ann, "bo").status() == 403 and ann.get("/engineers").status() == 403
+  })
+}
+
+test "only the admin shuts an engineer out, and lets them back in" {
+  with_server(() => {
+    admin = log_in("admin")
+    id = add_engineer(admin, "ann")
+    ann = log_in("ann")
+    expect ann.post("/engineers/{id}/disable", "").status() == 403
+
+    expect admin.post("/engineers/{id}/disable", "").status() == 204
+    expect add_cell(ann, "Welding", snug_layout()).status() == 401
+    expect try_login("ann", password_of("ann")).status() == 403
+
+    expect admin.post("/engineers/{id}/enable", "").status() == 204
+    expect add_cell(log_in("ann"), "Welding", snug_layout()).status() == 201
   })
 }
 

@@ -28,6 +28,21 @@ pub fn log_in(name: Str) -> TestClient {
   as_user(name).with_login(try_login(name, password_of(name)))
 }
 
+pub fn invite(admin: TestClient, name: Str) -> Reply {
+  admin.post("/engineers", json.object().put("name", name).finish())
+}
+
+pub fn join(code: Str, password: Str) -> Reply {
+  anonymous().post("/join", json.object().put("code", code).put("password", password).finish())
+}
+
+// Returns the new engineer's id.
+pub fn add_engineer(admin: TestClient, name: Str) -> Text {
+  invitation = invite(admin, name)
+  expect join(invitation.text_at("code"), password_of(name)).status() == 204
+  invitation.text_at("id")
+}
+
 pub fn add_cell(engineer: TestClient, name: Str, layout: Layout) -> Reply {
   engineer.post("/cells", json.object().put("name", name).put("layout", layout).finish())
 }
