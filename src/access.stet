@@ -24,6 +24,10 @@ Revisions is tables.Shared { name = "revision" }
 pub fn cells(_engineer: SignedIn<Text>) -> sql.Rows<Cells> { Cells.rows().read_only() }
 pub fn revisions(_engineer: SignedIn<Text>) -> sql.Rows<Revisions> { Revisions.rows().read_only() }
 
+pub fn engineer_names(_engineer: SignedIn<Text>) -> sql.Rows<members_sql.MemberName> {
+  members_sql.member_names()
+}
+
 // package.stet lets only registry.stet call this.
 pub fn writable_cells(_engineer: SignedIn<Text>) -> sql.Writable<Cells, sql.Everyone> {
   Cells.rows()

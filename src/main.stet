@@ -13,6 +13,7 @@ import ./accounts
 import ./cells
 import ./database
 import ./engineers
+import ./history
 import ./refusals
 import ./registry
 import ./site_floor
@@ -24,6 +25,7 @@ fn add_routes(edit router: http.Router<Text>) {
   accounts.add_routes(edit router)
   engineers.add_routes(edit router)
   cells.add_routes(edit router)
+  history.add_routes(edit router)
   router.health("/healthz", () => true)
 }
 

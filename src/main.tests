@@ -2,7 +2,7 @@ import json
 import keys { FakeKeys }
 import sql
 import tasks
-import server/scenarios { TestClient, anonymous, kill, start }
+import server/scenarios { TestClient, anonymous, kill, start, wait }
 import server/test_db
 import ./samples { roomy_layout, snug_layout, square }
 import ./site {
@@ -249,5 +249,47 @@ test "whatever fails, an edit is saved whole or not at all, and its retry is sav
     expect edit_cell(retrying, 1, 1, roomy_layout(1)).int_at("revision") == 2
     expect is_at(engineer, 2, roomy_layout(1))
     expect stored_numbers() == ["1", "2"]
+  })
+}
+
+// ## History
+
+test "each revision says who changed what and when, even after they have left" {
+  with_cell(admin => {
+    ann_id = add_engineer(admin, "ann")
+    wait(2h)
+    var layout = snug_layout()
+    layout.parameters.reach_mm = 150
+    expect edit_cell(log_in("ann"), 1, 1, layout, note: "A shorter gripper").status() == 201
+    expect admin.post("/engineers/{ann_id}/disable", "").status() == 204
+
+    second = admin.get("/cells/1/revisions/2")
+    expect second.text_at("author") == "ann" and second.text_at("author_id") == ann_id
+    expect second.text_at("made_at").starts_with("2027-03-01T11:00")
+    expect second.text_at("note") == "A shorter gripper" and second.int_at("margins.stop_mm") == 225
+    expect second.json_at("changes")
+      == `{"parameters":[{"name":"reach_mm","from":200,"to":150}],"boxes":[]}`
+
+    first = admin.get("/cells/1/revisions/1")
+    expect first.text_at("author") == "admin"
+      and first.json_at("layout") == json.encode(snug_layout())
+  })
+}
+
+test "a cell's revisions are listed newest first, a page at a time, and apart from another's" {
+  with_cell(engineer => {
+    expect add_cell(engineer, "Painting", roomy_layout(9)).int_at("revision") == 1
+    for based_on in 1..=2 { _ = edit_cell(engineer, 1, based_on, roomy_layout(based_on)) }
+
+    page = engineer.get("/cells/1/revisions?limit=2")
+    expect page.int_at("items.0.revision") == 3 and page.int_at("items.1.revision") == 2
+    rest = engineer.get("/cells/1/revisions?after={page.text_at("next")}")
+    expect rest.int_at("items.size") == 1 and rest.int_at("items.0.revision") == 1
+
+    expect engineer.get("/cells/2/revisions").int_at("items.size") == 1
+    expect engineer.get("/cells/2/revisions/1").json_at("layout") == json.encode(roomy_layout(9))
+    for path in ["3/revisions", "2/revisions/2", "1/revisions/0", "1/revisions/{Int.min_value()}"] {
+      expect engineer.get("/cells/{path}").status() == 404
+    }
   })
 }

@@ -1,0 +1,78 @@
+// The routes that show who changed a cell, and what they changed.
+import error
+import format
+import json { Json }
+import sql { Row }
+import server/db { Page, Tx }
+import server/http { SignedIn }
+import server/owned
+import server/verbs { Verbs }
+import ./access
+import ./changes { Changes }
+import ./layout { Layout, Margins }
+import ./margin { Length }
+
+pub fn add_routes(edit router: http.Router<Text>) {
+  router.query("GET /cells/:id/revisions", list_revisions)
+  router.query("GET /cells/:id/revisions/:number", show_revision)
+}
+
+data Entry is Json, Row {
+  revision: Int,
+  author_id: Text,
+  author: Text,
+  made_at: Moment,
+  note: Text,
+}
+
+fn entries(engineer: SignedIn<Text>, cell_id: Int) -> sql.Rows<Entry> {
+  """
+    select revision.number as revision, author_id, author.name as author, made_at, note
+    from {access.revisions(engineer)} join {access.engineer_names(engineer)} author on author.id = author_id
+    where cell_id = {cell_id}
+    """
+}
+
+// The newest comes first.
+fn list_revisions(
+  engineer: SignedIn<Text>,
+  edit tx: Tx,
+  id: Int,
+  paging: owned.Wanted<100>,
+) -> Page<Entry> {
+  _ = error.found(tx.one<Int>("select id from {access.cells(engineer)} where id = {id}"))
+  tx.page<Entry>(entries(engineer, id), "revision desc", paging.page())
+}
+
+data Content is Row { floor_mm: Length, layout: json.AsText<Layout> }
+
+fn content(edit tx: Tx, engineer: SignedIn<Text>, cell_id: Int, number: Int) -> Content? {
+  tx.one<Content>("""
+    select floor_mm, layout from {access.revisions(engineer)} where cell_id = {cell_id} and number = {number}
+    """)
+}
+
+// `floor_mm` and `margins` are those that it was checked against when it was accepted.
+data RevisionView is Json {
+  entry: format.Flat<Entry>,
+  layout: Layout,
+  floor_mm: Int,
+  margins: Margins,
+  changes: Changes,
+}
+
+fn show_revision(engineer: SignedIn<Text>, edit tx: Tx, id: Int, number: Int) -> RevisionView {
+  entry = error.found(
+    tx.one<Entry>("select * from {entries(engineer, id)} entry where revision = {number}")
+  )
+  saved = error.found(content(edit tx, engineer, id, number))
+  previous = content(edit tx, engineer, id, number - 1)
+  layout = saved.layout.value
+  RevisionView {
+    entry: format.Flat(entry),
+    layout,
+    floor_mm: saved.floor_mm,
+    margins: layout.parameters.margins(saved.floor_mm),
+    changes: changes.between(previous?.layout.value, layout),
+  }
+}
