@@ -1,7 +1,9 @@
 // Who is calling, and which rows they may reach. A statement takes each table from one of these
 // functions.
+import error
 import sql
 import server/auth
+import server/db
 import server/http { SignedIn }
 import server/members_sql
 import server/tables
@@ -26,6 +28,10 @@ pub fn revisions(_engineer: SignedIn<Text>) -> sql.Rows<Revisions> { Revisions.r
 
 pub fn engineer_names(_engineer: SignedIn<Text>) -> sql.Rows<members_sql.MemberName> {
   members_sql.member_names()
+}
+
+pub fn check_cell_exists(edit tx: db.Tx, engineer: SignedIn<Text>, id: Int) {
+  _ = error.found(tx.one<Int>("select id from {cells(engineer)} where id = {id}"))
 }
 
 // package.stet lets only registry.stet call this.

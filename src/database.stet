@@ -1,4 +1,5 @@
 // The tables.
+import server/api_keys_sql
 import server/db
 import server/db_group
 import server/db_rules
@@ -57,5 +58,6 @@ pub Migrations is db.Schema {
     // Invitations need these.
     jobs_sql.create_calls_table,
     members_sql.create_reset_table,
+    api_keys_sql.create_table,
   ]
 }

@@ -40,7 +40,7 @@ fn list_revisions(
   id: Int,
   paging: owned.Wanted<100>,
 ) -> Page<Entry> {
-  _ = error.found(tx.one<Int>("select id from {access.cells(engineer)} where id = {id}"))
+  access.check_cell_exists(edit tx, engineer, id)
   tx.page<Entry>(entries(engineer, id), "revision desc", paging.page())
 }
 

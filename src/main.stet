@@ -11,6 +11,7 @@ import server/session_sql
 import ./access
 import ./accounts
 import ./cells
+import ./controller_keys
 import ./database
 import ./engineers
 import ./history
@@ -26,6 +27,7 @@ fn add_routes(edit router: http.Router<Text>) {
   engineers.add_routes(edit router)
   cells.add_routes(edit router)
   history.add_routes(edit router)
+  controller_keys.add_routes(edit router)
   router.health("/healthz", () => true)
 }
 

@@ -6,7 +6,8 @@ import server/scenarios { TestClient, anonymous, kill, start, wait }
 import server/test_db
 import ./samples { roomy_layout, snug_layout, square }
 import ./site {
-  add_cell, add_engineer, edit_cell, invite, join, log_in, password_of, try_login, with_server,
+  add_cell, add_engineer, edit_cell, invite, issue_key, join, log_in, password_of, try_login,
+  with_server,
 }
 import ./layout { Layout, Parameters }
 
@@ -291,5 +292,26 @@ test "a cell's revisions are listed newest first, a page at a time, and apart fr
     for path in ["3/revisions", "2/revisions/2", "1/revisions/0", "1/revisions/{Int.min_value()}"] {
       expect engineer.get("/cells/{path}").status() == 404
     }
+  })
+}
+
+// ## Controllers
+
+test "a key needs the engineer's password, is shown once, and is revoked under its own cell" {
+  with_cell(admin => {
+    _ = add_cell(admin, "Painting", snug_layout())
+    expect issue_key(admin, 1, "a wrong guess").status() == 403
+    expect issue_key(admin, 3, password_of("admin")).status() == 404
+    expect admin.get("/cells/3/keys").status() == 404
+
+    issued = issue_key(admin, 1, password_of("admin"))
+    id = issued.text_at("id")
+    listed = admin.get("/cells/1/keys")
+    expect listed.text_at("items.0.id") == id and not listed.contains(issued.text_at("key"))
+    expect admin.get("/cells/2/keys").int_at("items.size") == 0
+
+    expect admin.delete("/cells/2/keys/{id}").status() == 404
+    expect admin.delete("/cells/1/keys/{id}").status() == 204
+    expect admin.get("/cells/1/keys").int_at("items.size") == 0
   })
 }

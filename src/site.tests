@@ -57,3 +57,10 @@ pub fn edit_cell(
   body = json.object().put("based_on", based_on).put("layout", layout).put("note", note)
   engineer.post("/cells/{id}/revisions", body.finish())
 }
+
+pub fn issue_key(engineer: TestClient, id: Int, password: Str, label: Str = "controller") -> Reply {
+  engineer.post(
+    "/cells/{id}/keys",
+    json.object().put("label", label).put("password", password).finish(),
+  )
+}
