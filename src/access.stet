@@ -2,6 +2,7 @@
 // functions.
 import error
 import sql
+import server/api_keys_sql
 import server/auth
 import server/db
 import server/http { SignedIn }
@@ -12,8 +13,12 @@ import ./database { accounts }
 // Engineers have the role 0.
 pub const admin_role = 1
 
+// A controller's key only works on a route whose `caller_kinds` has "device". So on every other
+// route, whoever is signed in is an engineer.
 pub fn sign_in(request: http.SignInRequest) -> auth.SignIn<Text> {
-  members_sql.identify_caller(request, accounts)
+  engineer = members_sql.identify_caller(request, accounts)
+  if engineer is not :unknown { return engineer }
+  api_keys_sql.by_api_key(request.bearer(), members_sql.account_of)
 }
 
 pub type Cells {}
@@ -32,6 +37,15 @@ pub fn engineer_names(_engineer: SignedIn<Text>) -> sql.Rows<members_sql.MemberN
 
 pub fn check_cell_exists(edit tx: db.Tx, engineer: SignedIn<Text>, id: Int) {
   _ = error.found(tx.one<Int>("select id from {cells(engineer)} where id = {id}"))
+}
+
+// A controller reaches only the cell that its key was issued for.
+pub fn rows_of_controller(controller: SignedIn<Text>) -> (sql.Rows<Cells>, sql.Rows<Revisions>) {
+  id = api_keys_sql.device_of(controller).to_int() else panic("a key's device is a cell's id")
+  (
+    Cells.rows().where("id = {id}").read_only(),
+    Revisions.rows().where("cell_id = {id}").read_only(),
+  )
 }
 
 // package.stet lets only registry.stet call this.

@@ -12,6 +12,7 @@ import ./access
 import ./accounts
 import ./cells
 import ./controller_keys
+import ./controllers
 import ./database
 import ./engineers
 import ./history
@@ -28,6 +29,7 @@ fn add_routes(edit router: http.Router<Text>) {
   cells.add_routes(edit router)
   history.add_routes(edit router)
   controller_keys.add_routes(edit router)
+  controllers.add_routes(edit router)
   router.health("/healthz", () => true)
 }
 

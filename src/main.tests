@@ -6,8 +6,8 @@ import server/scenarios { TestClient, anonymous, kill, start, wait }
 import server/test_db
 import ./samples { roomy_layout, snug_layout, square }
 import ./site {
-  add_cell, add_engineer, edit_cell, invite, issue_key, join, log_in, password_of, try_login,
-  with_server,
+  add_cell, add_engineer, controller_with, edit_cell, invite, issue_key, join, log_in, password_of,
+  try_login, with_server,
 }
 import ./layout { Layout, Parameters }
 
@@ -313,5 +313,97 @@ test "a key needs the engineer's password, is shown once, and is revoked under i
     expect admin.delete("/cells/2/keys/{id}").status() == 404
     expect admin.delete("/cells/1/keys/{id}").status() == 204
     expect admin.get("/cells/1/keys").int_at("items.size") == 0
+  })
+}
+
+fn controller_of(id: Int) -> TestClient {
+  controller_with(issue_key(log_in("admin"), id, password_of("admin")))
+}
+
+fn receives(controller: TestClient, revision: Int, layout: Layout) -> Bool {
+  zones = controller.get("/controller/zones")
+  zones.int_at("revision") == revision and zones.json_at("layout") == json.encode(layout)
+}
+
+test "each controller gets its own cell's latest accepted revision" {
+  with_cell(engineer => {
+    _ = add_cell(engineer, "Painting", roomy_layout(9))
+    (welding, painting) = (controller_of(1), controller_of(2))
+    expect painting.get("/controller/zones").text_at("cell_name") == "Painting"
+
+    expect edit_cell(engineer, 1, 1, roomy_layout(-1)).status() == 422
+    expect receives(welding, 1, snug_layout())
+    expect edit_cell(engineer, 1, 1, roomy_layout(1)).status() == 201
+    expect receives(welding, 2, roomy_layout(1)) and receives(painting, 1, roomy_layout(9))
+  })
+}
+
+test "a key does nothing else, and nothing else pulls zones" {
+  with_cell(engineer => {
+    controller = controller_of(1)
+    expect edit_cell(controller, 1, 1, roomy_layout(1)).status() == 401
+    expect add_cell(controller, "Painting", snug_layout()).status() == 401
+    expect issue_key(controller, 1, password_of("admin")).status() == 401
+    expect controller.get("/cells/1").status() == 401
+
+    for other in [
+      engineer,
+      anonymous(),
+      anonymous().with_header("authorization", "Bearer key_madeup"),
+    ] {
+      expect other.get("/controller/zones").status() == 401
+    }
+  })
+}
+
+test "a key outlasts the engineer who made it, and works until it's revoked" {
+  with_cell(admin => {
+    ann_id = add_engineer(admin, "ann")
+    issued = issue_key(log_in("ann"), 1, password_of("ann"))
+    (first, second) = (controller_with(issued), controller_of(1))
+    expect admin.post("/engineers/{ann_id}/disable", "").status() == 204
+    expect receives(first, 1, snug_layout())
+
+    expect admin.delete("/cells/1/keys/{issued.text_at("id")}").status() == 204
+    expect first.get("/controller/zones").status() == 401
+    expect receives(second, 1, snug_layout())
+  })
+}
+
+test "once the floor is raised above a gap, the controller gets nothing until that is mended" {
+  with_cell(engineer => {
+    controller = controller_of(1)
+    kill()
+    start(["MARGIN_FLOOR_MM=300"])
+
+    refused = controller.get("/controller/zones")
+    expect refused.status() == 409 and refused.text_at("code") == "needs_revision"
+    expect refused.int_at("shortfalls.stop.0.shortfall_mm") == 25
+    expect engineer.get("/cells/1").json_at("shortfalls") == refused.json_at("shortfalls")
+    expect engineer.get("/cells/1/revisions/1").int_at("floor_mm") == 100
+
+    var mended = snug_layout()
+    mended.zones.stop = [square("arm", 975)]
+    expect edit_cell(engineer, 1, 1, mended).int_at("margins.stop_mm") == 300
+    expect receives(controller, 2, mended)
+  })
+}
+
+test "a controller that pulls during edits gets whole revisions, in order" {
+  with_cell(engineer => {
+    controller = controller_of(1)
+    _ = tasks.map_index(3, task => {
+      var latest = 1
+      for round in 1..=5 {
+        if task == 0 {
+          expect edit_cell(engineer, 1, round, roomy_layout(round)).status() == 201
+        } else {
+          zones = controller.get("/controller/zones")
+          expect zones.int_at("revision") >= latest
+          latest = zones.int_at("revision")
+          expect zones.json_at("layout") == json.encode(roomy_layout(latest - 1))
+        }
+      }
+    })
   })
 }

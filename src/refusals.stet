@@ -1,4 +1,4 @@
-// Words a refused edit for the client.
+// Words a refused edit or pull for the client.
 import error
 import json
 import server/http
@@ -14,6 +14,14 @@ pub fn of_edit(refusal: Refusal) -> error.Error {
       listing(shortfalls, error.new(422, "A box falls short of its margin.", code: "shortfall"))
     }
   }
+}
+
+pub fn of_pull(shortfalls: Shortfalls) -> error.Error {
+  e = error.conflict(
+    "The cell's zones no longer hold. An engineer has to revise them.",
+    code: "needs_revision",
+  )
+  listing(shortfalls, e)
 }
 
 // Boxes' names come from the client, so they travel beside the message, which is logged.

@@ -64,3 +64,8 @@ pub fn issue_key(engineer: TestClient, id: Int, password: Str, label: Str = "con
     json.object().put("label", label).put("password", password).finish(),
   )
 }
+
+pub fn controller_with(issued: Reply) -> TestClient {
+  as_user("controller {issued.text_at("id")}")
+    .with_header("authorization", "Bearer {issued.text_at("key")}")
+}
