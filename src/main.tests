@@ -2,6 +2,8 @@ import json
 import keys { FakeKeys }
 import sql
 import tasks
+import server/access_test { Customer }
+import server/request_search
 import server/scenarios { TestClient, anonymous, kill, start, wait }
 import server/test_db
 import ./samples { roomy_layout, snug_layout, square }
@@ -76,6 +78,15 @@ test "only the admin shuts an engineer out, and lets them back in" {
 
     expect admin.post("/engineers/{id}/enable", "").status() == 204
     expect add_cell(log_in("ann"), "Welding", snug_layout()).status() == 201
+  })
+}
+
+test "disabling someone who hasn't joined yet ends their invitation" {
+  with_server(() => {
+    admin = log_in("admin")
+    invitation = invite(admin, "ann")
+    expect admin.post("/engineers/{invitation.text_at("id")}/disable", "").status() == 204
+    expect join(invitation.text_at("code"), password_of("ann")).status() == 403
   })
 }
 
@@ -406,4 +417,53 @@ test "a controller that pulls during edits gets whole revisions, in order" {
       }
     })
   })
+}
+
+// ## Every route
+// These find the routes by themselves, including any that are added later.
+
+fn set_up_team(name: Str) -> Customer {
+  admin = log_in("admin")
+  _ = add_engineer(admin, name)
+  leaver_id = add_engineer(admin, "{name}-leaver")
+  (engineer, leaver) = (log_in(name), log_in("{name}-leaver"))
+
+  id = add_cell(engineer, "{name} welding", snug_layout()).int_at("id")
+  _ = add_cell(engineer, "{name} painting", snug_layout(), note: "{name} laid it out")
+  _ = edit_cell(engineer, id, 1, roomy_layout(1), note: "{name} widened the aisle")
+  for path in ["/cells", "/cells/{id}/revisions"] {
+    _ = engineer.get("{path}?after={engineer.get("{path}?limit=1").text_at("next")}")
+  }
+
+  controller = controller_with(issue_key(engineer, id, password_of(name), label: name))
+  Customer {
+    people: [engineer, controller],
+    staff: [admin],
+    staff_only: ["/engineers/*"],
+    refused: [(controller, "/cells/*")],
+    never_changes: [([controller], "select * from revision"), ([controller], "select * from cell")],
+    leavers: [(leaver, admin.new_request("POST", "/engineers/{leaver_id}/disable", ""))],
+  }
+}
+
+test "each route lets in only those that it's for" {
+  set_time_limit(5m)
+  access_test.run(
+    with_server,
+    set_up_team,
+    [
+      :shared("/cells/*"),  // All of a site's engineers work on every cell.
+
+      // Someone else's unused invitation works for whoever is handed its code. A scene above tests
+      // that a leaver's own doesn't.
+      :shared_input("POST /join", "code"),
+      :outlives_removal("POST /join"),
+    ],
+    read_rows: test_db.rows,
+  )
+}
+
+test "no sequence of requests gets a 500" (seed: request_search.Seed) {
+  set_time_limit(5m)
+  request_search.run(with_server, seed, set_up_team)
 }

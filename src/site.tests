@@ -43,8 +43,9 @@ pub fn add_engineer(admin: TestClient, name: Str) -> Text {
   invitation.text_at("id")
 }
 
-pub fn add_cell(engineer: TestClient, name: Str, layout: Layout) -> Reply {
-  engineer.post("/cells", json.object().put("name", name).put("layout", layout).finish())
+pub fn add_cell(engineer: TestClient, name: Str, layout: Layout, note: Str = "") -> Reply {
+  body = json.object().put("name", name).put("layout", layout).put("note", note)
+  engineer.post("/cells", body.finish())
 }
 
 pub fn edit_cell(
