@@ -21,3 +21,28 @@
 5. A cell's revision numbers only go up, and nobody's edit overwrites one that they haven't seen.
 6. Every accepted revision is kept as it was, with the engineer who made it.
 7. Only a signed-in engineer changes a cell. A controller's key changes nothing.
+
+## Other rules
+- Boxes are flat rectangles with an area, and may overlap. A gap of exactly the margin is enough.
+- Two outer boxes that only cover an inner box together don't enclose it.
+- A zone has 1 to 1,000 boxes, whose names differ. A cell's name differs from every other cell's.
+  Names have 1 to 100 characters, and are compared exactly. A note has up to 2,000.
+- Numbers are whole, and a fraction gets 400. Coordinates are within 1,000,000,000 mm of the origin,
+  and the reach and the floor go from 0 to that. Speeds and stopping times go from 0 to 1,000,000.
+- Nothing requires the slowdown speed to be under the warning speed.
+- A shortfall is measured against the outer box that comes closest to enclosing the box, on its
+  tightest side. A tie goes to the first box, and to the first of min_x, min_y, max_x and max_y.
+- The server doesn't start without MARGIN_FLOOR_MM. A controller whose zones miss a raised floor gets
+  409 `needs_revision`, with the shortfalls.
+- An edit that changes nothing is still a new revision. To go back, send an old layout as a new edit.
+- In a revision's changes, a box is known by its zone and name, so a renamed one is removed and added.
+- Cells can't be renamed or deleted, and their ids may have gaps.
+- A registry serves one site. Every engineer may edit every cell, and manage its keys. The admin is
+  an engineer too.
+- A cell may have several keys, so that one can be replaced without a pause. A key works until it's
+  revoked, even if whoever made it is disabled.
+- An invitation works once, within a week, and inviting the same name again replaces it. The admin
+  could use its code, so an engineer whose code doesn't work should say so.
+- Engineers are never removed or renamed, and nobody can reset another's password. One who forgets
+  theirs is disabled, and invited under a new name.
+- A login lasts 30 days. If the admin's password is lost, a new ADMIN_NAME adds another admin.
