@@ -76,6 +76,7 @@ Proved, for every input:
   stopping distance plus the reach.
 - Comparing a zone with the one around it lists every box that falls short and no other, each with
   its exact shortfall.
+- None of those calculations can overflow or panic.
 - Given the cell's row, an edit is accepted exactly if it's based on the current revision and its
   layout holds. The number then goes up by one, and the new revision has the whole edit. A refused
   edit changes neither row.

@@ -1,4 +1,6 @@
 // A cell's three zones with the parameters that space them, and the check that they hold together.
+must not panic
+
 import json { Json }
 import ./margin { Length, Margin, Speed, StoppingTime }
 import ./zone { Rect, Shortfall, Zone }

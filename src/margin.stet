@@ -1,4 +1,5 @@
 // The gap that has to separate a zone from the one inside it.
+must not panic
 
 // These limits are far beyond any real cell. They keep the arithmetic from overflowing.
 pub const max_length = 1_000_000_000

@@ -1,4 +1,6 @@
 // A zone is a set of boxes on the floor plan. This measures how well one zone lies inside another.
+must not panic
+
 import json { Json }
 import ./margin { Margin, max_length }
 
