@@ -17,7 +17,7 @@ Build it with `stet build`. With DATABASE_URL naming a database on Postgres 14 o
 
 It creates its tables and the admin, and listens on 127.0.0.1:8080 unless HOST or PORT is set. Several
 copies can share a database, if they have the same floor. Elsewhere than on one machine, put it
-behind a proxy that has TLS, and set HOSTS to its names and STET_BEHIND_PROXY to 1.
+behind a proxy that has TLS, and set HOSTS to its names and STET_BEHIND_PROXY to https.
 
 In another shell, log in, add a cell, and pull its zones as its controller:
 
