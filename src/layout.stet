@@ -26,13 +26,15 @@ pub spec fn holds(layout: Layout, floor: Int) -> Bool {
 }
 
 spec fn is_nested(inner: [Rect], outer: [Rect], speed: Int, given: Parameters, floor: Int) -> Bool {
-  every box in inner {
-    any around in outer {
-      leaves_room(box.min_x - around.min_x, speed, given, floor)
-        and leaves_room(box.min_y - around.min_y, speed, given, floor)
-        and leaves_room(around.max_x - box.max_x, speed, given, floor)
-        and leaves_room(around.max_y - box.max_y, speed, given, floor)
-    }
+  every box in inner { fits(box, outer, speed, given, floor) }
+}
+
+spec fn fits(box: Rect, outer: [Rect], speed: Int, given: Parameters, floor: Int) -> Bool {
+  any around in outer {
+    leaves_room(box.min_x - around.min_x, speed, given, floor)
+      and leaves_room(box.min_y - around.min_y, speed, given, floor)
+      and leaves_room(around.max_x - box.max_x, speed, given, floor)
+      and leaves_room(around.max_y - box.max_y, speed, given, floor)
   }
 }
 
@@ -73,6 +75,33 @@ spec fn is_within_danger(distance: Int, speed: Int, given: Parameters, floor: In
   distance <= floor or (distance - given.reach_mm) * 1000 <= speed * given.stopping_time_ms
 }
 
+// ## What a refusal has to say
+
+// Whether each inner zone's list is right for that zone, the one around it and the speed there.
+pub spec fn explains(found: Shortfalls, layout: Layout, floor: Int) -> Bool {
+  (zones, given) = (layout.zones, layout.parameters)
+  lists(found.slowdown, zones.slowdown, zones.warning, given.warning_speed_mm_per_s, given, floor)
+    and lists(found.stop, zones.stop, zones.slowdown, given.slowdown_speed_mm_per_s, given, floor)
+}
+
+// It names the boxes that don't fit, once each and in order, and measures each against the least
+// gap that would leave room.
+spec fn lists(
+  found: [Shortfall],
+  inner: [Rect],
+  outer: [Rect],
+  speed: Int,
+  given: Parameters,
+  floor: Int,
+) -> Bool {
+  misfits = inner.filter(box => not fits(box, outer, speed, given, floor))
+  found.size == misfits.size and every at, short in found {
+    zone.describes(short, misfits[at], outer)
+      and leaves_room(short.margin_mm, speed, given, floor)
+      and not leaves_room(short.margin_mm - 1, speed, given, floor)
+  }
+}
+
 // ## The check
 
 // The gap that each inner zone has to keep from the edge of the zone around it.
@@ -92,6 +121,7 @@ pub fn Shortfalls.is_empty(self) -> Bool { @slowdown.is_empty() and @stop.is_emp
 
 pub fn Layout.shortfalls(self, floor: Length) -> Shortfalls {
   claim result.is_empty() == holds(self, floor)
+  claim explains(result, self, floor)
 
   margins = @parameters.margins(floor)
   Shortfalls {

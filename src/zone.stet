@@ -37,6 +37,10 @@ pub spec fn encloses(outer: Rect, inner: Rect, gap: Int) -> Bool {
     and inner.max_y + gap <= outer.max_y
 }
 
+spec fn is_enclosed(box: Rect, outer_zone: [Rect], gap: Int) -> Bool {
+  any outer in outer_zone { encloses(outer, box, gap) }
+}
+
 pub type Side = min_x | min_y | max_x | max_y
 
 // It's negative if the inner box sticks out on that side.
@@ -75,23 +79,35 @@ pub data Shortfall is Json {
   shortfall_mm: Int,
 }
 
+// Whether `short` tells an engineer the truth about `box`. The shortfall is exact: the nearest box
+// would do if the margin were that much less, and no box would do if it were a millimeter more than
+// that. The side is one that lacks all of it.
+pub spec fn describes(short: Shortfall, box: Rect, outer_zone: [Rect]) -> Bool {
+  gap = short.margin_mm - short.shortfall_mm
+  short.box == box.name
+    and short.shortfall_mm > 0
+    and not is_enclosed(box, outer_zone, gap + 1)
+    and any outer in outer_zone {
+      outer.name == short.nearest_box
+        and encloses(outer, box, gap)
+        and has_gap_at(short.side, outer, box, gap)
+    }
+}
+
+spec fn has_gap_at(side: Side, outer: Rect, inner: Rect, gap: Int) -> Bool {
+  match side {
+    :min_x => outer.min_x + gap == inner.min_x
+    :min_y => outer.min_y + gap == inner.min_y
+    :max_x => inner.max_x + gap == outer.max_x
+    :max_y => inner.max_y + gap == outer.max_y
+  }
+}
+
 // Returns none if one of the outer zone's boxes encloses `box` with the margin on every side.
 pub fn shortfall_of(box: Rect, outer_zone: Zone, margin: Margin) -> Shortfall? {
-  claim (result is none) == any outer in outer_zone { encloses(outer, box, margin) }
-
-  // The shortfall is exact: the nearest box would do if the margin were that much less, and no box
-  // would do if it were a millimeter more than that.
+  claim (result is none) == is_enclosed(box, outer_zone, margin)
   claim if result is some(short) {
-    short.box == box.name
-      and short.margin_mm == margin
-      and short.shortfall_mm > 0
-      and any outer in outer_zone {
-        outer.name == short.nearest_box and encloses(outer, box, margin - short.shortfall_mm)
-      }
-  }
-
-  claim if result is some(short) {
-    every outer in outer_zone { not encloses(outer, box, margin - short.shortfall_mm + 1) }
+    short.margin_mm == margin and describes(short, box, outer_zone)
   }
 
   nearest = outer_zone.max_by(outer => clearance(outer, box)) else panic("a zone has a box")
@@ -109,9 +125,7 @@ pub fn shortfall_of(box: Rect, outer_zone: Zone, margin: Margin) -> Shortfall? {
 
 // Returns the shortfall of each box of `inner_zone` that has one.
 pub fn shortfalls(inner_zone: Zone, outer_zone: Zone, margin: Margin) -> List<Shortfall> {
-  claim result.is_empty() == every box in inner_zone {
-    any outer in outer_zone { encloses(outer, box, margin) }
-  }
+  claim result.is_empty() == every box in inner_zone { is_enclosed(box, outer_zone, margin) }
 
   claim every box in inner_zone {
     if shortfall_of(box, outer_zone, margin) is some(short) { result.has(short) }
@@ -119,6 +133,13 @@ pub fn shortfalls(inner_zone: Zone, outer_zone: Zone, margin: Margin) -> List<Sh
 
   claim every short in result {
     any box in inner_zone { shortfall_of(box, outer_zone, margin) == short }
+  }
+
+  // Each comes once, in the zone's order.
+  spec misfits = inner_zone.filter(box => not is_enclosed(box, outer_zone, margin))
+  claim result.size == misfits.size
+  claim every at, short in result {
+    short.margin_mm == margin and describes(short, misfits[at], outer_zone)
   }
 
   inner_zone.filter_map(box => shortfall_of(box, outer_zone, margin))

@@ -69,23 +69,32 @@ def plain_layout(warning_half=300):
     return layout([[square("box", 0, 0, half)] for half in (warning_half, 200, 100)])
 
 
+def crowded_sides(around, growth, box, margin):
+    low = [side for side in ("min_x", "min_y") if around[side] - growth > box[side] - margin]
+    high = [side for side in ("max_x", "max_y") if around[side] + growth < box[side] + margin]
+    return low + high
+
+
 def model_shortfalls(proposed):
     """Grows each outer box a millimeter at a time, until one has room for the inner box."""
     given, zones = proposed["parameters"], proposed["zones"]
-    found = []
+    found = {"slowdown": [], "stop": []}
     for outer, inner in [("warning", "slowdown"), ("slowdown", "stop")]:
         travel = given[f"{outer}_speed_mm_per_s"] * Fraction(given["stopping_time_ms"], 1000)
         margin = max(math.ceil(travel + given["reach_mm"]), FLOOR)
         for box in zones[inner]:
             growth = 0
-            while not any(
-                all(around[side] - growth <= box[side] - margin for side in ("min_x", "min_y"))
-                and all(around[side] + growth >= box[side] + margin for side in ("max_x", "max_y"))
-                for around in zones[outer]
-            ):
+            while all(crowded_sides(around, growth, box, margin) for around in zones[outer]):
                 growth += 1
             if growth:
-                found.append((inner, box["name"], growth))
+                nearest = next(a for a in zones[outer] if not crowded_sides(a, growth, box, margin))
+                found[inner].append({
+                    "box": box["name"],
+                    "nearest_box": nearest["name"],
+                    "side": crowded_sides(nearest, growth - 1, box, margin)[0],
+                    "margin_mm": margin,
+                    "shortfall_mm": growth,
+                })
     return found
 
 
@@ -117,14 +126,11 @@ def check_against_the_model(token):
         ]
         proposed = layout(zones, *(rng.randint(0, most) for most in (120, 60, 120, 6)))
         shortfalls = model_shortfalls(proposed)
+        falls_short = any(shortfalls.values())
         edit = {"based_on": revision, "layout": proposed}
-        reply = expect(422 if shortfalls else 201, f"{path}/revisions", token, edit)
-        if shortfalls:
-            assert shortfalls == [
-                (zone, short["box"], short["shortfall_mm"])
-                for zone in ("slowdown", "stop")
-                for short in reply["shortfalls"][zone]
-            ], (proposed, reply)
+        reply = expect(422 if falls_short else 201, f"{path}/revisions", token, edit)
+        if falls_short:
+            assert reply["shortfalls"] == shortfalls, (proposed, reply)
         else:
             revision, current = revision + 1, proposed
         pulled = expect(200, "/controller/zones", key, port=PORTS[1])
