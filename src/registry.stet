@@ -18,22 +18,42 @@ pub data Edit { based_on: RevisionNumber, author_id: Text, note: Text, layout: L
 pub type Refusal = no_such_cell | stale(Int) | falls_short(Shortfalls)
 
 data Cell is Row { revision: Int }
-data Revision is Row { author_id: Text, note: Text, floor_mm: Length, layout: json.AsText<Layout> }
+
+// `number` is also part of the row's key. db_group reads the row back by its key after saving, and
+// rolls back unless it gets this record, so a revision can't be stored under any other number.
+type Revision is Row {
+  number: Int,
+  author_id: Text,
+  note: Text,
+  floor_mm: Length,
+  layout: json.AsText<Layout>,
+}
+  // No code can make a revision to save unless it holds at the floor that is saved with it.
+  claim layout.holds(@layout.value, @floor_mm)
 
 // The rows that an edit locks and saves together: the cell's own, and that of the revision after
 // `based_on`. The earlier revisions aren't loaded, so an edit can't touch them.
 data Rows { cell: Cell? = none, next: Revision? = none }
 
-fn Rows.accept(edit self, change: Edit, floor: Length) {
+// Returns the new revision's number.
+fn Rows.accept(edit self, change: Edit, floor: Length) -> Int {
   // An edit is accepted exactly if it starts from the current revision and its layout holds.
   claim succeeds
     == ((old self).cell?.revision == change.based_on and layout.holds(change.layout, floor))
   claim if fails { identical(self, old self) }
 
-  // The number goes up by one, and the new revision is the whole edit.
-  claim if succeeds { @cell is some(cell) and cell.revision == change.based_on + 1 }
+  // A refusal gives the true reason.
+  claim if fails Refusal.no_such_cell { @cell is none }
+  claim if fails Refusal.stale(latest) { @cell?.revision == latest and latest != change.based_on }
+  claim if fails Refusal.falls_short(found) {
+    not found.is_empty() and layout.explains(found, change.layout, floor)
+  }
+
+  // The number goes up by one, and the new revision has that number and the whole edit.
+  claim if succeeds { result == change.based_on + 1 and @cell?.revision == result }
   claim if succeeds {
     @next is some(saved)
+      and saved.number == result
       and saved.layout.value == change.layout
       and saved.floor_mm == floor
       and saved.author_id == change.author_id
@@ -46,13 +66,17 @@ fn Rows.accept(edit self, change: Edit, floor: Length) {
   shortfalls = change.layout.shortfalls(floor)
   if not shortfalls.is_empty() { fail Refusal.falls_short(shortfalls) }
 
-  @cell = Cell { revision: latest + 1 }
+  number = latest + 1
+  @cell = Cell { revision: number }
   @next = Revision {
+    number,
     author_id: change.author_id,
     note: change.note,
     floor_mm: floor,
     layout: json.AsText(change.layout),
   }
+
+  number
 }
 
 fn cell_table(edit cell: Cell?, edit tables: db_group.Tables) { tables.row("cell (id)", edit cell) }
@@ -64,13 +88,22 @@ fn revision_table(edit revision: Revision?, edit tables: db_group.Tables) {
 
 // Saves the edit as the cell's next revision, and returns that revision's number.
 pub fn revise(edit tx: Tx, cell_id: Int, change: Edit, floor: Length) -> Int {
-  number = change.based_on + 1
-  _ = db_group.update_several(
+  claim if succeeds {
+    result == change.based_on + 1 and layout.holds(change.layout, floor)
+  }
+
+  // The only rows that it names are this cell's, and this cell's revision with that number.
+  claim before db_group.key(values) {
+    values == ["{cell_id}"] or values == ["{cell_id}", "{change.based_on + 1}"]
+  }
+
+  (number, _) = db_group.update_several(
     edit tx,
     Rows {},
     (rows, groups) => {
+      next_key = db_group.key(["{cell_id}", "{change.based_on + 1}"])
       groups.add(db_group.key(["{cell_id}"]), edit rows.cell, cell_table, _ => true)
-      groups.add(db_group.key(["{cell_id}", "{number}"]), edit rows.next, revision_table, _ => true)
+      groups.add(next_key, edit rows.next, revision_table, _ => true)
     },
     rows => rows.accept(change, floor),
   )
