@@ -61,21 +61,40 @@ data NewCell is Json { name: Name, layout: Layout, note: Note = "" }
 data Saved is Json { id: Int, revision: Int, margins: Margins }
 
 fn add_cell(engineer: SignedIn<Text>, edit tx: Tx, new: NewCell) -> Created<Saved> {
+  claim before registry.revise(_, cell_id, change, _) {
+    registry.add_cell(_, _, new.name) returned cell_id
+      and change.based_on == 0
+      and change.layout == new.layout
+      and change.note == new.note
+  }
+
+  claim if succeeds {
+    registry.revise(_, result.value.id, _, _) returned 1 and result.value.revision == 1
+  }
+
   id = registry.add_cell(edit tx, engineer, new.name)
-  save(edit tx, id, Edit {
-    based_on: 0,
-    author_id: engineer.id,
-    note: new.note,
-    layout: new.layout,
-  })
+  save(edit tx, id, Edit { based_on: 0, author: engineer, note: new.note, layout: new.layout })
 }
 
 data NewRevision is Json { based_on: RevisionNumber, layout: Layout, note: Note = "" }
 
 fn edit_cell(engineer: SignedIn<Text>, edit tx: Tx, id: Int, new: NewRevision) -> Created<Saved> {
+  // It saves what was sent, to the cell that was named, and only says so if that worked.
+  claim before registry.revise(_, cell_id, change, _) {
+    cell_id == id
+      and change.based_on == new.based_on
+      and change.layout == new.layout
+      and change.note == new.note
+  }
+
+  claim succeeds == (registry.revise returned _)
+  claim if succeeds {
+    result.value.id == id and result.value.revision == new.based_on + 1
+  }
+
   save(edit tx, id, Edit {
     based_on: new.based_on,
-    author_id: engineer.id,
+    author: engineer,
     note: new.note,
     layout: new.layout,
   })

@@ -23,6 +23,9 @@ import ./site_floor
 // Only these functions write to the registry's tables.
 claim never uses Db.write except [registry.add_cell, registry.revise]
 
+// Whichever route saves an edit, it's checked against the site's floor.
+claim before registry.revise(_, _, _, floor) { site_floor.mm returned floor }
+
 fn add_routes(edit router: http.Router<Text>) {
   accounts.add_routes(edit router)
   engineers.add_routes(edit router)

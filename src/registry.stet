@@ -12,8 +12,9 @@ import ./margin { Length }
 // There's always room for the next one.
 pub type RevisionNumber = Int where 0 <= it < Int.max_value()
 
-// `based_on` is the revision that the engineer started from, or 0 for a cell's first.
-pub data Edit { based_on: RevisionNumber, author_id: Text, note: Text, layout: Layout }
+// `based_on` is the revision that the engineer started from, or 0 for a cell's first. Only
+// signing in makes a `SignedIn`, so no route can name another `author` than its caller.
+pub data Edit { based_on: RevisionNumber, author: SignedIn<Text>, note: Text, layout: Layout }
 
 pub type Refusal = no_such_cell | stale(Int) | falls_short(Shortfalls)
 
@@ -56,7 +57,7 @@ fn Rows.accept(edit self, change: Edit, floor: Length) -> Int {
       and saved.number == result
       and saved.layout.value == change.layout
       and saved.floor_mm == floor
-      and saved.author_id == change.author_id
+      and saved.author_id == change.author.id
       and saved.note == change.note
   }
 
@@ -70,7 +71,7 @@ fn Rows.accept(edit self, change: Edit, floor: Length) -> Int {
   @cell = Cell { revision: number }
   @next = Revision {
     number,
-    author_id: change.author_id,
+    author_id: change.author.id,
     note: change.note,
     floor_mm: floor,
     layout: json.AsText(change.layout),
@@ -90,6 +91,10 @@ fn revision_table(edit revision: Revision?, edit tables: db_group.Tables) {
 pub fn revise(edit tx: Tx, cell_id: Int, change: Edit, floor: Length) -> Int {
   claim if succeeds {
     result == change.based_on + 1 and layout.holds(change.layout, floor)
+  }
+
+  claim before Rows.accept(_, checked, checked_at) {
+    identical(checked, change) and checked_at == floor
   }
 
   // The only rows that it names are this cell's, and this cell's revision with that number.
