@@ -22,6 +22,38 @@ fn pull(controller: SignedIn<Text>) -> Delivery {
     any site_floor.mm returned floor { layout.holds(result.layout, floor) }
   }
 
+  // It reads once, among this controller's own rows, and the whole reply comes from that read.
+  claim registry.current.calls.size <= 1
+  claim before registry.current(cell, revisions) {
+    any access.rows_of_controller(caller) returned own {
+      identical(caller, controller) and identical(own, (cell, revisions))
+    }
+  }
+
+  claim if succeeds {
+    any registry.current returned saved {
+      result.cell_id == saved.id
+        and result.cell_name == saved.name
+        and result.revision == saved.revision
+        and result.layout == saved.layout.value
+    }
+  }
+
+  // A controller is only left without zones if they can't be read, or they don't hold.
+  claim if fails {
+    access.rows_of_controller failed _
+      or registry.current failed _
+      or any registry.current returned saved {
+        any site_floor.mm returned floor { not layout.holds(saved.layout.value, floor) }
+      }
+  }
+
+  claim before refusals.of_pull(found) {
+    any registry.current returned saved {
+      any site_floor.mm returned floor { layout.explains(found, saved.layout.value, floor) }
+    }
+  }
+
   (own_cell, own_revisions) = access.rows_of_controller(controller)
   cell = registry.current(own_cell, own_revisions)
 

@@ -47,7 +47,7 @@ fn Rows.accept(edit self, change: Edit, floor: Length) -> Int {
   claim if fails Refusal.no_such_cell { @cell is none }
   claim if fails Refusal.stale(latest) { @cell?.revision == latest and latest != change.based_on }
   claim if fails Refusal.falls_short(found) {
-    not found.is_empty() and layout.explains(found, change.layout, floor)
+    not layout.holds(change.layout, floor) and layout.explains(found, change.layout, floor)
   }
 
   // The number goes up by one, and the new revision has that number and the whole edit.
@@ -128,10 +128,16 @@ pub fn add_cell(edit tx: Tx, engineer: SignedIn<Text>, name: Str) -> Int {
 
 pub data Current is Row { id: Int, name: Text, revision: Int, layout: json.AsText<Layout> }
 
-// Reads the one cell in `cell` with its current layout, or fails with 404.
+// Reads the one cell in `cell` with its current layout, or fails with 404. The number and the
+// layout come from the same row, so they can't belong to different revisions.
 pub fn current(cell: sql.Rows<access.Cells>, revisions: sql.Rows<access.Revisions>) -> Current {
+  claim succeeds == any db.one<Current> returned row { row is not none }
+  claim if succeeds {
+    any db.one<Current> returned row { row == result }
+  }
+
   error.found(db.one<Current>("""
-    select cell.id, cell.name, cell.revision, revision.layout
+    select revision.cell_id as id, cell.name, revision.number as revision, revision.layout
     from {cell} join {revisions} on revision.cell_id = cell.id and revision.number = cell.revision
     """))
 }
