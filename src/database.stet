@@ -50,7 +50,8 @@ pub Migrations is db.Schema {
         """,
     ),
 
-    // These bind every writer, including routes that are added later and other programs.
+    // These bind every writer, including routes that are added later and other programs. A rule
+    // on deletes also refuses a truncate.
     db_rules.on_update("revision_never_changes", "revision", "false"),
     db_rules.on_delete("revision_is_kept", "revision", "false"),
     db_rules.on_update("revision_never_falls", "cell", "new.revision >= old.revision"),
@@ -59,5 +60,21 @@ pub Migrations is db.Schema {
     jobs_sql.create_calls_table,
     members_sql.create_reset_table,
     api_keys_sql.create_table,
+
+    // A cell's revisions run from 1 to its current one, so none can be hidden or slipped in later.
+    db_rules.always(
+      "current_revision_is_highest",
+      "cell",
+      "revision = (select max(number) from revision where cell_id = cell.id)",
+    ),
+    db_rules.on_insert(
+      "revision_follows_another",
+      "revision",
+      """
+        new.number = 1 or exists (
+          select 1 from revision previous
+          where previous.cell_id = new.cell_id and previous.number = new.number - 1)
+        """,
+    ),
   ]
 }

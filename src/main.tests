@@ -6,7 +6,7 @@ import server/access_test { Customer }
 import server/request_search
 import server/scenarios { TestClient, anonymous, kill, start, wait }
 import server/test_db
-import ./samples { roomy_layout, snug_layout, square }
+import ./samples { floor_mm, roomy_layout, snug_layout, square }
 import ./site {
   add_cell, add_engineer, controller_with, edit_cell, invite, issue_key, join, log_in, password_of,
   try_login, with_server,
@@ -198,6 +198,21 @@ test "of several edits at once, exactly one is saved" {
   })
 }
 
+test "edits of different cells at once are all saved" {
+  with_cell(engineer => {
+    for id in 2..=4 {
+      expect add_cell(engineer, "Cell {id}", snug_layout()).int_at("id") == id
+    }
+
+    statuses = tasks.map_index(4, i => edit_cell(engineer, i + 1, 1, roomy_layout(i)).status())
+    expect statuses == [201, 201, 201, 201]
+    for i in 0..4 {
+      expect engineer.get("/cells/{i + 1}/revisions/2").json_at("layout")
+        == json.encode(roomy_layout(i))
+    }
+  })
+}
+
 test "a malformed layout gets 400" {
   with_cell(engineer => {
     good = json.encode(snug_layout())
@@ -234,6 +249,22 @@ fn is_refused(statement: sql.Statement) -> Bool {
   false
 }
 
+// Tries to add revisions to cell 1 behind the server's back, and to make `current` its current one.
+fn can_insert(
+  numbers: [Int],
+  current: Int,
+  layout: Layout = snug_layout(),
+  floor: Int = floor_mm,
+) -> Bool {
+  not is_refused("""
+    with added as (
+      insert into revision (cell_id, number, author_id, note, floor_mm, layout)
+      select 1, unnest({numbers}::bigint[]), id, '', {floor}, {json.AsText(layout)}::jsonb
+      from st_member where name = 'admin')
+    update cell set revision = {current} where id = 1
+    """)
+}
+
 test "the database itself refuses to rewrite history or to go back in it" {
   with_cell(engineer => {
     expect edit_cell(engineer, 1, 1, roomy_layout(1)).status() == 201
@@ -243,8 +274,23 @@ test "the database itself refuses to rewrite history or to go back in it" {
     expect is_refused("update cell set revision = 1")
     expect is_refused("update cell set revision = 3")
     expect is_refused("delete from cell")
+    expect is_refused("truncate revision, cell") and is_refused("truncate cell cascade")
+    expect is_refused("truncate st_member cascade") and is_refused("delete from st_member")
     expect not is_refused("update cell set name = 'Painting'")
     expect is_at(engineer, 2, roomy_layout(1))
+  })
+}
+
+test "the database itself keeps a cell at its highest revision, and skips no number" {
+  with_cell(engineer => {
+    expect not can_insert([2], current: 1)
+    expect not can_insert([2, 3], current: 2)
+    expect not can_insert([3], current: 3)
+    expect is_refused("insert into cell (name, revision) values ('Painting', 0)")
+    expect stored_numbers() == ["1"]
+
+    expect can_insert([2, 3], current: 3)
+    expect edit_cell(engineer, 1, 3, roomy_layout(1)).int_at("revision") == 4
   })
 }
 
