@@ -76,5 +76,41 @@ pub Migrations is db.Schema {
           where previous.cell_id = new.cell_id and previous.number = new.number - 1)
         """,
     ),
+
+    // The rule of layout.stet, for rows that other programs write: each inner box, grown by its
+    // margin, lies in a box of the outer zone. `box` has floats, which are exact at these sizes.
+    // Each `offset 0` has its subquery worked out once, and not wherever it's used.
+    db_rules.always(
+      "revision_holds",
+      "revision",
+      """
+        (select bool_and((
+          select bool_and((
+            box(
+              point(b.min_x - pair.margin, b.min_y - pair.margin),
+              point(b.max_x + pair.margin, b.max_y + pair.margin))
+            <@ any(pair.outer_boxes)) is true)
+          from jsonb_to_recordset(pair.inner_zone) b(min_x int8, min_y int8, max_x int8, max_y int8)
+        ) is true)
+        from (
+          select
+            saved.zones -> named.inner_zone as inner_zone,
+            array(
+              select box(point(b.min_x, b.min_y), point(b.max_x, b.max_y))
+              from jsonb_to_recordset(saved.zones -> named.outer_zone)
+                b(min_x int8, min_y int8, max_x int8, max_y int8)) as outer_boxes,
+            greatest(
+              revision.floor_mm,
+              ((saved.given ->> named.speed)::int8 * (saved.given ->> 'stopping_time_ms')::int8 + 999)
+                / 1000 + (saved.given ->> 'reach_mm')::int8) as margin
+          from
+            (select revision.layout -> 'zones', revision.layout -> 'parameters' offset 0)
+              saved(zones, given),
+            (values
+              ('slowdown', 'warning', 'warning_speed_mm_per_s'),
+              ('stop', 'slowdown', 'slowdown_speed_mm_per_s')) named(inner_zone, outer_zone, speed)
+          offset 0) pair)
+        """,
+    ),
   ]
 }

@@ -11,7 +11,8 @@ import ./site {
   add_cell, add_engineer, controller_with, edit_cell, invite, issue_key, join, log_in, password_of,
   try_login, with_server,
 }
-import ./layout { Layout, Parameters }
+import ./layout { Layout, Parameters, Zones }
+import ./zone { Rect }
 
 with scenarios
 
@@ -291,6 +292,66 @@ test "the database itself keeps a cell at its highest revision, and skips no num
 
     expect can_insert([2, 3], current: 3)
     expect edit_cell(engineer, 1, 3, roomy_layout(1)).int_at("revision") == 4
+  })
+}
+
+// The snug layout, and each way of putting one of its inner boxes a millimeter too close on one
+// side. They're all moved by `offset` along both axes.
+fn snug_and_crowded(offset: Int) -> (Layout, List<Layout>) {
+  var snug = snug_layout(), crowded = List<Layout>()
+  (warning, slowdown, stop) = (snug.zones.warning[0], snug.zones.slowdown[0], snug.zones.stop[0])
+  snug.zones = Zones {
+    warning: [moved(warning, offset, offset)],
+    slowdown: [moved(slowdown, offset, offset)],
+    stop: [moved(stop, offset, offset)],
+  }
+
+  for (dx, dy) in [(-1, 0), (0, -1), (1, 0), (0, 1)] {
+    (x, y) = (offset + dx, offset + dy)
+    for zones in [
+      Zones { ..snug.zones, warning: [moved(warning, x, y)] },
+      Zones {
+        ..snug.zones,
+        stop: snug.zones.stop + [Rect { ..moved(stop, x, y), name: "gripper" }],
+      },
+    ] {
+      crowded.push(Layout { ..snug, zones })
+    }
+  }
+
+  (snug, crowded)
+}
+
+fn moved(box: Rect, dx: Int, dy: Int) -> Rect {
+  Rect {
+    name: box.name,
+    min_x: box.min_x + dx,
+    min_y: box.min_y + dy,
+    max_x: box.max_x + dx,
+    max_y: box.max_y + dy,
+  }
+}
+
+test "the database itself refuses a revision that is a millimeter short, anywhere on the plan" {
+  (snug, crowded) = snug_and_crowded(each(0, -999_990_000, 999_990_000))
+  with_cell(_ => {
+    for layout in crowded { expect not can_insert([2], current: 2, layout: layout) }
+    expect can_insert([2], current: 2, layout: snug)
+  })
+}
+
+test "the database's margin is rounded up, heeds the stored floor, and needs one outer box" {
+  with_cell(_ => {
+    var faster = snug_layout(), halved = snug_layout()
+    faster.parameters.slowdown_speed_mm_per_s = 251
+    aisle = square("aisle", 2075)
+    halved.zones.warning = [Rect { ..aisle, name: "west", max_x: 0 }, Rect { ..aisle, min_x: 0 }]
+    expect not can_insert([2], current: 2, layout: faster)
+    expect not can_insert([2], current: 2, layout: halved)
+    expect not can_insert([2], current: 2, floor: 276)
+
+    halved.zones.warning.push(square("hall", 2075))
+    expect can_insert([2], current: 2, layout: halved, floor: 275)
   })
 }
 
