@@ -242,6 +242,11 @@ fn stored_numbers() -> List<Text?> {
   test_db.rows("select number from revision order by number").map(row => row[0])
 }
 
+fn stored_rows() -> List<List<Text?>> {
+  test_db.rows("select * from cell order by id")
+    + test_db.rows("select * from revision order by cell_id, number")
+}
+
 fn is_refused(statement: sql.Statement) -> Bool {
   with db.Pool = db.new_pool(), db.Db = test_db.of_scene() {
     db.transaction(tx => tx.execute(statement)) catch _ { return true }
@@ -474,6 +479,32 @@ test "a key does nothing else, and nothing else pulls zones" {
   })
 }
 
+// An edit only works once, so the access test below can't look at the rows around one.
+test "an edit that an engineer could save changes and shows nothing if anyone else sends it" {
+  with_cell(admin => {
+    ann_id = add_engineer(admin, "ann")
+    (ann, controller) = (log_in("ann"), controller_of(1))
+    expect edit_cell(ann, 1, 1, roomy_layout(1)).status() == 201
+    expect admin.post("/engineers/{ann_id}/disable", "").status() == 204
+
+    before = stored_rows()
+    stranger = edit_cell(anonymous(), 1, 2, roomy_layout(2))
+    expect stranger.status() == 401
+
+    // They aren't told that an edit is stale or falls short, either.
+    for caller in [controller, ann] {
+      for (based_on, extra) in [(2, 2), (1, 2), (2, -1)] {
+        refused = edit_cell(caller, 1, based_on, roomy_layout(extra))
+        expect refused.status() == 401 and refused.body == stranger.body
+        expect stored_rows() == before
+      }
+    }
+
+    expect edit_cell(admin, 1, 2, roomy_layout(2)).status() == 201
+    expect stored_rows() != before
+  })
+}
+
 test "a key outlasts the engineer who made it, and works until it's revoked" {
   with_cell(admin => {
     ann_id = add_engineer(admin, "ann")
@@ -536,20 +567,36 @@ fn set_up_team(name: Str) -> Customer {
   (engineer, leaver) = (log_in(name), log_in("{name}-leaver"))
 
   id = add_cell(engineer, "{name} welding", snug_layout()).int_at("id")
-  _ = add_cell(engineer, "{name} painting", snug_layout(), note: "{name} laid it out")
+  _ = add_cell(leaver, "{name} painting", snug_layout(), note: "{name} laid it out")
   _ = edit_cell(engineer, id, 1, roomy_layout(1), note: "{name} widened the aisle")
   for path in ["/cells", "/cells/{id}/revisions"] {
     _ = engineer.get("{path}?after={engineer.get("{path}?limit=1").text_at("next")}")
   }
 
   controller = controller_with(issue_key(engineer, id, password_of(name), label: name))
+  revoked = issue_key(engineer, id, password_of(name), label: "{name} retired")
+  retired = controller_with(revoked)
+
+  // These two are listed as `refused`, since `leavers` aren't tried on routes that are shared.
+  expect retired.get("/controller/zones").status() == 200
+  expect engineer.delete("/cells/{id}/keys/{revoked.text_at("id")}").status() == 204
+  expect admin.post("/engineers/{leaver_id}/disable", "").status() == 204
+
+  not_public = "/* except /login /join /healthz"
   Customer {
     people: [engineer, controller],
     staff: [admin],
     staff_only: ["/engineers/*"],
-    refused: [(controller, "/cells/*")],
+    refused: [
+      (controller, "{not_public} /controller/zones"),
+      (retired, not_public),
+      (leaver, not_public),
+    ],
     never_changes: [([controller], "select * from revision"), ([controller], "select * from cell")],
-    leavers: [(leaver, admin.new_request("POST", "/engineers/{leaver_id}/disable", ""))],
+    never_sees: [
+      ([controller], "select note from revision"),
+      ([admin, engineer, controller], "select stamp from st_member"),  // a password's hash
+    ],
   }
 }
 
@@ -564,7 +611,6 @@ test "each route lets in only those that it's for" {
       // Someone else's unused invitation works for whoever is handed its code. A scene above tests
       // that a leaver's own doesn't.
       :shared_input("POST /join", "code"),
-      :outlives_removal("POST /join"),
     ],
     read_rows: test_db.rows,
   )
