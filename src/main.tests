@@ -6,6 +6,7 @@ import server/access_test { Customer }
 import server/request_search
 import server/scenarios { TestClient, anonymous, kill, start, wait }
 import server/test_db
+import server/two_worlds
 import ./samples { floor_mm, roomy_layout, snug_layout, square }
 import ./site {
   add_cell, add_engineer, controller_with, edit_cell, invite, issue_key, join, log_in, password_of,
@@ -614,6 +615,22 @@ test "each route lets in only those that it's for" {
     ],
     read_rows: test_db.rows,
   )
+}
+
+test "nothing that a controller or a stranger is sent depends on another cell" {
+  set_time_limit(5m)
+  two_worlds.run(with_server, worlds => {
+    admin = log_in("admin")
+    for name in ["Welding", "Painting"] { _ = add_cell(admin, name, snug_layout()) }
+    outsiders = [controller_of(1), anonymous()]
+    _ = worlds.secretly(owner: admin, outsiders: outsiders, () => {
+      expect add_cell(admin, "Gluing", roomy_layout(9)).status() == 201
+      edit_cell(admin, 2, 1, roomy_layout(9), note: "A wider aisle")
+    })
+
+    // To an engineer, this would be stale in one world and not in the other.
+    for outsider in outsiders { _ = edit_cell(outsider, 2, 1, snug_layout()) }
+  })
 }
 
 test "no sequence of requests gets a 500" (seed: request_search.Seed) {
