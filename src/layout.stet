@@ -96,10 +96,12 @@ spec fn lists(
 ) -> Bool {
   misfits = inner.filter(box => not fits(box, outer, speed, given, floor))
   found.size == misfits.size and every at, short in found {
-    zone.describes(short, misfits[at], outer)
-      and leaves_room(short.margin_mm, speed, given, floor)
-      and not leaves_room(short.margin_mm - 1, speed, given, floor)
+    zone.describes(short, misfits[at], outer) and is_margin(short.margin_mm, speed, given, floor)
   }
+}
+
+spec fn is_margin(gap: Int, speed: Int, given: Parameters, floor: Int) -> Bool {
+  leaves_room(gap, speed, given, floor) and not leaves_room(gap - 1, speed, given, floor)
 }
 
 // ## The check
@@ -108,6 +110,9 @@ spec fn lists(
 pub data Margins is Json { slowdown_mm: Margin, stop_mm: Margin }
 
 pub fn Parameters.margins(self, floor: Length) -> Margins {
+  claim is_margin(result.slowdown_mm, @warning_speed_mm_per_s, self, floor)
+  claim is_margin(result.stop_mm, @slowdown_speed_mm_per_s, self, floor)
+
   Margins {
     slowdown_mm: margin.required(@warning_speed_mm_per_s, @stopping_time_ms, @reach_mm, floor),
     stop_mm: margin.required(@slowdown_speed_mm_per_s, @stopping_time_ms, @reach_mm, floor),
