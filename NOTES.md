@@ -18,8 +18,10 @@
 2. A margin is never less than the robot needs to stop and reach, and never less than the floor.
 3. An edit is saved whole or not at all. A refusal names each box that falls short, and by how much.
 4. A controller only receives zones that passed those checks, and only its own cell's.
-5. A cell's revision numbers only go up, and nobody's edit overwrites one that they haven't seen.
-6. Every accepted revision is kept as it was, with the engineer who made it.
+5. A cell's revision numbers only go up, one at a time, and its current revision is its highest.
+   Nobody's edit overwrites one that they haven't seen.
+6. Every accepted revision is kept as it was, with the engineer who made it, and holds at the floor
+   that's stored with it.
 7. Only a signed-in engineer changes a cell. A controller's key changes nothing.
 
 ## Other rules

@@ -74,23 +74,58 @@ Proved, for every input:
 - The check passes a layout exactly if every inner box is nested with its margin. In such a layout,
   the zone around an inner zone covers each point that's within the floor of it, or within the
   stopping distance plus the reach.
-- Comparing a zone with the one around it lists every box that falls short and no other, each with
-  its exact shortfall.
+- A layout's shortfalls list every box that falls short and no other, once each and in order, under
+  its own zone. Each has the margin for that zone, the exact shortfall, an outer box that comes as
+  close as any, and a side on which that box lacks the whole shortfall.
 - None of those calculations can overflow or panic.
 - Given the cell's row, an edit is accepted exactly if it's based on the current revision and its
-  layout holds. The number then goes up by one, and the new revision has the whole edit. A refused
-  edit changes neither row.
+  layout holds. The number then goes up by one, and the new revision has that number, the whole edit
+  and its signed-in author. A refused edit changes neither row, and its reason is true.
+- A revision that the server makes holds at the floor that's in it, and that is the site's floor,
+  whichever route saves it.
+- The routes that add and edit a cell pass on the layout and the note that they were sent. They only
+  report success once the edit was accepted, and give its number.
+- A pull reads one revision. It returns that revision's cell, number and layout if the layout holds
+  at the current floor, and is refused only if it doesn't, or if the key's cell or the revision can't
+  be read. So the layout is checked again on every pull.
+
+The proofs stop at the database and at HTTP. They don't say which rows a statement finds or changes,
+whose a key is, or how a request or a reply is spelled. They trust Stet's libraries.
 
 Checked at run time:
-- Every pull checks the layout again at the current floor. It's proved that the controller's route
-  returns no layout that hasn't passed.
-- The database refuses to change or delete a revision, or to lower a cell's revision number.
+- After saving an edit, the server reads both rows back by their keys, and rolls back unless they
+  are the ones that the proof is about. That includes the revision's number.
+- The database refuses any commit, from this server or another program, that would:
+  - store a revision whose boxes don't hold at the floor that's stored with it
+  - leave a cell at any revision but its highest, lower its number, or skip one
+  - change, delete or truncate revisions, or delete their cell or their author
+  - give a revision an author who isn't an engineer, such as a controller's key
+
+The database's protection stops here:
+- It binds statements that write rows. Whoever owns the tables can drop or alter them, or turn the
+  rules off, and so can a superuser. The server creates the tables, so anyone who has its
+  DATABASE_URL is their owner. The registry wouldn't notice that, or the restoring of an older backup,
+  which takes revision numbers back.
+- Anyone who may write to the tables can add a cell's next revision under any engineer's name, with
+  any time and any floor. It has to hold at that floor, and is only delivered if it holds at the
+  site's too. The database doesn't check the rest of a layout, such as its boxes' names, and a
+  malformed one fails when it's read.
+- They can also rename a cell or an engineer, which changes the name that the history shows, and can
+  change accounts and keys.
 
 Only tested:
-- Locking, saving and reading the rows, including racing edits, crashes and lost replies.
-- Who may call each route, that a key reaches only its own cell, and that a revision has the right
-  author.
+- Locking, saving and reading the rows, including racing edits, crashes and lost replies, and that a
+  pull's query finds the cell's current revision.
+- That the database's rules refuse bad rows and accept good ones.
+- Who may call each route. A disabled engineer and a revoked key are refused by every route that
+  isn't public, and so is a working key, apart from its pull.
+- That a key reaches only its own cell, and that no reply to it changes when another cell is added or
+  edited.
 - Reading the floor, reading and writing JSON, how a refusal is put together from the shortfalls,
-  the `side` that it names, and a revision's `changes`.
+  which box and side it names in a tie, and the history, with a revision's `changes`.
+
+`stet test` notes that the access test can't compare the rows around a key's edit, since an edit only
+works once. The scene "an edit that an engineer could save changes and shows nothing if anyone else
+sends it" does that.
 
 Nothing here can tell whether the speeds, times and boxes that were entered match the real cell.
