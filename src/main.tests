@@ -92,6 +92,23 @@ test "disabling someone who hasn't joined yet ends their invitation" {
   })
 }
 
+fn restart_with_admin(name: Str) {
+  kill()
+  start(["ADMIN_NAME={name}", "ADMIN_PASSWORD={password_of(name)}"])
+}
+
+test "an admin who has left is shut out by the one who replaces them" {
+  with_server(() => {
+    leaver = log_in("admin")
+    id = leaver.get("/engineers").text_at("items.0.id")
+    restart_with_admin("bea")
+
+    expect log_in("bea").post("/engineers/{id}/disable", "").status() == 204
+    expect add_cell(leaver, "Welding", snug_layout()).status() == 401
+    expect try_login("admin", password_of("admin")).status() == 403
+  })
+}
+
 // ## Adding a cell
 
 test "a cell starts at revision 1, under a name of its own" {
