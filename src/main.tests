@@ -109,6 +109,52 @@ test "an admin who has left is shut out by the one who replaces them" {
   })
 }
 
+type Admin = admin | bea | cy
+type AdminStep = restart(Admin) | disable(Admin, Admin)
+type AdminSteps = List<AdminStep> where it.size <= 8
+
+fn id_of(admin: TestClient, name: Str) -> Text {
+  listed = json.parse(admin.get("/engineers").body)
+  for engineer in listed.at("items").items() {
+    if engineer.at("name").text() == name { return engineer.at("id").text() }
+  }
+
+  panic("they have an account")
+}
+
+test "whatever admins came before, the newest can shut out everyone else, and can't be shut out" (
+  steps: AdminSteps,
+) {
+  set_time_limit(5m)
+  with_server(() => {
+    _ = add_engineer(log_in("admin"), "ann")
+    var admins: List<Admin> = [:admin], disabled = Set<Admin>()
+    for step in steps {
+      match step {
+        :restart(named) => {
+          restart_with_admin(named.name)
+          admins.push_unique(named)
+        }
+        :disable(caller, target) => {
+          if disabled.has(caller) { continue }
+          (caller_at, target_at) =
+            (admins.find(caller) else continue, admins.find(target) else continue)
+          client = log_in(caller.name)
+          status = client.post("/engineers/{id_of(client, target.name)}/disable", "").status()
+          expect status == if target_at < caller_at { 204 } else { 403 }
+          if status == 204 { disabled.add(target) }
+        }
+      }
+    }
+
+    newest = log_in((admins.pop() else panic("there was a first admin")).name)
+    for name in admins.map(earlier => copy earlier.name) + ["ann"] {
+      expect newest.post("/engineers/{id_of(newest, name)}/disable", "").status() == 204
+      expect try_login(name, password_of(name)).status() == 403
+    }
+  })
+}
+
 // ## Adding a cell
 
 test "a cell starts at revision 1, under a name of its own" {
