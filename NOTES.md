@@ -23,6 +23,7 @@
 6. Every accepted revision is kept as it was, with the engineer who made it, and holds at the floor
    that's stored with it.
 7. Only a signed-in engineer changes a cell. A controller's key changes nothing.
+8. The newest admin can shut out anyone else. No admin can shut out themselves or a later one.
 
 ## Other rules
 - Boxes are flat rectangles with an area, and may overlap. A gap of exactly the margin is enough.
@@ -47,4 +48,4 @@
   could use its code, so an engineer whose code doesn't work should say so.
 - Engineers are never removed or renamed, and nobody can reset another's password. One who forgets
   theirs is disabled, and invited under a new name.
-- A login lasts 30 days. If the admin's password is lost, a new ADMIN_NAME adds another admin.
+- A login lasts 30 days.

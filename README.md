@@ -45,6 +45,11 @@ An edit that brings the arm's box too close to the fence is refused with 422:
   {"box": "arm", "nearest_box": "fence", "side": "max_x", "margin_mm": 275, "shortfall_mm": 25}]}}
 ```
 
+To replace an admin who has left, or whose password is lost or stolen, start it with a new ADMIN_NAME
+and ADMIN_PASSWORD. The new admin can then disable the old one. Go through `GET /engineers` too: the
+old admin saw each invitation's code, so invite anyone who hasn't joined again, and disable any
+account that nobody vouches for.
+
 ## Routes
 | Route | Caller | What it does |
 |-|-|-|
@@ -119,6 +124,7 @@ Only tested:
 - That the database's rules refuse bad rows and accept good ones.
 - Who may call each route. A disabled engineer and a revoked key are refused by every route that
   isn't public, and so is a working key, apart from its pull.
+- That the newest admin can shut out everyone else, and can't be shut out.
 - That a key reaches only its own cell, and that no reply to it changes when another cell is added or
   edited.
 - Reading the floor, reading and writing JSON, how a refusal is put together from the shortfalls,

@@ -10,7 +10,7 @@ import server/members_sql
 import server/tables
 import ./database { accounts }
 
-// Engineers have the role 0.
+// Engineers have the role 0, and admins have this one or higher.
 pub const admin_role = 1
 
 // A controller's key only works on a route whose `caller_kinds` has "device". So on every other

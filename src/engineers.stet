@@ -2,6 +2,7 @@
 // since they could then make revisions in that person's name. And nobody is removed or renamed,
 // since revisions refer to them.
 import json { Json }
+import settings
 import server/account { Password }
 import server/auth
 import server/db { Tx }
@@ -10,6 +11,7 @@ import server/members
 import server/members_sql
 import server/password_reset
 import server/verbs { Verbs }
+import ./access
 import ./database { accounts }
 
 pub fn add_routes(edit router: http.Router<Text>) {
@@ -21,6 +23,19 @@ pub fn add_routes(edit router: http.Router<Text>) {
 
   router.change("POST /engineers/:id/disable", disable)
   router.change("POST /engineers/:id/enable", enable)
+}
+
+// Adds ADMIN_NAME, unless someone has that name. An admin can only shut out those with a lower
+// role, so each new one outranks all before them, and can replace one who has left.
+pub fn add_admin_from_settings() {
+  // For a name that's taken, the library only warns if its owner is below `role`.
+  is_taken = settings.text("ADMIN_NAME") is some(name) and members_sql.by_name(name) is not none
+  role = if is_taken { access.admin_role } else { role_above_everyone() }
+  members.add_admin_from_env("ADMIN_NAME", "ADMIN_PASSWORD", accounts, role)
+}
+
+fn role_above_everyone() -> Int {
+  members_sql.list().items.map(member => member.role + 1).max() else access.admin_role
 }
 
 data Engineer is Json { id: Text, name: Text, is_invited: Bool, is_disabled: Bool }

@@ -5,7 +5,6 @@ import system
 import server/config
 import server/db { Db }
 import server/http
-import server/members
 import server/session
 import server/session_sql
 import ./access
@@ -48,9 +47,7 @@ fn main() {
 
   var opened = db.open_from_settings(db.all_serializable())
   opened.migrate<database.Migrations>()
-  with Db = opened {
-    members.add_admin_from_env("ADMIN_NAME", "ADMIN_PASSWORD", database.accounts, access.admin_role)
-  }
+  with Db = opened { engineers.add_admin_from_settings() }
 
   session.bearer_only()
 

@@ -4,7 +4,7 @@ import sql
 import tasks
 import server/access_test { Customer }
 import server/request_search
-import server/scenarios { TestClient, anonymous, kill, start, wait }
+import server/scenarios { TestClient, anonymous, checkpoint, kill, start, wait }
 import server/test_db
 import server/two_worlds
 import ./samples { floor_mm, roomy_layout, snug_layout, square }
@@ -106,6 +106,19 @@ test "an admin who has left is shut out by the one who replaces them" {
     expect log_in("bea").post("/engineers/{id}/disable", "").status() == 204
     expect add_cell(leaver, "Welding", snug_layout()).status() == 401
     expect try_login("admin", password_of("admin")).status() == 403
+  })
+}
+
+test "a restart only warns about ADMIN_NAME if that isn't an admin" {
+  with_server(() => {
+    _ = add_engineer(log_in("admin"), "ann")
+    since = checkpoint()
+    for name in ["admin", "bea", "bea", "admin"] { restart_with_admin(name) }
+    expect not since.was_logged("no working admin")
+
+    restart_with_admin("ann")
+    expect since.was_logged("no working admin")
+    expect log_in("ann").get("/engineers").status() == 403
   })
 }
 
