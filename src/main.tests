@@ -339,10 +339,14 @@ fn can_insert(
   layout: Layout = snug_layout(),
   floor: Int = floor_mm,
 ) -> Bool {
+  can_insert_json(numbers, current, json.encode(layout), floor)
+}
+
+fn can_insert_json(numbers: [Int], current: Int, layout: Str, floor: Int = floor_mm) -> Bool {
   not is_refused("""
     with added as (
       insert into revision (cell_id, number, author_id, note, floor_mm, layout)
-      select 1, unnest({numbers}::bigint[]), id, '', {floor}, {json.AsText(layout)}::jsonb
+      select 1, unnest({numbers}::bigint[]), id, '', {floor}, {layout}::text::jsonb
       from st_member where name = 'admin')
     update cell set revision = {current} where id = 1
     """)
@@ -434,6 +438,21 @@ test "the database's margin is rounded up, heeds the stored floor, and needs one
 
     halved.zones.warning.push(square("hall", 2075))
     expect can_insert([2], current: 2, layout: halved, floor: 275)
+  })
+}
+
+test "the database refuses a revision that only seems to hold because a number is missing or odd" {
+  var crowded = snug_layout()
+  crowded.zones.stop = [square("arm", 1175)]
+  without_reach = json.encode(crowded).replace(`,"reach_mm":200`, "")
+  inside_out = json.encode(snug_layout())
+    .replace(`"min_x":-2075`, `"min_x":2075`)
+    .replace(`"max_x":2075`, `"max_x":-2075`)
+  layout = each(without_reach, inside_out)
+  with_cell(_ => {
+    controller = controller_of(1)
+    expect not can_insert_json([2], 2, layout)
+    expect receives(controller, 1, snug_layout())
   })
 }
 
