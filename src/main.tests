@@ -456,6 +456,74 @@ test "the database refuses a revision that only seems to hold because a number i
   })
 }
 
+// The layout's JSON with one number left out or replaced, for each number and each of several ways.
+fn with_one_number_damaged(layout: Layout) -> List<Text> {
+  good = json.encode(layout)
+  zones = layout.zones
+  var records = [zones.warning, zones.slowdown, zones.stop].map(boxes => json.encode(boxes[0]))
+  records.push(json.encode(layout.parameters))
+
+  var damaged = List<Text>()
+  for record in records {
+    for field in record.trim_prefix("\{").trim_suffix("}").split(',') {
+      (key, value) = field.cut(':')
+      n = value?.to_int() else continue
+      damaged.push(good.replace(field, `"other":0`))
+
+      limits: List<Int> = [0, 1, 1_000_000, 1_000_001, 1_000_000_000, 1_000_000_001]
+      numbers = limits + limits.map(limit => -limit) + [-n, -n - 1, -n + 1]
+      for wrong in ["null", "\"{n}\"", "[{n}]", "{n}.5"] + numbers.map(number => "{number}") {
+        damaged.push(good.replace(field, "{key}:{wrong}"))
+      }
+    }
+  }
+
+  damaged
+}
+
+test "whichever number is damaged, the database takes a layout exactly if the server would" {
+  set_time_limit(2m)
+
+  // Where a speed or the time is 0, no value of the other makes a box fall short.
+  var layout = snug_layout()
+  (
+    layout.parameters.warning_speed_mm_per_s,
+    layout.parameters.slowdown_speed_mm_per_s,
+    layout.parameters.stopping_time_ms,
+  ) = each((2000, 250, 300), (0, 0, 300), (2000, 250, 0))
+
+  with_cell(_ => {
+    var next = 2
+    for text in with_one_number_damaged(layout) {
+      holds = json.try_decode<Layout>(text) is some(read) and read.shortfalls(floor_mm).is_empty()
+      expect (text, can_insert_json([next], next, text)) == (text, holds)
+      if holds { next += 1 }
+    }
+  })
+}
+
+test "the database refuses a floor or a time that the history couldn't show" {
+  with_cell(engineer => {
+    for (floor, time, is_sound) in [
+      (-1, "2027-01-01Z", false),
+      (0, "infinity", false),
+      (0, "-infinity", false),
+      (0, "20270-01-01Z", false),
+      (0, "2027-01-01Z", true),
+    ] {
+      expect is_sound != is_refused("""
+        with added as (
+          insert into revision (cell_id, number, author_id, made_at, note, floor_mm, layout)
+          select 1, 2, author_id, {time}::text::timestamptz, '', {floor}, layout from revision)
+        update cell set revision = 2
+        """)
+    }
+
+    expect engineer.get("/cells/1/revisions").int_at("items.size") == 2
+    expect engineer.get("/cells/1/revisions/2").int_at("floor_mm") == 0
+  })
+}
+
 test "whatever fails, an edit is saved whole or not at all, and its retry is saved once" {
   set_time_limit(5m)
   with_cell(engineer => {
