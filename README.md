@@ -101,7 +101,8 @@ Checked at run time:
 - After saving an edit, the server reads both rows back by their keys, and rolls back unless they
   are the ones that the proof is about. That includes the revision's number.
 - The database refuses any commit, from this server or another program, that would:
-  - store a revision whose boxes don't hold at the floor that's stored with it
+  - store a revision whose boxes don't hold at the floor that's stored with it, or that has a number
+    missing or out of range, or a box that's inside out
   - leave a cell at any revision but its highest, lower its number, or skip one
   - change, delete or truncate revisions, or delete their cell or their author
   - give a revision an author who isn't an engineer, such as a controller's key
@@ -112,9 +113,9 @@ The database's protection stops here:
   DATABASE_URL is their owner. The registry wouldn't notice that, or the restoring of an older backup,
   which takes revision numbers back.
 - Anyone who may write to the tables can add a cell's next revision under any engineer's name, with
-  any time and any floor. It has to hold at that floor, and is only delivered if it holds at the
-  site's too. The database doesn't check the rest of a layout, such as its boxes' names, and a
-  malformed one fails when it's read.
+  a time and a floor of their choice. It has to hold at that floor, and is only delivered if it holds
+  at the site's too. The database doesn't check the boxes' names, or that a zone has at most 1,000,
+  and a layout that breaks those rules fails when it's read.
 - They can also rename a cell or an engineer, which changes the name that the history shows, and can
   change accounts and keys.
 

@@ -112,5 +112,27 @@ pub Migrations is db.Schema {
           offset 0) pair)
         """,
     ),
+
+    // `revision_holds` takes these for granted: `greatest` skips a null, and `box` turns a box the
+    // right way out. They're `not valid` so that an older bad row, which can't be deleted, doesn't
+    // stop the server from starting.
+    db.step(
+      "check_revision_numbers",
+      """
+        alter table revision
+          add constraint revision_has_parameters check (jsonb_path_exists(layout, 'strict $.parameters ? (
+            0 <= @.warning_speed_mm_per_s && @.warning_speed_mm_per_s <= 1000000
+            && 0 <= @.slowdown_speed_mm_per_s && @.slowdown_speed_mm_per_s <= 1000000
+            && 0 <= @.stopping_time_ms && @.stopping_time_ms <= 1000000
+            && 0 <= @.reach_mm && @.reach_mm <= 1000000000)')) not valid,
+          add constraint revision_has_boxes check (
+            jsonb_path_query_array(layout, 'strict $.zones.*[*]')
+              = jsonb_path_query_array(layout, 'strict $.zones.*[*] ? (
+                -1000000000 <= @.min_x && @.min_x < @.max_x && @.max_x <= 1000000000
+                && -1000000000 <= @.min_y && @.min_y < @.max_y && @.max_y <= 1000000000)')) not valid,
+          add constraint revision_has_floor check (floor_mm between 0 and 1000000000) not valid,
+          add constraint revision_has_time check (made_at between '1970-01-01Z' and '9999-12-31Z') not valid
+        """,
+    ).ignorable(),
   ]
 }
