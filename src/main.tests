@@ -582,6 +582,16 @@ test "a cell's revisions are listed newest first, a page at a time, and apart fr
   })
 }
 
+test "the revision that replaces an unreadable one can be shown" {
+  with_cell(engineer => {
+    expect can_insert_json([2], 2, json.encode(snug_layout()).replace(`"arm"`, `""`))
+    expect edit_cell(engineer, 1, 2, roomy_layout(1)).status() == 201
+
+    shown = engineer.get("/cells/1/revisions/3")
+    expect shown.status() == 200 and shown.json_at("layout") == json.encode(roomy_layout(1))
+  })
+}
+
 // ## Controllers
 
 test "a key needs the engineer's password, is shown once, and is revoked under its own cell" {
