@@ -592,6 +592,38 @@ test "the revision that replaces an unreadable one can be shown" {
   })
 }
 
+test "however a stored layout is malformed, it's never delivered, and every good revision is shown" {
+  good = json.encode(snug_layout())
+  arm = json.encode(square("arm", 1000))
+  malformed = each(
+    good.replace(`"name":"arm",`, ""),
+    good.replace(`"arm"`, each("null", "7", `" "`, json.quote("a".repeat(101)))),
+    good.replace(arm, "{arm},{arm}"),
+    good.replace(arm, List.filled_by(1001, n => json.encode(square("arm {n}", 1000))).join(",")),
+  )
+
+  with_cell(engineer => {
+    controller = controller_of(1)
+    expect can_insert_json([2], 2, malformed)
+    expect controller.get("/controller/zones").status() == 500
+    expect engineer.get("/cells").int_at("items.0.revision") == 2
+
+    for based_on in 2..=3 {
+      expect edit_cell(engineer, 1, based_on, roomy_layout(based_on)).status() == 201
+      expect receives(controller, based_on + 1, roomy_layout(based_on))
+    }
+
+    expect engineer.get("/cells/1/revisions").int_at("items.size") == 4
+    for (number, extra) in [(1, 0), (3, 2), (4, 3)] {
+      shown = engineer.get("/cells/1/revisions/{number}")
+      expect shown.status() == 200 and shown.json_at("layout") == json.encode(roomy_layout(extra))
+
+      // Nobody can tell what revision 3 changed, and it mustn't seem to have added everything.
+      expect shown.contains(`"changes"`) == (number != 3)
+    }
+  })
+}
+
 // ## Controllers
 
 test "a key needs the engineer's password, is shown once, and is revoked under its own cell" {
