@@ -115,7 +115,10 @@ The database's protection stops here:
 - Anyone who may write to the tables can add a cell's next revision under any engineer's name, with
   a time and a floor of their choice. It has to hold at that floor, and is only delivered if it holds
   at the site's too. The database doesn't check the boxes' names, or that a zone has at most 1,000,
-  and a layout that breaks those rules fails when it's read.
+  and the server can't read a layout that breaks those rules. It answers 500 for that revision and
+  for an edit based on the one before it. While it's current, the cell and its pull get 500 too. To
+  mend that, take its number from `GET /cells`, and base an edit on it. The new revision is shown
+  without `changes`.
 - They can also rename a cell or an engineer, which changes the name that the history shows, and can
   change accounts and keys.
 

@@ -52,13 +52,30 @@ fn content(edit tx: Tx, engineer: SignedIn<Text>, cell_id: Int, number: Int) -> 
     """)
 }
 
+// Returns none if the revision before can't be read. Another program may have stored that one, and
+// it can never be mended, so it mustn't hide this one.
+fn changes_in(
+  edit tx: Tx,
+  engineer: SignedIn<Text>,
+  cell_id: Int,
+  number: Int,
+  layout: Layout,
+) -> Changes? {
+  stored = tx.one<Text>("""
+    select layout from {access.revisions(engineer)} where cell_id = {cell_id} and number = {number - 1}
+    """)
+    else return changes.between(none, layout)
+  previous = try json.try_decode<Layout>(stored)
+  changes.between(previous, layout)
+}
+
 // `floor_mm` and `margins` are those that it was checked against when it was accepted.
 data RevisionView is Json {
   entry: format.Flat<Entry>,
   layout: Layout,
   floor_mm: Int,
   margins: Margins,
-  changes: Changes,
+  changes: Changes?,
 }
 
 fn show_revision(engineer: SignedIn<Text>, edit tx: Tx, id: Int, number: Int) -> RevisionView {
@@ -66,13 +83,12 @@ fn show_revision(engineer: SignedIn<Text>, edit tx: Tx, id: Int, number: Int) ->
     tx.one<Entry>("select * from {entries(engineer, id)} entry where revision = {number}")
   )
   saved = error.found(content(edit tx, engineer, id, number))
-  previous = content(edit tx, engineer, id, number - 1)
   layout = saved.layout.value
   RevisionView {
     entry: format.Flat(entry),
     layout,
     floor_mm: saved.floor_mm,
     margins: layout.parameters.margins(saved.floor_mm),
-    changes: changes.between(previous?.layout.value, layout),
+    changes: changes_in(edit tx, engineer, id, number, layout),
   }
 }
