@@ -93,6 +93,13 @@ pub fn revise(edit tx: Tx, cell_id: Int, change: Edit, floor: Length) -> Int {
     result == change.based_on + 1 and layout.holds(change.layout, floor)
   }
 
+  // It has no shortcut: it only reports what came of the locked update.
+  claim if succeeds {
+    db_group.update_several returned _ and Rows.accept returned result
+  }
+
+  claim if fails { db_group.update_several failed _ }
+
   claim before Rows.accept(_, checked, checked_at) {
     identical(checked, change) and checked_at == floor
   }
