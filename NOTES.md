@@ -11,6 +11,21 @@
    floor that an edit could lower would protect nothing. So it's one setting for the whole site.
 4. **What if the floor is raised above a gap that was accepted earlier?** The safer choice was made:
    that cell's controller is refused its zones until an engineer has saved a layout that holds.
+5. **Should the floor be kept in the database?** Today each copy of the server has its own setting.
+   A copy that's started with a lower one accepts and delivers layouts that the others refuse, and
+   nothing warns of it. Stored, the floor would bind every copy, but need a route to change it.
+6. **Must a revision number never be used twice, even after a restore?** Restoring an older backup
+   takes a cell's number back, and the next edit gives a used number to other zones. A controller
+   that only compares numbers would keep the old ones. A hash of the layout in the pull would show it.
+7. **Should a slowdown speed above the warning speed be refused?** It's accepted, though it probably
+   means that the two were swapped, and the outer gap is then worked out from the lower one.
+8. **Should disabling someone end the secrets that they've seen?** The keys that they made still pull
+   zones, since ending those would stop working cells. An admin's unused invitation codes still work
+   too. Both have to be replaced by hand.
+9. **Should names that look alike be the same name?** "Welding", "welding" and "Welding " are three
+   cells today, so an engineer could edit the wrong one, or give its key to a controller.
+10. **Does the history have to stand up to whoever has DATABASE_URL?** They can rewrite it, as
+    README.md says. Stopping that takes separate database roles for migrating and for serving.
 
 ## Rules that must always hold
 1. Every box of an inner zone lies inside one box of the zone around it, with at least the margin on
@@ -29,10 +44,10 @@
 - Boxes are flat rectangles with an area, and may overlap. A gap of exactly the margin is enough.
 - Two outer boxes that only cover an inner box together don't enclose it.
 - A zone has 1 to 1,000 boxes, whose names differ. A cell's name differs from every other cell's.
-  Names have 1 to 100 characters, and are compared exactly. A note has up to 2,000.
+  Names have 1 to 100 characters, and are compared exactly. A note has up to 2,000. Neither can have
+  a NUL, and a whole request has up to 4,000,000 bytes.
 - Numbers are whole, and a fraction gets 400. Coordinates are within 1,000,000,000 mm of the origin,
   and the reach and the floor go from 0 to that. Speeds and stopping times go from 0 to 1,000,000.
-- Nothing requires the slowdown speed to be under the warning speed.
 - A shortfall is measured against the outer box that comes closest to enclosing the box, on its
   tightest side. A tie goes to the first box, and to the first of min_x, min_y, max_x and max_y.
 - The server doesn't start without MARGIN_FLOOR_MM. A controller whose zones miss a raised floor gets
@@ -48,4 +63,6 @@
   could use its code, so an engineer whose code doesn't work should say so.
 - Engineers are never removed or renamed, and nobody can reset another's password. One who forgets
   theirs is disabled, and invited under a new name.
-- A login lasts 30 days.
+- A login lasts 30 days, and an engineer's 21st ends the one that they've used least recently.
+- While someone keeps guessing an engineer's password from a private network, the engineer's own
+  logins from there may get 429. Sessions and controllers' keys keep working.

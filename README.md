@@ -67,10 +67,10 @@ account that nobody vouches for.
 | `GET /engineers`, `POST /engineers/:id/disable`, `POST /engineers/:id/enable` | admin | Lists engineers, shuts one out, or lets them back in |
 | `POST /join` | anyone | Sets an invited engineer's `password`, given their `code` |
 | `POST /login` | anyone | Returns a `token` for a `name` and `password` |
-| `GET /healthz` | anyone | 200 while the server is ready |
+| `GET /healthz` | anyone | 200 while the server is ready, even if its database is down |
 
 The lists of cells and revisions come 100 at a time. Pass a page's `next` as `?after=`. A new cell or
-an edit that's sent again with the same `Idempotency-Key` header gets its first reply.
+an edit that's sent again within a day with the same `Idempotency-Key` header gets its first reply.
 
 ## What's proved, and what isn't
 Proved, for every input:
@@ -132,7 +132,8 @@ Only tested:
 - That a key reaches only its own cell, and that no reply to it changes when another cell is added or
   edited.
 - Reading the floor, reading and writing JSON, how a refusal is put together from the shortfalls,
-  which box and side it names in a tie, and the history, with a revision's `changes`.
+  which box and side it names in a tie, and what engineers are shown: a cell, the `margins` in a
+  reply, and the history, with a revision's `changes`.
 
 `stet test` notes that the access test can't compare the rows around a key's edit, since an edit only
 works once. The scene "an edit that an engineer could save changes and shows nothing if anyone else
