@@ -110,8 +110,9 @@ Checked at run time:
 The database's protection stops here:
 - It binds statements that write rows. Whoever owns the tables can drop or alter them, or turn the
   rules off, and so can a superuser. The server creates the tables, so anyone who has its
-  DATABASE_URL is their owner. The registry wouldn't notice that, or the restoring of an older backup,
-  which takes revision numbers back.
+  DATABASE_URL is their owner. The registry wouldn't notice that.
+- Restoring an older backup takes revision numbers back, and undoes later changes to accounts and
+  keys. The server may log a warning when it next starts, but it carries on.
 - Anyone who may write to the tables can add a cell's next revision under any engineer's name, with
   a time and a floor of their choice. It has to hold at that floor, and is only delivered if it holds
   at the site's too. The database doesn't check the boxes' names, or that a zone has at most 1,000,
