@@ -168,6 +168,49 @@ test "whatever admins came before, the newest can shut out everyone else, and ca
   })
 }
 
+// ## Invitations that an admin has seen
+
+fn disable(admin: TestClient, name: Str) -> Int {
+  admin.post("/engineers/{id_of(admin, name)}/disable", "").status()
+}
+
+fn enable(admin: TestClient, name: Str) -> Int {
+  admin.post("/engineers/{id_of(admin, name)}/enable", "").status()
+}
+
+fn is_unknown(code: Str) -> Bool {
+  (tried, made_up) = (join(code, "a thief's password"), join("made up", "a thief's password"))
+  tried.status() == 403 and tried.body == made_up.body
+}
+
+test "disabling an admin ends an unused invitation for good, and no controller's key" {
+  with_cell(admin => {
+    code = invite(admin, "carol").text_at("code")
+    controller = controller_of(1)
+    restart_with_admin("boss")
+    boss = log_in("boss")
+
+    expect disable(boss, "admin") == 204
+    expect is_unknown(code) and receives(controller, 1, snug_layout())
+    expect enable(boss, "admin") == 204
+    expect is_unknown(code)
+
+    again = invite(boss, "carol").text_at("code")
+    expect is_unknown(code)
+    expect join(again, password_of("carol")).status() == 204
+  })
+}
+
+test "disabling an ordinary engineer ends nobody else's invitation" {
+  with_server(() => {
+    admin = log_in("admin")
+    _ = add_engineer(admin, "erin")
+    code = invite(admin, "dave").text_at("code")
+    expect disable(admin, "erin") == 204
+    expect join(code, password_of("dave")).status() == 204
+  })
+}
+
 // ## Adding a cell
 
 test "a cell starts at revision 1, under a name of its own" {
