@@ -211,6 +211,77 @@ test "disabling an ordinary engineer ends nobody else's invitation" {
   })
 }
 
+type Invitee = carol | dave
+type Person = admin | bea | erin | carol | dave
+type InvitationStep = invite(Admin, Invitee) | join(u8) | disable(Admin, Person) | enable(Person)
+type InvitationSteps = List<InvitationStep> where it.size <= 10
+
+test "a code works exactly until it's used or replaced, or its owner or any admin is disabled" (
+  steps: InvitationSteps,
+) {
+  set_time_limit(5m)
+  with_server(() => {
+    _ = add_engineer(log_in("admin"), "erin")
+    for name in ["bea", "cy"] { restart_with_admin(name) }
+    newest = log_in("cy")
+
+    // Every code that was ever issued, and the one that should work for each name.
+    var codes = List<Text>(), working = Map<Text, Text>(), disabled = Set<Text>()
+    for step in [InvitationStep.invite(:admin, :carol), :invite(:cy, :dave)] + steps {
+      match step {
+        :invite(caller, invitee) => {
+          if disabled.has(caller.name) { continue }
+          invitation = invite(log_in(caller.name), invitee.name)
+          if invitation.status() == 409 { continue }
+          codes.push(invitation.text_at("code"))
+          working[invitee.name] = invitation.text_at("code")
+        }
+        :join(pick) => try_code(codes[Int(pick) % codes.size], edit working)
+        :disable(caller, target) => {
+          if disabled.has(caller.name) { continue }
+          if disable(log_in(caller.name), target.name) == 403 { continue }
+          disabled.add(target.name)
+          working.retain((name, _) => name != target.name and target is not (:admin | :bea))
+        }
+        :enable(target) => {
+          expect enable(newest, target.name) == 204
+          _ = disabled.swap_remove(target.name)
+        }
+      }
+    }
+
+    for code in codes { try_code(code, edit working) }
+  })
+}
+
+fn try_code(code: Str, edit working: Map<Text, Text>) {
+  if working.any((_, theirs) => theirs == code) {
+    expect join(code, "a newcomer's password").status() == 204
+    working.retain((_, theirs) => theirs != code)
+  } else {
+    expect is_unknown(code)
+  }
+}
+
+test "an admin who keeps inviting while they're being disabled is left with no code that works" {
+  set_time_limit(5m)
+  with_server(() => {
+    leaver = log_in("admin")
+    id = id_of(leaver, "admin")
+    restart_with_admin("boss")
+    boss = log_in("boss")
+
+    replies = simulate(only: [], () => tasks.map_index(4, i => {
+      if i == 2 { boss.post("/engineers/{id}/disable", "") } else { invite(leaver, "guest{i}") }
+    }))
+
+    expect replies[2].status() == 204
+    for i in [0, 1, 3] {
+      expect replies[i].status() == 401 or is_unknown(replies[i].text_at("code"))
+    }
+  })
+}
+
 // ## Adding a cell
 
 test "a cell starts at revision 1, under a name of its own" {
