@@ -19,9 +19,6 @@
    that only compares numbers would keep the old ones. A hash of the layout in the pull would show it.
 7. **Should a slowdown speed above the warning speed be refused?** It's accepted, though it probably
    means that the two were swapped, and the outer gap is then worked out from the lower one.
-8. **Should disabling someone end the secrets that they've seen?** The keys that they made still pull
-   zones, since ending those would stop working cells. An admin's unused invitation codes still work
-   too. Both have to be replaced by hand.
 9. **Should names that look alike be the same name?** "Welding", "welding" and "Welding " are three
    cells today, so an engineer could edit the wrong one, or give its key to a controller.
 10. **Does the history have to stand up to whoever has DATABASE_URL?** They can rewrite it, as
@@ -39,6 +36,7 @@
    that's stored with it.
 7. Only a signed-in engineer changes a cell. A controller's key changes nothing.
 8. The newest admin can shut out anyone else. No admin can shut out themselves or a later one.
+9. No invitation code that existed when an admin was disabled ever lets anyone in afterwards.
 
 ## Other rules
 - Boxes are flat rectangles with an area, and may overlap. A gap of exactly the margin is enough.
@@ -61,6 +59,9 @@
   revoked, even if whoever made it is disabled.
 - An invitation works once, within a week, and inviting the same name again replaces it. The admin
   could use its code, so an engineer whose code doesn't work should say so.
+- Disabling an admin, even one who is already disabled, ends every unused invitation, whoever issued
+  it. An ended code is answered as an unknown one is, and the name can be invited again. Disabling an
+  ordinary engineer ends nobody else's invitation.
 - Engineers are never removed or renamed, and nobody can reset another's password. One who forgets
   theirs is disabled, and invited under a new name.
 - A login lasts 30 days, and an engineer's 21st ends the one that they've used least recently.

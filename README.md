@@ -46,9 +46,15 @@ An edit that brings the arm's box too close to the fence is refused with 422:
 ```
 
 To replace an admin who has left, or whose password is lost or stolen, start it with a new ADMIN_NAME
-and ADMIN_PASSWORD. The new admin can then disable the old one. Go through `GET /engineers` too: the
-old admin saw each invitation's code, so invite anyone who hasn't joined again, and disable any
-account that nobody vouches for.
+and ADMIN_PASSWORD. The new admin can then disable the old one, which ends every unused invitation.
+Go through `GET /engineers` too: invite anyone who hasn't joined again, and disable any account that
+nobody vouches for, since the old admin could have used its code.
+
+### Upgrading
+Stop every copy of an older build first, since one that's running keeps its old rules. It won't start
+again afterwards. The upgrade ends the unused invitations if an admin may have been disabled before
+it: that is, if one is disabled, or one who has been replaced was ever disabled or changed their
+password.
 
 ## Routes
 | Route | Caller | What it does |
@@ -130,6 +136,7 @@ Only tested:
 - Who may call each route. A disabled engineer and a revoked key are refused by every route that
   isn't public, and so is a working key, apart from its pull.
 - That the newest admin can shut out everyone else, and can't be shut out.
+- That disabling an admin ends every unused invitation, including any that they're making just then.
 - That a key reaches only its own cell, and that no reply to it changes when another cell is added or
   edited.
 - Reading the floor, reading and writing JSON, how a refusal is put together from the shortfalls,

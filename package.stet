@@ -7,4 +7,5 @@ limits src/main.stet
 
   // One file says which rows a statement can reach. Plain SQL could reach any.
   only src/access may use server/tables
-  only src/registry may use db.unchecked, src/access.writable_cells
+  only src/registry, src/invitations may use db.unchecked
+  only src/registry may use src/access.writable_cells

@@ -134,5 +134,19 @@ pub Migrations is db.Schema {
           add constraint revision_has_time check (made_at between '1970-01-01Z' and '9999-12-31Z') not valid
         """,
     ).ignorable(),
+
+    // Older builds kept invitations when an admin was disabled, and didn't record when that was. So
+    // all end if an admin is disabled, or may have been: they're outranked, and were signed out
+    // once.
+    db.step(
+      "end_invitations_that_outlived_an_admin",
+      """
+        delete from st_reset_code
+        where member_id in (select id from st_member where login = 'invited') and exists (
+          select 1 from st_member admin
+          where admin.role >= 1 and (admin.disabled
+            or admin.sign_outs > 0 and admin.role < (select max(role) from st_member)))
+        """,
+    ).block_rollback(),
   ]
 }

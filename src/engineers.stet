@@ -13,6 +13,7 @@ import server/password_reset
 import server/verbs { Verbs }
 import ./access
 import ./database { accounts }
+import ./invitations
 
 pub fn add_routes(edit router: http.Router<Text>) {
   router.read("GET /engineers", list_engineers)
@@ -70,6 +71,7 @@ fn join(_: Anyone<NoLimit>, request: Request, form: Joining) -> Response {
 
 fn disable(admin: Staff<Text>, edit tx: Tx, id: Text) {
   members.disable(edit tx, id, members.as_staff(admin), accounts)
+  invitations.end_if_admin(edit tx, id)
 }
 
 fn enable(admin: Staff<Text>, edit tx: Tx, id: Text) {

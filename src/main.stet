@@ -15,12 +15,13 @@ import ./controllers
 import ./database
 import ./engineers
 import ./history
+import ./invitations
 import ./refusals
 import ./registry
 import ./site_floor
 
-// Only these functions write to the registry's tables.
-claim never uses Db.write except [registry.add_cell, registry.revise]
+// Only these functions write to the database, apart from the library's.
+claim never uses Db.write except [registry.add_cell, registry.revise, invitations.end_if_admin]
 
 // Whichever route saves an edit, it's checked against the site's floor.
 claim before registry.revise(_, _, _, floor) { site_floor.mm returned floor }

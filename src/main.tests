@@ -282,6 +282,32 @@ test "an admin who keeps inviting while they're being disabled is left with no c
   })
 }
 
+test "an upgrade ends the invitations on a site where an admin has been disabled, and on no other" {
+  // The first two leave the rows as an older build did when it disabled an admin, and enabled them.
+  (name, is_disabled, sign_outs, is_ended) = each(
+    ("admin", true, 1, true),
+    ("admin", false, 1, true),
+    ("admin", false, 0, false),
+    ("boss", false, 1, false),
+    ("erin", true, 1, false),
+  )
+
+  with_server(() => {
+    admin = log_in("admin")
+    _ = add_engineer(admin, "erin")
+    code = invite(admin, "carol").text_at("code")
+    restart_with_admin("boss")
+
+    kill()
+    expect not is_refused(db.unchecked("""
+      with undone as (delete from st_step where name = 'end_invitations_that_outlived_an_admin')
+      update st_member set disabled = {is_disabled}, sign_outs = {sign_outs} where name = {name}
+      """))
+    start([])
+    expect join(code, password_of("carol")).status() == if is_ended { 403 } else { 204 }
+  })
+}
+
 // ## Adding a cell
 
 test "a cell starts at revision 1, under a name of its own" {
