@@ -4,10 +4,13 @@ import sql
 import tasks
 import server/access_test { Customer }
 import server/request_search
-import server/scenarios { TestClient, anonymous, checkpoint, kill, start, wait }
+import server/scenarios {
+  HostProcess, Reply, TestClient, anonymous, becomes_true, checkpoint, kill, start, start_command,
+  wait,
+}
 import server/test_db
 import server/two_worlds
-import ./samples { floor_mm, roomy_layout, snug_layout, square }
+import ./samples { example_layout, floor_mm, roomy_layout, snug_layout, spanning, square }
 import ./site {
   add_cell, add_engineer, controller_with, edit_cell, invite, issue_key, join, log_in, password_of,
   try_login, with_server,
@@ -899,6 +902,74 @@ test "a controller that pulls during edits gets whole revisions, in order" {
           expect zones.json_at("layout") == json.encode(roomy_layout(latest - 1))
         }
       }
+    })
+  })
+}
+
+// ## The site's floor
+
+const other_port = 8200
+
+// Runs `scene` while a second copy of the server shares the database.
+fn with_other_copy(settings: Str, scene: fn(HostProcess)) {
+  other = start_command("PORT={other_port} {settings}")
+  expect becomes_true(30s, () => other.stdout().contains("ready"))
+  scene(other)
+  other.signal(:term)
+  expect other.wait_for_exit(60s) == 0
+}
+
+// The floor is its only margin, and both of its gaps are `gap`.
+fn still_layout(gap: Int) -> Layout {
+  var layout = example_layout()
+  layout.parameters.stopping_time_ms = 0
+  layout.parameters.reach_mm = 0
+  layout.zones.slowdown = [spanning("fence", gap, 6000 - gap)]
+  layout.zones.stop = [spanning("arm", 2 * gap, 6000 - 2 * gap)]
+  layout
+}
+
+fn are_both_short(refused: Reply, margin: Int, shortfall: Int) -> Bool {
+  ["slowdown", "stop"].all(zone => {
+    refused.int_at("shortfalls.{zone}.0.margin_mm") == margin
+      and refused.int_at("shortfalls.{zone}.0.shortfall_mm") == shortfall
+  })
+}
+
+test "a copy that's started with a lower floor warns, and runs at the site's" {
+  with_cell(admin => with_other_copy("MARGIN_FLOOR_MM=10", other => {
+    engineer = admin.with_port(other_port)
+    expect engineer.get("/cells/1").int_at("floor_mm") == 100
+    for refused in [
+      add_cell(engineer, "Painting", still_layout(10)),
+      edit_cell(engineer, 1, 1, still_layout(10)),
+    ] {
+      expect refused.status() == 422 and are_both_short(refused, 100, 90)
+    }
+
+    expect other.stderr().contains("MARGIN_FLOOR_MM is 10, which is under the site's floor of 100")
+  }))
+}
+
+test "a raised floor binds a copy that's already running, until it's lowered on purpose" {
+  with_server(() => {
+    expect add_cell(log_in("admin"), "Welding", example_layout()).status() == 201
+    controller = controller_of(1)
+    both = [controller, controller.with_port(other_port)]
+    expect receives(controller, 1, example_layout())
+
+    for settings in ["MARGIN_FLOOR_MM=1200", "MARGIN_FLOOR_MM=100 LOWER_FLOOR_FROM_MM=1100"] {
+      with_other_copy(settings, _ => {
+        for client in both {
+          refused = client.get("/controller/zones")
+          expect refused.status() == 409 and refused.text_at("code") == "needs_revision"
+          expect are_both_short(refused, 1200, 200)
+        }
+      })
+    }
+
+    with_other_copy("MARGIN_FLOOR_MM=100 LOWER_FLOOR_FROM_MM=1200", _ => {
+      for client in both { expect receives(client, 1, example_layout()) }
     })
   })
 }

@@ -33,3 +33,20 @@ pub fn roomy_layout(extra: Int) -> Layout {
   layout.zones.warning = [square("aisle", 2075 + extra)]
   layout
 }
+
+// A square that runs from `low` to `high` on both axes.
+pub fn spanning(name: Name, low: Coordinate, high: Coordinate) -> Rect {
+  Rect { name, min_x: low, min_y: low, max_x: high, max_y: high }
+}
+
+// The one in README.md. It has the snug layout's margins, and both of its gaps are 1000 mm.
+pub fn example_layout() -> Layout {
+  Layout {
+    parameters: snug_layout().parameters,
+    zones: Zones {
+      warning: [spanning("aisle", 0, 6000)],
+      slowdown: [spanning("fence", 1000, 5000)],
+      stop: [spanning("arm", 2000, 4000)],
+    },
+  }
+}
