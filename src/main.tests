@@ -974,6 +974,68 @@ test "a raised floor binds a copy that's already running, until it's lowered on 
   })
 }
 
+table Floor | mm: Int {
+  zero      | 0
+  low       | 10
+  usual     | 100
+  high      | 101
+}
+
+data Start { floor: Floor, lower_from: Floor? }
+type Starts = List<Start> where it.size <= 4
+
+// Whether this copy shows, accepts and delivers by exactly this floor.
+fn obeys(engineer: TestClient, controller: TestClient, floor: Int) -> Bool {
+  cell = engineer.get("/cells/1")
+  gap = json.parse(cell.body).at("layout").decode<Layout>().zones.slowdown[0].min_x
+  revision = cell.int_at("revision")
+  cell.int_at("floor_mm") == floor
+    and controller.get("/controller/zones").status() == (if gap >= floor { 200 } else { 409 })
+    and add_cell(engineer, "Painting", still_layout(floor - 1)).status() == 422
+    and edit_cell(engineer, 1, revision, still_layout(floor - 1)).status() == 422
+    and edit_cell(engineer, 1, revision, still_layout(floor)).status() == 201
+    and engineer.get("/cells/1/revisions/{revision + 1}").int_at("floor_mm") == floor
+    and receives(controller, revision + 1, still_layout(floor))
+}
+
+test "however copies are started, all obey one floor, which only falls if a start names it" (
+  starts: Starts,
+) {
+  set_time_limit(5m)
+  with_server(() => {
+    engineer = log_in("admin")
+    expect add_cell(engineer, "Welding", still_layout(floor_mm)).status() == 201
+    controller = controller_of(1)
+
+    var floor: Int = floor_mm
+    for given in starts {
+      var settings = "MARGIN_FLOOR_MM={given.floor.mm}"
+      if given.lower_from is some(from) { settings.add(" LOWER_FLOOR_FROM_MM={from.mm}") }
+      if given.floor.mm > floor or given.lower_from?.mm == floor { floor = given.floor.mm }
+
+      with_other_copy(settings, other => {
+        expect obeys(engineer, controller, floor)
+        expect obeys(engineer.with_port(other_port), controller.with_port(other_port), floor)
+        expect other.stderr().contains("under the site's floor") == (given.floor.mm < floor)
+      })
+    }
+  })
+}
+
+test "of copies that start at once, the highest floor wins" {
+  set_time_limit(5m)
+  with_cell(engineer => {
+    floors = each([150, 250, 200], [250, 10, 150])
+    others = List.filled_by(3, i => {
+      start_command("PORT={other_port + 100 * i} MARGIN_FLOOR_MM={floors[i]}")
+    })
+
+    expect becomes_true(30s, () => others.all(other => other.stdout().contains("ready")))
+    expect engineer.get("/cells/1").int_at("floor_mm") == 250
+    for other in others { other.signal(:kill) }
+  })
+}
+
 // ## Every route
 // These find the routes by themselves, including any that are added later.
 
