@@ -11,9 +11,6 @@
    floor that an edit could lower would protect nothing. So it's one setting for the whole site.
 4. **What if the floor is raised above a gap that was accepted earlier?** The safer choice was made:
    that cell's controller is refused its zones until an engineer has saved a layout that holds.
-5. **Should the floor be kept in the database?** Today each copy of the server has its own setting.
-   A copy that's started with a lower one accepts and delivers layouts that the others refuse, and
-   nothing warns of it. Stored, the floor would bind every copy, but need a route to change it.
 6. **Must a revision number never be used twice, even after a restore?** Restoring an older backup
    takes a cell's number back, and the next edit gives a used number to other zones. A controller
    that only compares numbers would keep the old ones. A hash of the layout in the pull would show it.
@@ -37,6 +34,8 @@
 7. Only a signed-in engineer changes a cell. A controller's key changes nothing.
 8. The newest admin can shut out anyone else. No admin can shut out themselves or a later one.
 9. No invitation code that existed when an admin was disabled ever lets anyone in afterwards.
+10. No copy of the server accepts or delivers zones that miss the site's floor, and the floor only
+    falls when someone lowers it on purpose.
 
 ## Other rules
 - Boxes are flat rectangles with an area, and may overlap. A gap of exactly the margin is enough.

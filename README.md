@@ -16,7 +16,7 @@ Build it with `stet build`. With DATABASE_URL naming a database on Postgres 14 o
     tmp/main
 
 It creates its tables and the admin, and listens on 127.0.0.1:8080 unless HOST or PORT is set. Several
-copies can share a database, if they have the same floor. Elsewhere than on one machine, put it
+copies can share a database. Elsewhere than on one machine, put it
 behind a proxy that has TLS, and set HOSTS to its names and STET_BEHIND_PROXY to https.
 
 In another shell, log in, add a cell, and pull its zones as its controller:
@@ -50,11 +50,23 @@ and ADMIN_PASSWORD. The new admin can then disable the old one, which ends every
 Go through `GET /engineers` too: invite anyone who hasn't joined again, and disable any account that
 nobody vouches for, since the old admin could have used its code.
 
+### The floor
+The site has one floor, which is kept in the database. Every copy obeys it from its next request on.
+- The first start on a database that has no floor yet stores its MARGIN_FLOOR_MM.
+- A start with a higher value raises the floor.
+- A start with a lower value runs at the stored floor, and logs a warning with both numbers. It lowers
+  the floor only if LOWER_FLOOR_FROM_MM equals the stored floor, as in
+  `MARGIN_FLOOR_MM=80 LOWER_FLOOR_FROM_MM=100`.
+
+After lowering it, give every copy the new value, or the next one to restart raises it again. Unset
+LOWER_FLOOR_FROM_MM too, or it would undo a later raise to the same number.
+
 ### Upgrading
 Stop every copy of an older build first, since one that's running keeps its old rules. It won't start
-again afterwards. The upgrade ends the unused invitations if an admin may have been disabled before
-it: that is, if one is disabled, or one who has been replaced was ever disabled or changed their
-password.
+again afterwards. The first start stores its MARGIN_FLOOR_MM as the site's floor, so check that value.
+
+The upgrade ends the unused invitations if an admin may have been disabled before it: that is, if one
+is disabled, or one who has been replaced was ever disabled or changed their password.
 
 ## Routes
 | Route | Caller | What it does |
@@ -92,13 +104,15 @@ Proved, for every input:
 - Given the cell's row, an edit is accepted exactly if it's based on the current revision and its
   layout holds. The number then goes up by one, and the new revision has that number, the whole edit
   and its signed-in author. A refused edit changes neither row, and its reason is true.
-- A revision that the server makes holds at the floor that's in it, and that is the site's floor,
-  whichever route saves it.
+- A revision that the server makes holds at the floor that's in it, and that floor was read in the
+  transaction that saves it, whichever route that is.
 - The routes that add and edit a cell pass on the layout and the note that they were sent. They only
   report success once the edit was accepted, and give its number.
-- A pull reads one revision. It returns that revision's cell, number and layout if the layout holds
-  at the current floor, and is refused only if it doesn't, or if the key's cell or the revision can't
-  be read. So the layout is checked again on every pull.
+- A pull reads one revision and a floor together. It returns that revision's cell, number and layout
+  if the layout holds at that floor, and is refused only if it doesn't, or if the key's cell or those
+  rows can't be read. So the layout is checked again on every pull.
+- Given the stored floor, a start chooses its own MARGIN_FLOOR_MM or the stored one, and never less
+  than its own. It goes under the stored one exactly if its own is less and LOWER_FLOOR_FROM_MM names it.
 
 The proofs stop at the database and at HTTP. They don't say which rows a statement finds or changes,
 whose a key is, or how a request or a reply is spelled. They trust Stet's libraries.
@@ -117,8 +131,8 @@ The database's protection stops here:
 - It binds statements that write rows. Whoever owns the tables can drop or alter them, or turn the
   rules off, and so can a superuser. The server creates the tables, so anyone who has its
   DATABASE_URL is their owner. The registry wouldn't notice that.
-- Restoring an older backup takes revision numbers back, and undoes later changes to accounts and
-  keys. The server may log a warning when it next starts, but it carries on.
+- Restoring an older backup takes revision numbers back, and undoes later changes to the floor,
+  accounts and keys. The server may log a warning when it next starts, but it carries on.
 - Anyone who may write to the tables can add a cell's next revision under any engineer's name, with
   a time and a floor of their choice. It has to hold at that floor, and is only delivered if it holds
   at the site's too. The database doesn't check the boxes' names, or that a zone has at most 1,000,
@@ -127,7 +141,7 @@ The database's protection stops here:
   mend that, take its number from `GET /cells`, and base an edit on it. The new revision is shown
   without `changes`.
 - They can also rename a cell or an engineer, which changes the name that the history shows, and can
-  change accounts and keys.
+  change the floor, accounts and keys.
 
 Only tested:
 - Locking, saving and reading the rows, including racing edits, crashes and lost replies, and that a
@@ -139,7 +153,9 @@ Only tested:
 - That disabling an admin ends every unused invitation, including any that they're making just then.
 - That a key reaches only its own cell, and that no reply to it changes when another cell is added or
   edited.
-- Reading the floor, reading and writing JSON, how a refusal is put together from the shortfalls,
+- Storing and reading the floor: that a running copy edits and delivers by the stored one, and that
+  the highest wins when copies start at once.
+- Reading the settings, reading and writing JSON, how a refusal is put together from the shortfalls,
   which box and side it names in a tie, and what engineers are shown: a cell, the `margins` in a
   reply, and the history, with a revision's `changes`.
 

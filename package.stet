@@ -9,3 +9,4 @@ limits src/main.stet
   only src/access may use server/tables
   only src/registry, src/invitations may use db.unchecked
   only src/registry may use src/access.writable_cells
+  only src/site_floor may use src/access.writable_site

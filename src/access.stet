@@ -27,6 +27,12 @@ Cells is tables.Shared { name = "cell" }
 pub type Revisions {}
 Revisions is tables.Shared { name = "revision" }
 
+pub type Site {}
+Site is tables.Shared { name = "site" }
+
+// Its one row has the floor, which binds every caller.
+pub fn site() -> sql.Rows<Site> { Site.rows().read_only() }
+
 // A registry serves one site, whose engineers all work on every cell.
 pub fn cells(_engineer: SignedIn<Text>) -> sql.Rows<Cells> { Cells.rows().read_only() }
 pub fn revisions(_engineer: SignedIn<Text>) -> sql.Rows<Revisions> { Revisions.rows().read_only() }
@@ -52,3 +58,6 @@ pub fn rows_of_controller(controller: SignedIn<Text>) -> (sql.Rows<Cells>, sql.R
 pub fn writable_cells(_engineer: SignedIn<Text>) -> sql.Writable<Cells, sql.Everyone> {
   Cells.rows()
 }
+
+// package.stet lets only site_floor.stet call this.
+pub fn writable_site() -> sql.Writable<Site, sql.Everyone> { Site.rows() }

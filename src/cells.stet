@@ -43,7 +43,7 @@ data CellView is Json {
 
 fn show_cell(engineer: SignedIn<Text>, id: Int) -> CellView {
   cell = registry.current(access.cells(engineer).where("id = {id}"), access.revisions(engineer))
-  (layout, floor) = (cell.layout.value, site_floor.mm())
+  (layout, floor) = (cell.layout.value, cell.floor_mm)
   CellView {
     id,
     name: cell.name,
@@ -101,7 +101,7 @@ fn edit_cell(engineer: SignedIn<Text>, edit tx: Tx, id: Int, new: NewRevision) -
 }
 
 fn save(edit tx: Tx, id: Int, change: Edit) -> Created<Saved> {
-  floor = site_floor.mm()
+  floor = site_floor.mm(edit tx)
   revision = registry.revise(edit tx, id, change, floor) catch Refusal(refusal) {
     fail refusals.of_edit(refusal)
   }

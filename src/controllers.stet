@@ -6,7 +6,6 @@ import ./access
 import ./layout { Layout }
 import ./refusals
 import ./registry
-import ./site_floor
 
 pub fn add_routes(edit router: http.Router<Text>) {
   router.with(http.Options { caller_kinds: ["device"] }, group => {
@@ -19,7 +18,7 @@ data Delivery is Json { cell_id: Int, cell_name: Text, revision: Int, layout: La
 // The key says which cell this is, so a controller has no way to ask for another's.
 fn pull(controller: SignedIn<Text>) -> Delivery {
   claim if succeeds {
-    any site_floor.mm returned floor { layout.holds(result.layout, floor) }
+    any registry.current returned saved { layout.holds(result.layout, saved.floor_mm) }
   }
 
   // It reads once, among this controller's own rows, and the whole reply comes from that read.
@@ -44,13 +43,13 @@ fn pull(controller: SignedIn<Text>) -> Delivery {
     access.rows_of_controller failed _
       or registry.current failed _
       or any registry.current returned saved {
-        any site_floor.mm returned floor { not layout.holds(saved.layout.value, floor) }
+        not layout.holds(saved.layout.value, saved.floor_mm)
       }
   }
 
   claim before refusals.of_pull(found) {
     any registry.current returned saved {
-      any site_floor.mm returned floor { layout.explains(found, saved.layout.value, floor) }
+      layout.explains(found, saved.layout.value, saved.floor_mm)
     }
   }
 
@@ -58,7 +57,7 @@ fn pull(controller: SignedIn<Text>) -> Delivery {
   cell = registry.current(own_cell, own_revisions)
 
   // It held when it was saved, but the floor may have been raised since.
-  shortfalls = cell.layout.value.shortfalls(site_floor.mm())
+  shortfalls = cell.layout.value.shortfalls(cell.floor_mm)
   if not shortfalls.is_empty() { fail refusals.of_pull(shortfalls) }
 
   Delivery {

@@ -148,5 +148,15 @@ pub Migrations is db.Schema {
             or admin.sign_outs > 0 and admin.role < (select max(role) from st_member)))
         """,
     ).block_rollback(),
+
+    // The first start adds the row. An older build would go by its own setting instead.
+    db.step(
+      "create_site",
+      """
+        create table site (
+          is_only_row boolean primary key default true check (is_only_row),
+          floor_mm bigint not null check (floor_mm between 0 and 1000000000))
+        """,
+    ).block_rollback(),
   ]
 }

@@ -21,10 +21,15 @@ import ./registry
 import ./site_floor
 
 // Only these functions write to the database, apart from the library's.
-claim never uses Db.write except [registry.add_cell, registry.revise, invitations.end_if_admin]
+claim never uses Db.write except [
+  registry.add_cell,
+  registry.revise,
+  invitations.end_if_admin,
+  site_floor.settle,
+]
 
-// Whichever route saves an edit, it's checked against the site's floor.
-claim before registry.revise(_, _, _, floor) { site_floor.mm returned floor }
+// Whichever route saves an edit, it's checked against the floor that its own transaction read.
+claim before registry.revise(_, _, _, floor) inside db.change { site_floor.mm returned floor }
 
 fn add_routes(edit router: http.Router<Text>) {
   accounts.add_routes(edit router)
@@ -40,7 +45,7 @@ fn main() {
   system.private_file_modes()
   host = settings.host("HOST") else "127.0.0.1"
   port = settings.port("PORT") else 8080
-  floor = site_floor.from_settings()
+  wanted_floor = site_floor.from_settings()
   http_config = http.Config { max_body: 65_536, staff_role: access.admin_role }
 
   // Check the settings first, since a migration can't be undone.
@@ -48,14 +53,15 @@ fn main() {
 
   var opened = db.open_from_settings(db.all_serializable())
   opened.migrate<database.Migrations>()
-  with Db = opened { engineers.add_admin_from_settings() }
+  with Db = opened {
+    engineers.add_admin_from_settings()
+    site_floor.settle(wanted_floor)
+  }
 
   session.bearer_only()
 
   cores.each(config.core_count(port), _ => {
-    with Db = opened,
-        session.Sessions = session_sql.in_db(),
-        settings.Given = settings.give(floor) {
+    with Db = opened, session.Sessions = session_sql.in_db() {
       http.serve(host, port, http_config, access.sign_in, refusals.respond, add_routes)
     }
   })

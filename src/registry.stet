@@ -133,7 +133,14 @@ pub fn add_cell(edit tx: Tx, engineer: SignedIn<Text>, name: Str) -> Int {
     else fail error.conflict("Another cell has that name.", code: "name_taken")
 }
 
-pub data Current is Row { id: Int, name: Text, revision: Int, layout: json.AsText<Layout> }
+// `floor_mm` is the site's floor now, and not the one that the revision was saved at.
+pub data Current is Row {
+  id: Int,
+  name: Text,
+  revision: Int,
+  layout: json.AsText<Layout>,
+  floor_mm: Length,
+}
 
 // Reads the one cell in `cell` with its current layout, or fails with 404. The number and the
 // layout come from the same row, so they can't belong to different revisions.
@@ -144,7 +151,8 @@ pub fn current(cell: sql.Rows<access.Cells>, revisions: sql.Rows<access.Revision
   }
 
   error.found(db.one<Current>("""
-    select revision.cell_id as id, cell.name, revision.number as revision, revision.layout
+    select revision.cell_id as id, cell.name, revision.number as revision, revision.layout,
+      (select site.floor_mm from {access.site()}) as floor_mm
     from {cell} join {revisions} on revision.cell_id = cell.id and revision.number = cell.revision
     """))
 }

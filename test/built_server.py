@@ -105,6 +105,10 @@ def check_a_floor_is_required():
         )
         assert ended.returncode == 2 and b"MARGIN_FLOOR_MM" in ended.stderr, ended
 
+    mistyped = {**os.environ, **SETTINGS, "LOWER_FLOOR_FROM_MM": "yes"}
+    ended = subprocess.run([os.environ["PROGRAM"]], env=mistyped, capture_output=True, timeout=30)
+    assert ended.returncode == 2 and b"LOWER_FLOOR_FROM_MM" in ended.stderr, ended
+
 
 def add_cell(token, name, first):
     """Returns the cell's path and a key for its controller."""
