@@ -16,6 +16,7 @@ import ./site {
   try_login, with_server,
 }
 import ./layout { Layout, Parameters, Zones }
+import ./margin { Speed }
 import ./zone { Rect }
 
 with scenarios
@@ -453,6 +454,44 @@ test "a malformed layout gets 400" {
 
     expect edit_cell(engineer, 1, 1, snug_layout(), note: "\0").status() == 400
     expect is_at(engineer, 1, snug_layout())
+  })
+}
+
+// The example with these speeds, and with only 275 mm around its slowdown zone.
+fn with_speeds(warning: Speed, slowdown: Speed) -> Layout {
+  var layout = example_layout()
+  layout.zones.warning = [spanning("aisle", 725, 5275)]
+  layout.parameters.warning_speed_mm_per_s = warning
+  layout.parameters.slowdown_speed_mm_per_s = slowdown
+  layout
+}
+
+test "a slowdown speed above the warning speed gets 400, and an equal one is fine" {
+  with_cell(engineer => {
+    before = stored_rows()
+    for swapped in [with_speeds(250, 2000), with_speeds(250, 251)] {
+      for refused in [
+        add_cell(engineer, "Painting", swapped),
+        edit_cell(engineer, 1, 1, swapped),
+
+        // Like any other bad field, it comes before a taken name or a stale edit.
+        add_cell(engineer, "Welding", swapped),
+        edit_cell(engineer, 1, 7, swapped),
+      ] {
+        expect refused.status() == 400
+        expect refused.text_at("field") == "layout.parameters.slowdown_speed_mm_per_s"
+      }
+    }
+
+    expect stored_rows() == before
+
+    short = add_cell(engineer, "Painting", with_speeds(2000, 250))
+    expect short.status() == 422 and short.text_at("shortfalls.slowdown.0.box") == "fence"
+    expect short.int_at("shortfalls.slowdown.0.shortfall_mm") == 525
+
+    equal = add_cell(engineer, "Painting", with_speeds(250, 250))
+    expect equal.status() == 201
+    expect equal.json_at("margins") == `{"slowdown_mm":275,"stop_mm":275}`
   })
 }
 
