@@ -25,6 +25,13 @@ pub spec fn holds(layout: Layout, floor: Int) -> Bool {
     and is_nested(zones.stop, zones.slowdown, given.slowdown_speed_mm_per_s, given, floor)
 }
 
+// Whether the slowdown zone would be nested whichever of the two speeds is the robot's full one.
+pub spec fn is_clear_at_either_speed(layout: Layout, floor: Int) -> Bool {
+  (zones, given) = (layout.zones, layout.parameters)
+  fastest = max(given.warning_speed_mm_per_s, given.slowdown_speed_mm_per_s)
+  is_nested(zones.slowdown, zones.warning, fastest, given, floor)
+}
+
 spec fn is_nested(inner: [Rect], outer: [Rect], speed: Int, given: Parameters, floor: Int) -> Bool {
   every box in inner { fits(box, outer, speed, given, floor) }
 }

@@ -93,6 +93,10 @@ pub fn revise(edit tx: Tx, cell_id: Int, change: Edit, floor: Length) -> Int {
     result == change.based_on + 1 and layout.holds(change.layout, floor)
   }
 
+  // Swapping the speeds can't have shrunk the outer gap. This isn't a claim of `Revision`, which
+  // also has to read rows that were saved with swapped speeds.
+  claim if succeeds { layout.is_clear_at_either_speed(change.layout, floor) }
+
   // It has no shortcut: it only reports what came of the locked update.
   claim if succeeds {
     db_group.update_several returned _ and Rows.accept returned result
