@@ -14,8 +14,6 @@
 6. **Must a revision number never be used twice, even after a restore?** Restoring an older backup
    takes a cell's number back, and the next edit gives a used number to other zones. A controller
    that only compares numbers would keep the old ones. A hash of the layout in the pull would show it.
-7. **Should a slowdown speed above the warning speed be refused?** It's accepted, though it probably
-   means that the two were swapped, and the outer gap is then worked out from the lower one.
 9. **Should names that look alike be the same name?** "Welding", "welding" and "Welding " are three
    cells today, so an engineer could edit the wrong one, or give its key to a controller.
 10. **Does the history have to stand up to whoever has DATABASE_URL?** They can rewrite it, as
@@ -45,6 +43,9 @@
   a NUL, and a whole request has up to 4,000,000 bytes.
 - Numbers are whole, and a fraction gets 400. Coordinates are within 1,000,000,000 mm of the origin,
   and the reach and the floor go from 0 to that. Speeds and stopping times go from 0 to 1,000,000.
+- A new cell or an edit whose slowdown speed is above its warning speed gets 400, with the field
+  `layout.parameters.slowdown_speed_mm_per_s`. Equal speeds are fine. Such a revision that's already
+  stored is still read and delivered, until an edit replaces it.
 - A shortfall is measured against the outer box that comes closest to enclosing the box, on its
   tightest side. A tie goes to the first box, and to the first of min_x, min_y, max_x and max_y.
 - The server doesn't start without MARGIN_FLOOR_MM. A controller whose zones miss a raised floor gets

@@ -6,6 +6,7 @@ it, with this margin in millimeters on every side:
 
     max(floor, ceil(top speed in the outer zone × stopping time / 1000) + reach)
 
+The slowdown zone's speed can't be above the warning zone's.
 Every accepted revision is kept, and each cell's controller pulls the latest with its own key.
 NOTES.md has the rules, and the questions that SPEC.md leaves open.
 
@@ -101,7 +102,9 @@ Proved, for every input:
   its own zone. Each has the margin for that zone, the exact shortfall, an outer box that comes as
   close as any, and a side on which that box lacks the whole shortfall.
 - None of those calculations can overflow or panic.
-- Given the cell's row, an edit is accepted exactly if it's based on the current revision and its
+- No route saves a layout whose slowdown speed is above its warning speed, so a new revision's outer
+  gap is enough for either speed. That check refuses no other layout. Older revisions aren't covered.
+- Given the cell's row, an edit that passed that check is accepted exactly if it's based on the current revision and its
   layout holds. The number then goes up by one, and the new revision has that number, the whole edit
   and its signed-in author. A refused edit changes neither row, and its reason is true.
 - A revision that the server makes holds at the floor that's in it, and that floor was read in the
@@ -139,7 +142,7 @@ The database's protection stops here:
   and the server can't read a layout that breaks those rules. It answers 500 for that revision and
   for an edit based on the one before it. While it's current, the cell and its pull get 500 too. To
   mend that, take its number from `GET /cells`, and base an edit on it. The new revision is shown
-  without `changes`.
+  without `changes`. Nor does the database refuse swapped speeds, and those are delivered.
 - They can also rename a cell or an engineer, which changes the name that the history shows, and can
   change the floor, accounts and keys.
 

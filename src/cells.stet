@@ -72,6 +72,7 @@ fn add_cell(engineer: SignedIn<Text>, edit tx: Tx, new: NewCell) -> Created<Save
     registry.revise(_, result.value.id, _, _) returned 1 and result.value.revision == 1
   }
 
+  check_speeds(new.layout)
   id = registry.add_cell(edit tx, engineer, new.name)
   save(edit tx, id, Edit { based_on: 0, author: engineer, note: new.note, layout: new.layout })
 }
@@ -92,6 +93,7 @@ fn edit_cell(engineer: SignedIn<Text>, edit tx: Tx, id: Int, new: NewRevision) -
     result.value.id == id and result.value.revision == new.based_on + 1
   }
 
+  check_speeds(new.layout)
   save(edit tx, id, Edit {
     based_on: new.based_on,
     author: engineer,
@@ -100,7 +102,16 @@ fn edit_cell(engineer: SignedIn<Text>, edit tx: Tx, id: Int, new: NewRevision) -
   })
 }
 
+fn check_speeds(layout: Layout) {
+  claim fails
+    == (layout.parameters.slowdown_speed_mm_per_s > layout.parameters.warning_speed_mm_per_s)
+
+  if layout.parameters.has_swapped_speeds() { fail refusals.of_swapped_speeds() }
+}
+
 fn save(edit tx: Tx, id: Int, change: Edit) -> Created<Saved> {
+  proved require not change.layout.parameters.has_swapped_speeds()
+
   floor = site_floor.mm(edit tx)
   revision = registry.revise(edit tx, id, change, floor) catch Refusal(refusal) {
     fail refusals.of_edit(refusal)

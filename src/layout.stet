@@ -113,6 +113,11 @@ spec fn is_margin(gap: Int, speed: Int, given: Parameters, floor: Int) -> Bool {
 
 // ## The check
 
+// New layouts are refused for this. It isn't a rule of the type, since older ones have to be read.
+pub fn Parameters.has_swapped_speeds(self) -> Bool {
+  @slowdown_speed_mm_per_s > @warning_speed_mm_per_s
+}
+
 // The gap that each inner zone has to keep from the edge of the zone around it.
 pub data Margins is Json { slowdown_mm: Margin, stop_mm: Margin }
 

@@ -13,7 +13,7 @@ import server/two_worlds
 import ./samples { example_layout, floor_mm, roomy_layout, snug_layout, spanning, square }
 import ./site {
   add_cell, add_engineer, controller_with, edit_cell, invite, issue_key, join, log_in, password_of,
-  try_login, with_server,
+  try_login, with_server, with_upgraded_server,
 }
 import ./layout { Layout, Parameters, Zones }
 import ./margin { Speed }
@@ -1072,6 +1072,43 @@ test "of copies that start at once, the highest floor wins" {
     expect becomes_true(30s, () => others.all(other => other.stdout().contains("ready")))
     expect engineer.get("/cells/1").int_at("floor_mm") == 250
     for other in others { other.signal(:kill) }
+  })
+}
+
+// ## Data from older builds
+
+fn old_cell(name: Str, layout: Layout) -> Sql {
+  """
+    with added as (insert into cell (name, revision) values ({name}, 1) returning id)
+    insert into revision (cell_id, number, author_id, note, floor_mm, layout)
+    select id, 1, 'old', '', 100, {json.encode(layout)}::text::jsonb from added
+    """
+}
+
+const old_author: Sql =
+  "insert into st_member (id, name, login_name, stamp) values ('old', 'old', 'old', '')"
+
+test "cells that would be refused today can still be read, pulled and edited" {
+  cells = [
+    ("Swapped", with_speeds(250, 2000)),
+    ("Welding", snug_layout()),
+    ("welding", roomy_layout(1)),
+  ]
+  with_upgraded_server([old_author] + cells.map(((name, layout)) => old_cell(name, layout)), () => {
+    engineer = log_in("admin")
+    for at, (name, layout) in cells {
+      (id, controller) = (at + 1, controller_of(at + 1))
+      cell = engineer.get("/cells/{id}")
+      expect cell.text_at("name") == name and cell.json_at("layout") == json.encode(layout)
+      expect receives(controller, 1, layout)
+
+      // A stale edit loads the revision that's in its way.
+      expect edit_cell(engineer, id, 0, example_layout()).text_at("code") == "stale"
+      expect edit_cell(engineer, id, 1, example_layout()).status() == 201
+      expect receives(controller, 2, example_layout())
+      expect engineer.get("/cells/{id}/revisions/1").json_at("layout") == json.encode(layout)
+      expect engineer.get("/cells/{id}/revisions/2").contains(`"changes"`)
+    }
   })
 }
 

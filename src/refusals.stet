@@ -16,6 +16,11 @@ pub fn of_edit(refusal: Refusal) -> error.Error {
   }
 }
 
+pub fn of_swapped_speeds() -> error.Error {
+  e = error.bad_request("can't be above the warning speed")
+  error.with_field(e, "layout.parameters.slowdown_speed_mm_per_s")
+}
+
 pub fn of_pull(shortfalls: Shortfalls) -> error.Error {
   e = error.conflict(
     "The cell's zones no longer hold. An engineer has to revise them.",

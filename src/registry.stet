@@ -89,6 +89,8 @@ fn revision_table(edit revision: Revision?, edit tables: db_group.Tables) {
 
 // Saves the edit as the cell's next revision, and returns that revision's number.
 pub fn revise(edit tx: Tx, cell_id: Int, change: Edit, floor: Length) -> Int {
+  proved require not change.layout.parameters.has_swapped_speeds()
+
   claim if succeeds {
     result == change.based_on + 1 and layout.holds(change.layout, floor)
   }

@@ -1,6 +1,7 @@
 // Runs the real server beside an empty database, on a simulated network and clock, and has the
 // steps that its scenes share.
 import json
+import sql
 import server/db { Schema }
 import server/scenarios { Reply, TestClient, anonymous, as_user }
 import server/test_db
@@ -9,13 +10,25 @@ import ./layout { Layout }
 import ./main
 import ./samples { floor_mm }
 
+const settings: List<Text> = [
+  "ADMIN_NAME=admin",
+  "ADMIN_PASSWORD={password_of("admin")}",
+  "MARGIN_FLOOR_MM={floor_mm}",
+]
+
 pub fn with_server(scene: fn()) {
-  settings = [
-    "ADMIN_NAME=admin",
-    "ADMIN_PASSWORD={password_of("admin")}",
-    "MARGIN_FLOOR_MM={floor_mm}",
-  ]
   test_db.run(main.main, database.Migrations.steps, settings: settings, scene)
+}
+
+// The server starts on the tables as they were before the floor was stored, which have these rows.
+pub fn with_upgraded_server(inserts: [Sql], scene: fn()) {
+  test_db.run(
+    main.main,
+    database.Migrations.steps[..17],
+    settings: settings,
+    inserts: inserts,
+    scene,
+  )
 }
 
 pub fn password_of(name: Str) -> Text { "the password of {name}" }

@@ -120,7 +120,7 @@ def check_against_the_model(token):
     rng = random.Random(1)
     revision, current = 1, plain_layout()
     path, key = add_cell(token, "model", current)
-    for _ in range(300):
+    for _ in range(400):
         zones = [
             [
                 square(f"box {n}", rng.randint(-9, 9), rng.randint(-9, 9), half + rng.randint(0, 9))
@@ -132,8 +132,13 @@ def check_against_the_model(token):
         shortfalls = model_shortfalls(proposed)
         falls_short = any(shortfalls.values())
         edit = {"based_on": revision, "layout": proposed}
-        reply = expect(422 if falls_short else 201, f"{path}/revisions", token, edit)
-        if falls_short:
+        given = proposed["parameters"]
+        is_swapped = given["slowdown_speed_mm_per_s"] > given["warning_speed_mm_per_s"]
+        status = 400 if is_swapped else 422 if falls_short else 201
+        reply = expect(status, f"{path}/revisions", token, edit)
+        if is_swapped:
+            assert reply["field"] == "layout.parameters.slowdown_speed_mm_per_s", reply
+        elif falls_short:
             assert reply["shortfalls"] == shortfalls, (proposed, reply)
         else:
             revision, current = revision + 1, proposed
