@@ -1075,6 +1075,55 @@ test "of copies that start at once, the highest floor wins" {
   })
 }
 
+// ## A layout's hash
+
+fn pulled_hash(controller: TestClient) -> Text {
+  controller.get("/controller/zones").text_at("layout_hash")
+}
+
+test "after a restore, a controller can tell that a used number has other zones" {
+  with_cell(engineer => {
+    controller = controller_of(1)
+    expect edit_cell(engineer, 1, 1, roomy_layout(1)).int_at("revision") == 2
+    held = pulled_hash(controller)
+
+    // This takes the cell back to revision 1, as restoring a backup would.
+    expect not is_refused("alter table cell disable trigger user")
+    expect not is_refused("alter table revision disable trigger user")
+    expect not is_refused("update cell set revision = 1")
+    expect not is_refused("delete from revision where number = 2")
+
+    expect edit_cell(engineer, 1, 1, roomy_layout(2)).int_at("revision") == 2
+    expect pulled_hash(controller) != held
+  })
+}
+
+test "a layout has one hash, wherever it's shown and however it was sent" {
+  with_server(() => {
+    engineer = log_in("admin")
+    for name in ["Welding", "Painting"] { _ = add_cell(engineer, name, example_layout()) }
+    controller = controller_of(1)
+
+    // README.md gives this one. It must never change, since controllers keep it.
+    example = "a7d3ba813f3c7f189957ceb2acbc566c45f3d94a60df4d05b91ca73068de30b7"
+    expect engineer.get("/cells/1/revisions/1").text_at("layout_hash") == example
+
+    var longer = example_layout()
+    longer.parameters.reach_mm = 201
+    expect edit_cell(engineer, 1, 1, longer).status() == 201
+    expect engineer.get("/cells/1/revisions/2").text_at("layout_hash") != example
+
+    reordered = json.sort_keys(json.encode(example_layout())) else panic("it's JSON")
+    respelled = json.pretty(reordered).replace(`"arm"`, `"\u0061rm"`)
+    body = json.object().put("note", "As it was").raw("layout", respelled).put("based_on", 2)
+    expect engineer.post("/cells/1/revisions", body.finish()).status() == 201
+    expect pulled_hash(controller) == example
+    for path in ["/cells/1", "/cells/1/revisions/3", "/cells/2"] {
+      expect engineer.get(path).text_at("layout_hash") == example
+    }
+  })
+}
+
 // ## Data from older builds
 
 fn old_cell(name: Str, layout: Layout) -> Sql {
