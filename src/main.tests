@@ -1124,6 +1124,53 @@ test "a layout has one hash, wherever it's shown and however it was sent" {
   })
 }
 
+test "layouts that differ in any one number, name or order have different hashes" {
+  var base = example_layout()
+  base.zones = Zones {
+    warning: [spanning("aisle", 0, 6000), spanning("hall", -9, 6009)],
+    slowdown: [spanning("fence", 1000, 5000), spanning("gate", 1009, 4991)],
+    stop: [spanning("arm", 2000, 4000), spanning("gripper", 2009, 3991)],
+  }
+
+  var layouts = [copy base] + with_one_field_changed(base)
+  for zones in [
+    Zones { ..base.zones, warning: base.zones.warning.reversed() },
+    Zones { ..base.zones, slowdown: base.zones.slowdown.reversed() },
+    Zones { ..base.zones, stop: base.zones.stop.reversed() },
+  ] {
+    layouts.push(Layout { ..base, zones })
+  }
+
+  with_cell(engineer => {
+    controller = controller_of(1)
+    var hashes = Set<Text>()
+    for at, layout in layouts {
+      expect edit_cell(engineer, 1, at + 1, layout).status() == 201
+      hashes.add(pulled_hash(controller))
+    }
+
+    expect hashes.size == layouts.size and layouts.size == 1 + 4 + 6 * 5 + 3
+  })
+}
+
+// The layout with a number made one larger or a name made longer, for each of its fields.
+fn with_one_field_changed(layout: Layout) -> List<Layout> {
+  lines = json.pretty(json.encode(layout)).lines().map(line => copy line)
+  var changed = List<Layout>()
+  for at, line in lines {
+    (key, rest) = line.cut(':')
+    value = (rest else continue).trim().trim_suffix(",")
+    if value == "[" or value == "\{" { continue }
+
+    other = if value.to_int() is some(n) { "{n + 1}" } else { "{value.trim_suffix("\"")} \"" }
+    var edited = copy lines
+    edited[at] = "{key}:{(rest else continue).replace(value, other)}"
+    changed.push(json.decode<Layout>(edited.join("\n")))
+  }
+
+  changed
+}
+
 // ## Data from older builds
 
 fn old_cell(name: Str, layout: Layout) -> Sql {

@@ -3,6 +3,7 @@
 
 It compares their verdicts with a plain model, races them, and sends them the largest layout.
 """
+import hashlib
 import json
 import math
 import os
@@ -98,6 +99,12 @@ def model_shortfalls(proposed):
     return found
 
 
+def model_hash(sent):
+    """As README.md says. `layout` and `square` put their fields in its order."""
+    text = json.dumps(sent, separators=(",", ":"), ensure_ascii=False)
+    return hashlib.sha256(text.encode()).hexdigest()
+
+
 def check_a_floor_is_required():
     for floor in [{}, {"MARGIN_FLOOR_MM": "-1"}, {"MARGIN_FLOOR_MM": "0.5"}]:
         ended = subprocess.run(
@@ -144,7 +151,17 @@ def check_against_the_model(token):
             revision, current = revision + 1, proposed
         pulled = expect(200, "/controller/zones", key, port=PORTS[1])
         assert (pulled["revision"], pulled["layout"]) == (revision, current), pulled
+        assert pulled["layout_hash"] == model_hash(current), pulled
     assert 50 < revision < 250, f"{revision} revisions, so one verdict was seldom tried"
+
+
+def check_the_hash_of_odd_names(token):
+    characters = [chr(n) for n in range(1, 0x300)] + list("\u2028\u2029\ufeff\uffff\U0001F916")
+    odd = plain_layout()
+    odd["zones"]["stop"] = [square(f"box {character}", 0, 0, 100) for character in characters]
+    path, key = add_cell(token, "odd names", odd)
+    for where, caller in [("/controller/zones", key), (path, token), (f"{path}/revisions/1", token)]:
+        assert expect(200, where, caller)["layout_hash"] == model_hash(odd), where
 
 
 def check_racing_edits(token):
@@ -184,7 +201,8 @@ def check_the_largest_layout(token):
 
     renamed = largest("\U0001F9BF")
     edit(201, renamed)
-    assert expect(200, "/controller/zones", key)["layout"] == renamed
+    pulled = expect(200, "/controller/zones", key)
+    assert pulled["layout"] == renamed and pulled["layout_hash"] == model_hash(renamed)
     assert expect(200, path, token)["layout"] == renamed
     assert len(expect(200, f"{path}/revisions/2", token)["changes"]["boxes"]) == 6000
 
@@ -198,7 +216,12 @@ def main():
             servers.append(subprocess.Popen([os.environ["PROGRAM"]], env=settings))
             wait_until_up(servers[-1], port)
         token = expect(200, "/login", body={"name": "admin", "password": PASSWORD})["token"]
-        for check in (check_against_the_model, check_racing_edits, check_the_largest_layout):
+        for check in (
+            check_against_the_model,
+            check_the_hash_of_odd_names,
+            check_racing_edits,
+            check_the_largest_layout,
+        ):
             check(token)
     finally:
         for server in servers:
