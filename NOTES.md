@@ -11,9 +11,6 @@
    floor that an edit could lower would protect nothing. So it's one setting for the whole site.
 4. **What if the floor is raised above a gap that was accepted earlier?** The safer choice was made:
    that cell's controller is refused its zones until an engineer has saved a layout that holds.
-6. **Must a revision number never be used twice, even after a restore?** Restoring an older backup
-   takes a cell's number back, and the next edit gives a used number to other zones. A controller
-   that only compares numbers would keep the old ones. A hash of the layout in the pull would show it.
 9. **Should names that look alike be the same name?** "Welding", "welding" and "Welding " are three
    cells today, so an engineer could edit the wrong one, or give its key to a controller.
 10. **Does the history have to stand up to whoever has DATABASE_URL?** They can rewrite it, as
@@ -34,6 +31,7 @@
 9. No invitation code that existed when an admin was disabled ever lets anyone in afterwards.
 10. No copy of the server accepts or delivers zones that miss the site's floor, and the floor only
     falls when someone lowers it on purpose.
+11. A `layout_hash` depends on the whole layout and on nothing else.
 
 ## Other rules
 - Boxes are flat rectangles with an area, and may overlap. A gap of exactly the margin is enough.

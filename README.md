@@ -72,13 +72,13 @@ is disabled, or one who has been replaced was ever disabled or changed their pas
 ## Routes
 | Route | Caller | What it does |
 |-|-|-|
-| `GET /controller/zones` | controller | Its cell's current `revision` and `layout` |
+| `GET /controller/zones` | controller | Its cell's current `revision`, `layout` and `layout_hash` |
 | `GET /cells` | engineer | Lists the cells |
 | `POST /cells` | engineer | Adds a cell from `name`, `layout` and an optional `note` |
-| `GET /cells/:id` | engineer | The current `revision` and `layout`, with `margins` and any `shortfalls` at today's floor |
+| `GET /cells/:id` | engineer | The current `revision`, `layout` and `layout_hash`, with `margins` and any `shortfalls` at today's floor |
 | `POST /cells/:id/revisions` | engineer | Saves a whole new `layout`, with an optional `note`. It gets 409 unless `based_on` is the current revision |
 | `GET /cells/:id/revisions` | engineer | Who made each revision and when, newest first |
-| `GET /cells/:id/revisions/:number` | engineer | One revision, with its `changes` from the one before |
+| `GET /cells/:id/revisions/:number` | engineer | One revision, with its `layout_hash`, and its `changes` from the one before |
 | `POST /cells/:id/keys` | engineer | Makes a controller's `key`, shown once, from a `label` and the engineer's `password` |
 | `GET /cells/:id/keys`, `DELETE /cells/:id/keys/:key_id` | engineer | Lists or revokes the cell's keys |
 | `POST /password`, `POST /logout` | engineer | Replaces `password` with `new_password`, or ends the session |
@@ -90,6 +90,24 @@ is disabled, or one who has been replaced was ever disabled or changed their pas
 
 The lists of cells and revisions come 100 at a time. Pass a page's `next` as `?after=`. A new cell or
 an edit that's sent again within a day with the same `Idempotency-Key` header gets its first reply.
+
+### Telling whether the zones have changed
+**A controller should compare `layout_hash`, and not `revision`.** After a backup is restored, a
+number that was used before can stand for other zones.
+
+The hash is the SHA-256, as 64 lowercase hex digits, of the layout's JSON just as a reply spells it:
+- It's UTF-8, with no whitespace outside the names, and its numbers are plain integers.
+- Its fields are in the order of the example above, and its boxes in the order that they were sent.
+- In a name, only `"`, `\` and the characters under U+0020 are escaped, as `\"`, `\\`, `\b`, `\t`,
+  `\n`, `\f`, `\r`, or else `\u00xx` in lowercase.
+
+This works it out from a pull:
+
+    api $KEY /controller/zones | python3 -c 'import hashlib, json, sys
+    text = json.dumps(json.load(sys.stdin)["layout"], separators=(",", ":"), ensure_ascii=False)
+    print(hashlib.sha256(text.encode()).hexdigest())'
+
+For the example it's `a7d3ba813f3c7f189957ceb2acbc566c45f3d94a60df4d05b91ca73068de30b7`.
 
 ## What's proved, and what isn't
 Proved, for every input:
@@ -114,6 +132,8 @@ Proved, for every input:
 - A pull reads one revision and a floor together. It returns that revision's cell, number and layout
   if the layout holds at that floor, and is refused only if it doesn't, or if the key's cell or those
   rows can't be read. So the layout is checked again on every pull.
+- A pull's `layout_hash` is worked out from the layout in that reply, and the text that's hashed
+  differs for any two layouts that differ.
 - Given the stored floor, a start chooses its own MARGIN_FLOOR_MM or the stored one, and never less
   than its own. It goes under the stored one exactly if its own is less and LOWER_FLOOR_FROM_MM names it.
 
@@ -158,6 +178,7 @@ Only tested:
   edited.
 - Storing and reading the floor: that a running copy edits and delivers by the stored one, and that
   the highest wins when copies start at once.
+- That `layout_hash` is the one described above, in a pull, a cell and a revision.
 - Reading the settings, reading and writing JSON, how a refusal is put together from the shortfalls,
   which box and side it names in a tie, and what engineers are shown: a cell, the `margins` in a
   reply, and the history, with a revision's `changes`.

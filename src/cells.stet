@@ -7,6 +7,7 @@ import server/owned
 import server/verbs { Verbs }
 import ./access
 import ./layout { Layout, Margins, Shortfalls }
+import ./layout_hash
 import ./refusals
 import ./registry { Edit, Refusal, RevisionNumber }
 import ./site_floor
@@ -36,6 +37,7 @@ data CellView is Json {
   name: Text,
   revision: Int,
   layout: Layout,
+  layout_hash: Text,
   floor_mm: Int,
   margins: Margins,
   shortfalls: Shortfalls,
@@ -49,6 +51,7 @@ fn show_cell(engineer: SignedIn<Text>, id: Int) -> CellView {
     name: cell.name,
     revision: cell.revision,
     layout,
+    layout_hash: layout_hash.of(layout),
     floor_mm: floor,
     margins: layout.parameters.margins(floor),
     shortfalls: layout.shortfalls(floor),

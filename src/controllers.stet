@@ -4,6 +4,7 @@ import server/http { SignedIn }
 import server/verbs { Verbs }
 import ./access
 import ./layout { Layout }
+import ./layout_hash
 import ./refusals
 import ./registry
 
@@ -13,7 +14,13 @@ pub fn add_routes(edit router: http.Router<Text>) {
   })
 }
 
-data Delivery is Json { cell_id: Int, cell_name: Text, revision: Int, layout: Layout }
+data Delivery is Json {
+  cell_id: Int,
+  cell_name: Text,
+  revision: Int,
+  layout: Layout,
+  layout_hash: Text,
+}
 
 // The key says which cell this is, so a controller has no way to ask for another's.
 fn pull(controller: SignedIn<Text>) -> Delivery {
@@ -37,6 +44,8 @@ fn pull(controller: SignedIn<Text>) -> Delivery {
         and result.layout == saved.layout.value
     }
   }
+
+  claim if succeeds { layout_hash.of(result.layout) returned result.layout_hash }
 
   // A controller is only left without zones if they can't be read, or they don't hold.
   claim if fails {
@@ -65,5 +74,6 @@ fn pull(controller: SignedIn<Text>) -> Delivery {
     cell_name: cell.name,
     revision: cell.revision,
     layout: cell.layout.value,
+    layout_hash: layout_hash.of(cell.layout.value),
   }
 }

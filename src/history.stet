@@ -10,6 +10,7 @@ import server/verbs { Verbs }
 import ./access
 import ./changes { Changes }
 import ./layout { Layout, Margins }
+import ./layout_hash
 import ./margin { Length }
 
 pub fn add_routes(edit router: http.Router<Text>) {
@@ -73,6 +74,7 @@ fn changes_in(
 data RevisionView is Json {
   entry: format.Flat<Entry>,
   layout: Layout,
+  layout_hash: Text,
   floor_mm: Int,
   margins: Margins,
   changes: Changes?,
@@ -87,6 +89,7 @@ fn show_revision(engineer: SignedIn<Text>, edit tx: Tx, id: Int, number: Int) ->
   RevisionView {
     entry: format.Flat(entry),
     layout,
+    layout_hash: layout_hash.of(layout),
     floor_mm: saved.floor_mm,
     margins: layout.parameters.margins(saved.floor_mm),
     changes: changes_in(edit tx, engineer, id, number, layout),

@@ -16,6 +16,7 @@ import ./site {
   try_login, with_server, with_upgraded_server,
 }
 import ./layout { Layout, Parameters, Zones }
+import ./layout_hash
 import ./margin { Speed }
 import ./zone { Rect }
 
@@ -1197,6 +1198,10 @@ test "cells that would be refused today can still be read, pulled and edited" {
       cell = engineer.get("/cells/{id}")
       expect cell.text_at("name") == name and cell.json_at("layout") == json.encode(layout)
       expect receives(controller, 1, layout)
+
+      hash = layout_hash.of(layout)
+      expect cell.text_at("layout_hash") == hash and pulled_hash(controller) == hash
+      expect engineer.get("/cells/{id}/revisions/1").text_at("layout_hash") == hash
 
       // A stale edit loads the revision that's in its way.
       expect edit_cell(engineer, id, 0, example_layout()).text_at("code") == "stale"
