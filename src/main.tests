@@ -327,6 +327,19 @@ test "a cell starts at revision 1, under a name of its own" {
   })
 }
 
+test "a name that differs from a cell's only in case or spacing is taken" {
+  with_server(() => {
+    admin = log_in("admin")
+    expect add_cell(admin, "Weld 1", snug_layout()).status() == 201
+    for name in ["weld 1", " Weld 1 ", "WELD   1"] {
+      refused = add_cell(admin, name, snug_layout())
+      expect refused.status() == 409 and refused.text_at("code") == "name_taken"
+    }
+
+    for name in ["Weld1", "Weld 2"] { expect add_cell(admin, name, snug_layout()).status() == 201 }
+  })
+}
+
 test "a refusal names the box and its shortfall, and leaves no cell behind" {
   with_server(() => {
     admin = log_in("admin")
