@@ -340,6 +340,60 @@ test "a name that differs from a cell's only in case or spacing is taken" {
   })
 }
 
+// Only the first three are ever dropped or folded. The rest look as if they might be.
+table Piece   | text: Str {
+  space       | " "
+  upper_z     | "Z"
+  lower_z     | "z"
+  tab         | "\t"
+  hard_space  | "\u{a0}"
+  upper_acute | "É"
+  lower_acute | "é"
+}
+
+type Pieces = List<Piece> where it.size <= 2
+type Spellings = List<(Pieces, Pieces)> where it.size <= 12
+
+fn plain_form(name: Str) -> Text {
+  name.lower_ascii().split(' ').filter(word => not word.is_empty()).join(" ")
+}
+
+test "a name is taken exactly if it looks like another, and is kept as it was sent" (
+  spellings: Spellings,
+) {
+  set_time_limit(5m)
+  with_server(() => {
+    admin = log_in("admin")
+    var taken = Set<Text>()
+    for (start, end) in spellings {
+      drawn = "{start.map(piece => piece.text).join("")}a{end.map(piece => piece.text).join("")}"
+      for name in [drawn, " {drawn.replace(" ", "  ").upper_ascii()} ", drawn.replace("É", "é")] {
+        added = add_cell(admin, name, snug_layout())
+        if taken.has(plain_form(name)) {
+          expect added.status() == 409 and added.text_at("code") == "name_taken"
+        } else {
+          expect admin.get("/cells/{added.int_at("id")}").text_at("name") == name
+          taken.add(plain_form(name))
+        }
+      }
+    }
+  })
+}
+
+test "of several look-alike names at once, exactly one is saved" {
+  set_time_limit(5m)
+  with_server(() => {
+    admin = log_in("admin")
+    names = ["Weld 1", "weld 1", "Weld  1 ", "Weld 1"]
+    statuses = simulate(only: [], () => {
+      tasks.map_index(4, i => add_cell(admin, names[i], snug_layout()).status())
+    })
+
+    expect statuses.sorted() == [201, 409, 409, 409]
+    expect admin.get("/cells").int_at("items.size") == 1
+  })
+}
+
 test "a refusal names the box and its shortfall, and leaves no cell behind" {
   with_server(() => {
     admin = log_in("admin")

@@ -179,6 +179,18 @@ def check_racing_edits(token):
         assert pulled["layout"] == plain_layout(300 + statuses.index(201)), pulled
 
 
+def check_racing_names(token):
+    for number in range(10):
+        def send(n):
+            name = f"{('Weld', 'weld')[n // 4]} {' ' * (n % 4)}{number}"
+            return call("/cells", token, {"name": name, "layout": plain_layout()}, PORTS[n % 2])
+
+        with ThreadPoolExecutor(8) as pool:
+            replies = list(pool.map(send, range(8)))
+        verdicts = sorted((status, reply.get("code", "")) for status, reply in replies)
+        assert verdicts == [(201, "")] + [(409, "name_taken")] * 7, replies
+
+
 def check_the_largest_layout(token):
     def largest(letter, boxes=1000, reach=0):
         zones = [
@@ -220,6 +232,7 @@ def main():
             check_against_the_model,
             check_the_hash_of_odd_names,
             check_racing_edits,
+            check_racing_names,
             check_the_largest_layout,
         ):
             check(token)
