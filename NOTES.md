@@ -11,8 +11,6 @@
    floor that an edit could lower would protect nothing. So it's one setting for the whole site.
 4. **What if the floor is raised above a gap that was accepted earlier?** The safer choice was made:
    that cell's controller is refused its zones until an engineer has saved a layout that holds.
-9. **Should names that look alike be the same name?** "Welding", "welding" and "Welding " are three
-   cells today, so an engineer could edit the wrong one, or give its key to a controller.
 10. **Does the history have to stand up to whoever has DATABASE_URL?** They can rewrite it, as
     README.md says. Stopping that takes separate database roles for migrating and for serving.
 
@@ -36,9 +34,9 @@
 ## Other rules
 - Boxes are flat rectangles with an area, and may overlap. A gap of exactly the margin is enough.
 - Two outer boxes that only cover an inner box together don't enclose it.
-- A zone has 1 to 1,000 boxes, whose names differ. A cell's name differs from every other cell's.
-  Names have 1 to 100 characters, and are compared exactly. A note has up to 2,000. Neither can have
-  a NUL, and a whole request has up to 4,000,000 bytes.
+- A zone has 1 to 1,000 boxes, whose names differ. Those are compared exactly, unlike cells' names.
+  Names have 1 to 100 characters, and a note has up to 2,000. Neither can have a NUL, and a whole
+  request has up to 4,000,000 bytes.
 - Numbers are whole, and a fraction gets 400. Coordinates are within 1,000,000,000 mm of the origin,
   and the reach and the floor go from 0 to that. Speeds and stopping times go from 0 to 1,000,000.
 - A new cell or an edit whose slowdown speed is above its warning speed gets 400, with the field

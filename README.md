@@ -91,6 +91,18 @@ is disabled, or one who has been replaced was ever disabled or changed their pas
 The lists of cells and revisions come 100 at a time. Pass a page's `next` as `?after=`. A new cell or
 an edit that's sent again within a day with the same `Idempotency-Key` header gets its first reply.
 
+### Cells' names
+A new cell gets 409 `name_taken` if its name equals another's once the case of A to Z is ignored,
+spaces at the ends are dropped, and each run of spaces counts as one. A name is stored as it was sent.
+
+The rule goes no further, so these can still be different cells:
+- names that differ in the case of any other letter, such as "Étau" and "étau", or in how an accent
+  is encoded
+- names that differ by a tab, a no-break space or an invisible character, or by having a space at
+  all, such as "Weld 1" and "Weld1"
+- names with characters that only look the same, such as O and 0, or a Latin and a Cyrillic A
+- look-alikes from before this rule, which keep working
+
 ### Telling whether the zones have changed
 **A controller should compare `layout_hash`, and not `revision`.** After a backup is restored, a
 number that was used before can stand for other zones.
@@ -148,6 +160,7 @@ Checked at run time:
     missing or out of range, or a box that's inside out
   - leave a cell at any revision but its highest, lower its number, or skip one
   - change, delete or truncate revisions, or delete their cell or their author
+  - add a cell whose name looks like another's, unless its row is marked `is_old_look_alike`
   - give a revision an author who isn't an engineer, such as a controller's key
 
 The database's protection stops here:
@@ -178,6 +191,7 @@ Only tested:
   edited.
 - Storing and reading the floor: that a running copy edits and delivers by the stored one, and that
   the highest wins when copies start at once.
+- Which names look alike, including in racing requests, and that older look-alikes keep working.
 - That `layout_hash` is the one described above, in a pull, a cell and a revision.
 - Reading the settings, reading and writing JSON, how a refusal is put together from the shortfalls,
   which box and side it names in a tie, and what engineers are shown: a cell, the `margins` in a

@@ -158,5 +158,24 @@ pub Migrations is db.Schema {
           floor_mm bigint not null check (floor_mm between 0 and 1000000000))
         """,
     ).block_rollback(),
+
+    // Names are unique without their spare spaces and the case of A to Z, which is all that `lower`
+    // folds under "C". Where cells already look alike, the first keeps the name from any new cell,
+    // and the others stay out of the index. `set constraints` runs the rules that the update set
+    // off, since an index can't be built while they're pending.
+    db.step(
+      "keep_cell_names_apart",
+      """
+        alter table cell add column is_old_look_alike boolean not null default false;
+        update cell set is_old_look_alike = true
+        where id not in (
+          select min(id) from cell
+          group by regexp_replace(btrim(lower(name collate "C"), ' '), ' +', ' ', 'g'));
+        set constraints all immediate;
+        create unique index cell_by_plain_name
+          on cell (regexp_replace(btrim(lower(name collate "C"), ' '), ' +', ' ', 'g'))
+          where not is_old_look_alike
+        """,
+    ),
   ]
 }

@@ -1277,6 +1277,10 @@ test "cells that would be refused today can still be read, pulled and edited" {
       expect engineer.get("/cells/{id}/revisions/1").json_at("layout") == json.encode(layout)
       expect engineer.get("/cells/{id}/revisions/2").contains(`"changes"`)
     }
+
+    for name in ["Welding", "welding", "WELDING ", "swapped"] {
+      expect add_cell(engineer, name, example_layout()).text_at("code") == "name_taken"
+    }
   })
 }
 

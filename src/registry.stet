@@ -130,11 +130,11 @@ pub fn revise(edit tx: Tx, cell_id: Int, change: Edit, floor: Length) -> Int {
 }
 
 // Adds a cell at revision 0, and returns its id. The transaction can't commit until `revise` has
-// given the cell its first revision.
+// given the cell its first revision. A unique index decides which names look alike.
 pub fn add_cell(edit tx: Tx, engineer: SignedIn<Text>, name: Str) -> Int {
   tx.execute_one<Int>("""
     insert into {access.writable_cells(engineer)} (name, revision) values ({name}, 0)
-    on conflict (name) do nothing returning id
+    on conflict do nothing returning id
     """)
     else fail error.conflict("Another cell has that name.", code: "name_taken")
 }
