@@ -1,18 +1,12 @@
 # Notes
 
 ## Open questions about the spec
-1. **What is the margin's formula?** SPEC.md names its parts only. It's taken to be the distance
-   that the robot covers while it stops, rounded up, plus the reach allowance, or the floor if that
-   is more. No term stands for a person's walking speed. A site that needs one has to add it to the
-   speeds that it enters.
-2. **Whose top speed sets a gap?** "That zone" is read as the outer one of the pair, which is the
-   one that a person is crossing. So the stop zone has no speed.
-3. **Who configures the floor?** SPEC.md doesn't list it with what is entered for each cell, and a
-   floor that an edit could lower would protect nothing. So it's one setting for the whole site.
-4. **What if the floor is raised above a gap that was accepted earlier?** The safer choice was made:
-   that cell's controller is refused its zones until an engineer has saved a layout that holds.
-10. **Does the history have to stand up to whoever has DATABASE_URL?** They can rewrite it, as
-    README.md says. Stopping that takes separate database roles for migrating and for serving.
+1. **Should a restore be able to lower the floor?** The floor is kept with the data, so an older
+   backup brings back the floor of its day. The next start raises it to its MARGIN_FLOOR_MM, so
+   README.md says to stop every copy for a restore, and to check that setting.
+2. **Should an upgrade end invitations that may be harmless?** Older builds didn't record when an
+   admin was disabled. To keep rule 9, the upgrade ends every unused invitation on a site where one
+   may have been, even those that were issued later. Those people have to be invited again.
 
 ## Rules that must always hold
 1. Every box of an inner zone lies inside one box of the zone around it, with at least the margin on
@@ -32,6 +26,12 @@
 11. A `layout_hash` depends on the whole layout and on nothing else.
 
 ## Other rules
+- A margin is the distance that the robot covers while it stops, rounded up, plus the reach allowance,
+  or the floor if that is more. No term stands for a person's walking speed, so a site that needs one
+  adds it to the speeds that it enters.
+- A gap uses the speed of the outer zone of its pair, so the stop zone has no speed.
+- The floor is the site's, and not a cell's. No request can change it.
+- The history needn't stand up to whoever has DATABASE_URL.
 - Boxes are flat rectangles with an area, and may overlap. A gap of exactly the margin is enough.
 - Two outer boxes that only cover an inner box together don't enclose it.
 - A zone has 1 to 1,000 boxes, whose names differ. Those are compared exactly, unlike cells' names.
@@ -45,7 +45,7 @@
 - A shortfall is measured against the outer box that comes closest to enclosing the box, on its
   tightest side. A tie goes to the first box, and to the first of min_x, min_y, max_x and max_y.
 - The server doesn't start without MARGIN_FLOOR_MM. A controller whose zones miss a raised floor gets
-  409 `needs_revision`, with the shortfalls.
+  409 `needs_revision`, with the shortfalls, until an engineer has saved a layout that holds.
 - An edit that changes nothing is still a new revision. To go back, send an old layout as a new edit.
 - In a revision's changes, a box is known by its zone and name, so a renamed one is removed and added.
 - Cells can't be renamed or deleted, and their ids may have gaps.

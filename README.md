@@ -8,7 +8,7 @@ it, with this margin in millimeters on every side:
 
 The slowdown zone's speed can't be above the warning zone's.
 Every accepted revision is kept, and each cell's controller pulls the latest with its own key.
-NOTES.md has the rules, and the questions that SPEC.md leaves open.
+NOTES.md has the rules, and the questions that are still open.
 
 ## Running it
 Build it with `stet build`. With DATABASE_URL naming a database on Postgres 14 or later:
@@ -46,6 +46,7 @@ An edit that brings the arm's box too close to the fence is refused with 422:
   {"box": "arm", "nearest_box": "fence", "side": "max_x", "margin_mm": 275, "shortfall_mm": 25}]}}
 ```
 
+### Replacing an admin
 To replace an admin who has left, or whose password is lost or stolen, start it with a new ADMIN_NAME
 and ADMIN_PASSWORD. The new admin can then disable the old one, which ends every unused invitation.
 Go through `GET /engineers` too: invite anyone who hasn't joined again, and disable any account that
@@ -168,7 +169,8 @@ The database's protection stops here:
   rules off, and so can a superuser. The server creates the tables, so anyone who has its
   DATABASE_URL is their owner. The registry wouldn't notice that.
 - Restoring an older backup takes revision numbers back, and undoes later changes to the floor,
-  accounts and keys. The server may log a warning when it next starts, but it carries on.
+  accounts and keys. The server may log a warning when it next starts, but it carries on. Stop every
+  copy for a restore, and start them with the MARGIN_FLOOR_MM that the site needs today.
 - Anyone who may write to the tables can add a cell's next revision under any engineer's name, with
   a time and a floor of their choice. It has to hold at that floor, and is only delivered if it holds
   at the site's too. The database doesn't check the boxes' names, or that a zone has at most 1,000,
