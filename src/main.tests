@@ -1284,6 +1284,25 @@ test "cells that would be refused today can still be read, pulled and edited" {
   })
 }
 
+test "an upgrade stores the first floor that it's given, and leaves each revision as it was" {
+  with_upgraded_server(
+    [old_author, old_cell("Welding", snug_layout()), old_cell("welding", snug_layout())],
+    () => {
+      kill()
+      start(["MARGIN_FLOOR_MM=10"])
+      expect log_in("admin").get("/cells/1").int_at("floor_mm") == floor_mm
+
+      // The rows were added an hour before the scene.
+      kept = test_db.rows("""
+        select cell_id from revision
+        where (number, author_id, note, floor_mm) = (1, 'old', '', 100)
+          and made_at < now() - interval '59 minutes' and layout = {json.encode(snug_layout())}::text::jsonb
+        """)
+      expect kept.size == 2 and stored_numbers() == ["1", "1"]
+    },
+  )
+}
+
 // ## Every route
 // These find the routes by themselves, including any that are added later.
 
