@@ -6,9 +6,8 @@ it, with this margin in millimeters on every side:
 
     max(floor, ceil(top speed in the outer zone × stopping time / 1000) + reach)
 
-The slowdown zone's speed can't be above the warning zone's.
-Every accepted revision is kept, and each cell's controller pulls the latest with its own key.
-NOTES.md has the rules, and the questions that are still open.
+The slowdown zone's speed can't be above the warning zone's. Every accepted revision is kept, and each
+cell's controller pulls the latest with its own key. NOTES.md has the rules, and the open questions.
 
 ## Running it
 Build it with `stet build`. With DATABASE_URL naming a database on Postgres 14 or later:
@@ -17,8 +16,8 @@ Build it with `stet build`. With DATABASE_URL naming a database on Postgres 14 o
     tmp/main
 
 It creates its tables and the admin, and listens on 127.0.0.1:8080 unless HOST or PORT is set. Several
-copies can share a database. Elsewhere than on one machine, put it
-behind a proxy that has TLS, and set HOSTS to its names and STET_BEHIND_PROXY to https.
+copies can share a database. Elsewhere than on one machine, put it behind a proxy that has TLS, and
+set HOSTS to its names and STET_BEHIND_PROXY to https.
 
 In another shell, log in, add a cell, and pull its zones as its controller:
 
@@ -135,9 +134,10 @@ Proved, for every input:
 - None of those calculations can overflow or panic.
 - No route saves a layout whose slowdown speed is above its warning speed, so a new revision's outer
   gap is enough for either speed. That check refuses no other layout. Older revisions aren't covered.
-- Given the cell's row, an edit that passed that check is accepted exactly if it's based on the current revision and its
-  layout holds. The number then goes up by one, and the new revision has that number, the whole edit
-  and its signed-in author. A refused edit changes neither row, and its reason is true.
+- Given the cell's row, an edit that passed that check is accepted exactly if it's based on the
+  current revision and its layout holds. The number then goes up by one, and the new revision has that
+  number, the whole edit and its signed-in author. A refused edit changes neither row, and its reason
+  is true.
 - A revision that the server makes holds at the floor that's in it, and that floor was read in the
   transaction that saves it, whichever route that is.
 - The routes that add and edit a cell pass on the layout and the note that they were sent. They only

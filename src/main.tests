@@ -731,7 +731,7 @@ fn with_one_number_damaged(layout: Layout) -> List<Text> {
   damaged
 }
 
-test "whichever number is damaged, the database takes a layout exactly if the server would" {
+test "whichever number is damaged, the database takes a layout exactly if it could be pulled" {
   set_time_limit(2m)
 
   // Where a speed or the time is 0, no value of the other makes a box fall short.

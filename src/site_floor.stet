@@ -18,7 +18,7 @@ pub fn from_settings() -> Wanted {
 }
 
 fn after_start(stored: Length?, wanted: Wanted) -> Length {
-  // No copy runs under its own setting, and the floor only falls if the start names the stored one.
+  // The floor is never less than the setting, and only falls if the start names the stored one.
   claim result >= wanted.mm
   claim if stored is some(was) and result < was { wanted.lower_from == was }
 
