@@ -1,12 +1,11 @@
 # Notes
 
 ## Open questions about the spec
-1. **Should a restore be able to lower the floor?** The floor is kept with the data, so an older
-   backup brings back the floor of its day. The next start raises it to its MARGIN_FLOOR_MM, so
-   README.md says to stop every copy for a restore, and to check that setting.
-2. **Should an upgrade end invitations that may be harmless?** Older builds didn't record when an
-   admin was disabled. To keep rule 9, the upgrade ends every unused invitation on a site where one
-   may have been, even those that were issued later. Those people have to be invited again.
+1. **Which floor should `margins_before` go by?** The ticket can be read as today's, or as the one
+   that the revision was saved at. It goes by today's, so that it differs from `margins` only by
+   what the proposal changes. The revision itself still shows the margins of its day.
+2. **Should a commissioned cell's keys need a sign-off too?** The ticket only names its layout. So
+   one engineer can still revoke its controller's key, or make a new one.
 
 ## Rules that must always hold
 1. Every box of an inner zone lies inside one box of the zone around it, with at least the margin on
@@ -24,6 +23,13 @@
 10. No copy of the server accepts or delivers zones that miss the site's floor, and the floor only
     falls when someone lowers it on purpose.
 11. A `layout_hash` depends on the whole layout and on nothing else.
+12. Once a cell is commissioned, it stays so, and each new revision is exactly a layout that one
+    engineer proposed and a different one approved, even when requests race. There's no bypass, for
+    an admin or for a cell whose controller is refused.
+13. A proposal reaches no controller until it's approved, and never replaces a revision other than
+    the one it's based on.
+14. Every proposal is kept as it was, and is decided at most once. Its approval and its revision are
+    saved together or not at all.
 
 ## Other rules
 - A margin is the distance that the robot covers while it stops, rounded up, plus the reach allowance,
@@ -31,6 +37,7 @@
   adds it to the speeds that it enters.
 - A gap uses the speed of the outer zone of its pair, so the stop zone has no speed.
 - The floor is the site's, and not a cell's. No request can change it.
+- A restore brings back the backup's floor, until a start raises it.
 - The history needn't stand up to whoever has DATABASE_URL.
 - Boxes are flat rectangles with an area, and may overlap. A gap of exactly the margin is enough.
 - Two outer boxes that only cover an inner box together don't enclose it.
@@ -45,11 +52,23 @@
 - A shortfall is measured against the outer box that comes closest to enclosing the box, on its
   tightest side. A tie goes to the first box, and to the first of min_x, min_y, max_x and max_y.
 - The server doesn't start without MARGIN_FLOOR_MM. A controller whose zones miss a raised floor gets
-  409 `needs_revision`, with the shortfalls, until an engineer has saved a layout that holds.
+  409 `needs_revision`, with the shortfalls, until the cell has a revision that holds.
 - An edit that changes nothing is still a new revision. To go back, send an old layout as a new edit.
+- A direct edit to a commissioned cell gets `needs_sign_off` even if it's stale or falls short. A bad
+  field, including swapped speeds, still gets 400. A repeat under the `Idempotency-Key` of an edit
+  that was saved before the commissioning gets its first reply, and saves nothing.
+- Commissioning a cell again gets 409 `stale` unless it names the current revision, and never changes
+  who is recorded. A cell that misses today's floor can be commissioned. Its open proposals stay open.
+- Each cell's proposals are numbered from 1, and a refused one uses no number. Several may be open,
+  even with the same layout. Any new revision supersedes those that are undecided, even if it changes
+  nothing, and a superseded one can't be rejected.
+- A proposal on an uncommissioned cell needs a second engineer too.
+- An approval's password is checked before the cell or the proposal is looked for, as for a key.
+- A proposal whose author is disabled, or that misses today's floor, stays open and can be rejected.
+- A reason has 1 to 2,000 characters, and no NUL.
 - In a revision's changes, a box is known by its zone and name, so a renamed one is removed and added.
 - Cells can't be renamed or deleted, and their ids may have gaps.
-- A registry serves one site. Every engineer may edit every cell, and manage its keys. The admin is
+- A registry serves one site. Every engineer may work on every cell, and manage its keys. The admin is
   an engineer too.
 - A cell may have several keys, so that one can be replaced without a pause. A key works until it's
   revoked, even if whoever made it is disabled.
@@ -58,6 +77,8 @@
 - Disabling an admin, even one who is already disabled, ends every unused invitation, whoever issued
   it. An ended code is answered as an unknown one is, and the name can be invited again. Disabling an
   ordinary engineer ends nobody else's invitation.
+- An upgrade from a build that didn't record when an admin was disabled ends every unused invitation
+  on a site where one may have been, even harmless ones.
 - Engineers are never removed or renamed, and nobody can reset another's password. One who forgets
   theirs is disabled, and invited under a new name.
 - A login lasts 30 days, and an engineer's 21st ends the one that they've used least recently.
