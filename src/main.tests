@@ -12,8 +12,9 @@ import server/test_db
 import server/two_worlds
 import ./samples { example_layout, floor_mm, roomy_layout, snug_layout, spanning, square }
 import ./site {
-  add_cell, add_engineer, controller_with, edit_cell, invite, issue_key, join, log_in, password_of,
-  try_login, with_server, with_upgraded_server,
+  add_cell, add_engineer, can_insert, can_insert_json, controller_of, controller_with, disable,
+  edit_cell, enable, id_of, invite, is_at, is_refused, issue_key, join, log_in, password_of,
+  pulled_hash, receives, stored_numbers, stored_rows, try_login, with_server, with_upgraded_server,
 }
 import ./layout { Layout, Parameters, Zones }
 import ./layout_hash
@@ -131,15 +132,6 @@ type Admin = admin | bea | cy
 type AdminStep = restart(Admin) | disable(Admin, Admin)
 type AdminSteps = List<AdminStep> where it.size <= 8
 
-fn id_of(admin: TestClient, name: Str) -> Text {
-  listed = json.parse(admin.get("/engineers").body)
-  for engineer in listed.at("items").items() {
-    if engineer.at("name").text() == name { return engineer.at("id").text() }
-  }
-
-  panic("they have an account")
-}
-
 test "whatever admins came before, the newest can shut out everyone else, and can't be shut out" (
   steps: AdminSteps,
 ) {
@@ -174,14 +166,6 @@ test "whatever admins came before, the newest can shut out everyone else, and ca
 }
 
 // ## Invitations that an admin has seen
-
-fn disable(admin: TestClient, name: Str) -> Int {
-  admin.post("/engineers/{id_of(admin, name)}/disable", "").status()
-}
-
-fn enable(admin: TestClient, name: Str) -> Int {
-  admin.post("/engineers/{id_of(admin, name)}/enable", "").status()
-}
 
 fn is_unknown(code: Str) -> Bool {
   (tried, made_up) = (join(code, "a thief's password"), join("made up", "a thief's password"))
@@ -436,11 +420,6 @@ fn with_cell(scene: fn(TestClient)) {
   })
 }
 
-fn is_at(engineer: TestClient, revision: Int, layout: Layout) -> Bool {
-  cell = engineer.get("/cells/1")
-  cell.int_at("revision") == revision and cell.json_at("layout") == json.encode(layout)
-}
-
 test "zones and parameters that only hold together are accepted together, and outlast a restart" {
   with_cell(engineer => {
     var faster = roomy_layout(300)
@@ -564,43 +543,6 @@ test "a slowdown speed above the warning speed gets 400, and an equal one is fin
 }
 
 // ## Keeping revisions
-
-fn stored_numbers() -> List<Text?> {
-  test_db.rows("select number from revision order by number").map(row => row[0])
-}
-
-fn stored_rows() -> List<List<Text?>> {
-  test_db.rows("select * from cell order by id")
-    + test_db.rows("select * from revision order by cell_id, number")
-}
-
-fn is_refused(statement: sql.Statement) -> Bool {
-  with db.Pool = db.new_pool(), db.Db = test_db.of_scene() {
-    db.transaction(tx => tx.execute(statement)) catch _ { return true }
-  }
-
-  false
-}
-
-// Tries to add revisions to cell 1 behind the server's back, and to make `current` its current one.
-fn can_insert(
-  numbers: [Int],
-  current: Int,
-  layout: Layout = snug_layout(),
-  floor: Int = floor_mm,
-) -> Bool {
-  can_insert_json(numbers, current, json.encode(layout), floor)
-}
-
-fn can_insert_json(numbers: [Int], current: Int, layout: Str, floor: Int = floor_mm) -> Bool {
-  not is_refused("""
-    with added as (
-      insert into revision (cell_id, number, author_id, note, floor_mm, layout)
-      select 1, unnest({numbers}::bigint[]), id, '', {floor}, {layout}::text::jsonb
-      from st_member where name = 'admin')
-    update cell set revision = {current} where id = 1
-    """)
-}
 
 test "the database itself refuses to rewrite history or to go back in it" {
   with_cell(engineer => {
@@ -895,15 +837,6 @@ test "a key needs the engineer's password, is shown once, and is revoked under i
   })
 }
 
-fn controller_of(id: Int) -> TestClient {
-  controller_with(issue_key(log_in("admin"), id, password_of("admin")))
-}
-
-fn receives(controller: TestClient, revision: Int, layout: Layout) -> Bool {
-  zones = controller.get("/controller/zones")
-  zones.int_at("revision") == revision and zones.json_at("layout") == json.encode(layout)
-}
-
 test "each controller gets its own cell's latest accepted revision" {
   with_cell(engineer => {
     _ = add_cell(engineer, "Painting", roomy_layout(9))
@@ -1144,10 +1077,6 @@ test "of copies that start at once, the highest floor wins" {
 }
 
 // ## A layout's hash
-
-fn pulled_hash(controller: TestClient) -> Text {
-  controller.get("/controller/zones").text_at("layout_hash")
-}
 
 test "after a restore, a controller can tell that a used number has other zones" {
   with_cell(engineer => {

@@ -8,7 +8,7 @@ import server/test_db
 import ./database
 import ./layout { Layout }
 import ./main
-import ./samples { floor_mm }
+import ./samples { floor_mm, snug_layout }
 
 const settings: List<Text> = [
   "ADMIN_NAME=admin",
@@ -82,4 +82,76 @@ pub fn issue_key(engineer: TestClient, id: Int, password: Str, label: Str = "con
 pub fn controller_with(issued: Reply) -> TestClient {
   as_user("controller {issued.text_at("id")}")
     .with_header("authorization", "Bearer {issued.text_at("key")}")
+}
+
+pub fn id_of(admin: TestClient, name: Str) -> Text {
+  listed = json.parse(admin.get("/engineers").body)
+  for engineer in listed.at("items").items() {
+    if engineer.at("name").text() == name { return engineer.at("id").text() }
+  }
+
+  panic("they have an account")
+}
+
+pub fn disable(admin: TestClient, name: Str) -> Int {
+  admin.post("/engineers/{id_of(admin, name)}/disable", "").status()
+}
+
+pub fn enable(admin: TestClient, name: Str) -> Int {
+  admin.post("/engineers/{id_of(admin, name)}/enable", "").status()
+}
+
+pub fn is_at(engineer: TestClient, revision: Int, layout: Layout) -> Bool {
+  cell = engineer.get("/cells/1")
+  cell.int_at("revision") == revision and cell.json_at("layout") == json.encode(layout)
+}
+
+pub fn controller_of(id: Int) -> TestClient {
+  controller_with(issue_key(log_in("admin"), id, password_of("admin")))
+}
+
+pub fn receives(controller: TestClient, revision: Int, layout: Layout) -> Bool {
+  zones = controller.get("/controller/zones")
+  zones.int_at("revision") == revision and zones.json_at("layout") == json.encode(layout)
+}
+
+pub fn pulled_hash(controller: TestClient) -> Text {
+  controller.get("/controller/zones").text_at("layout_hash")
+}
+
+pub fn stored_numbers() -> List<Text?> {
+  test_db.rows("select number from revision order by number").map(row => row[0])
+}
+
+pub fn stored_rows() -> List<List<Text?>> {
+  test_db.rows("select * from cell order by id")
+    + test_db.rows("select * from revision order by cell_id, number")
+}
+
+pub fn is_refused(statement: sql.Statement) -> Bool {
+  with db.Pool = db.new_pool(), db.Db = test_db.of_scene() {
+    db.transaction(tx => tx.execute(statement)) catch _ { return true }
+  }
+
+  false
+}
+
+// Tries to add revisions to cell 1 behind the server's back, and to make `current` its current one.
+pub fn can_insert(
+  numbers: [Int],
+  current: Int,
+  layout: Layout = snug_layout(),
+  floor: Int = floor_mm,
+) -> Bool {
+  can_insert_json(numbers, current, json.encode(layout), floor)
+}
+
+pub fn can_insert_json(numbers: [Int], current: Int, layout: Str, floor: Int = floor_mm) -> Bool {
+  not is_refused("""
+    with added as (
+      insert into revision (cell_id, number, author_id, note, floor_mm, layout)
+      select 1, unnest({numbers}::bigint[]), id, '', {floor}, {layout}::text::jsonb
+      from st_member where name = 'admin')
+    update cell set revision = {current} where id = 1
+    """)
 }
