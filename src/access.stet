@@ -27,6 +27,9 @@ Cells is tables.Shared { name = "cell" }
 pub type Revisions {}
 Revisions is tables.Shared { name = "revision" }
 
+pub type Commissionings {}
+Commissionings is tables.Shared { name = "commissioning" }
+
 pub type Site {}
 Site is tables.Shared { name = "site" }
 
@@ -36,6 +39,10 @@ pub fn site() -> sql.Rows<Site> { Site.rows().read_only() }
 // A registry serves one site, whose engineers all work on every cell.
 pub fn cells(_engineer: SignedIn<Text>) -> sql.Rows<Cells> { Cells.rows().read_only() }
 pub fn revisions(_engineer: SignedIn<Text>) -> sql.Rows<Revisions> { Revisions.rows().read_only() }
+
+pub fn commissionings(_engineer: SignedIn<Text>) -> sql.Rows<Commissionings> {
+  Commissionings.rows().read_only()
+}
 
 pub fn engineer_names(_engineer: SignedIn<Text>) -> sql.Rows<members_sql.MemberName> {
   members_sql.member_names()

@@ -16,6 +16,7 @@ import ./zone { Name }
 pub fn add_routes(edit router: http.Router<Text>) {
   router.read("GET /cells", list_cells)
   router.read("GET /cells/:id", show_cell)
+  router.change("POST /cells/:id/commission", commission)
 
   // This has room for three full zones.
   router.with(http.Options { max_body: 4_000_000 }, group => {
@@ -24,10 +25,26 @@ pub fn add_routes(edit router: http.Router<Text>) {
   })
 }
 
-data CellSummary is Json, Row { id: Int, name: Text, revision: Int }
+data CellSummary is Json, Row { id: Int, name: Text, revision: Int, is_commissioned: Bool }
 
 fn list_cells(engineer: SignedIn<Text>, paging: owned.Wanted<100>) -> Page<CellSummary> {
-  db.page<CellSummary>(access.cells(engineer), "id", paging.page())
+  summaries: sql.Rows<CellSummary> = """
+    select id, name, revision,
+      exists (select 1 from {access.commissionings(engineer)} where cell_id = cell.id) as is_commissioned
+    from {access.cells(engineer)}
+    """
+  db.page<CellSummary>(summaries, "id", paging.page())
+}
+
+data Commissioning is Row { name: Text, made_at: Moment, revision: Int }
+
+// One that was made since the cell was read at `revision`, and at a later one, is left out.
+fn commissioning_of(engineer: SignedIn<Text>, id: Int, revision: Int) -> Commissioning? {
+  db.one<Commissioning>("""
+    select engineer.name, made_at, revision
+    from {access.commissionings(engineer)} join {access.engineer_names(engineer)} engineer on engineer.id = engineer_id
+    where cell_id = {id} and revision <= {revision}
+    """)
 }
 
 // `margins` and `shortfalls` go by today's floor. There are no shortfalls unless that has been
@@ -41,11 +58,16 @@ data CellView is Json {
   floor_mm: Int,
   margins: Margins,
   shortfalls: Shortfalls,
+  is_commissioned: Bool,
+  commissioned_by: Text?,
+  commissioned_at: Moment?,
+  commissioned_revision: Int?,
 }
 
 fn show_cell(engineer: SignedIn<Text>, id: Int) -> CellView {
   cell = registry.current(access.cells(engineer).where("id = {id}"), access.revisions(engineer))
   (layout, floor) = (cell.layout.value, cell.floor_mm)
+  commissioning = commissioning_of(engineer, id, cell.revision)
   CellView {
     id,
     name: cell.name,
@@ -55,6 +77,18 @@ fn show_cell(engineer: SignedIn<Text>, id: Int) -> CellView {
     floor_mm: floor,
     margins: layout.parameters.margins(floor),
     shortfalls: layout.shortfalls(floor),
+    is_commissioned: commissioning is not none,
+    commissioned_by: commissioning?.name,
+    commissioned_at: commissioning?.made_at,
+    commissioned_revision: commissioning?.revision,
+  }
+}
+
+data Reviewed is Json { based_on: RevisionNumber }
+
+fn commission(engineer: SignedIn<Text>, edit tx: Tx, id: Int, reviewed: Reviewed) {
+  registry.commission(edit tx, id, engineer, reviewed.based_on) catch Refusal(refusal) {
+    fail refusals.of_edit(refusal)
   }
 }
 

@@ -177,5 +177,25 @@ pub Migrations is db.Schema {
           where not is_old_look_alike
         """,
     ),
+
+    // A cell is commissioned once it has a row here. An older build knows nothing of that.
+    db.step(
+      "create_commissioning",
+      """
+        create table commissioning (
+          cell_id bigint primary key references cell,
+          revision bigint not null,
+          engineer_id text not null references st_member,
+          made_at timestamptz not null default now()
+            check (made_at between '1970-01-01Z' and '9999-12-31Z'))
+        """,
+    ).block_rollback(),
+    db_rules.on_update("commissioning_never_changes", "commissioning", "false"),
+    db_rules.on_delete("commissioning_is_kept", "commissioning", "false"),
+    db_rules.on_insert(
+      "commissioning_is_current",
+      "commissioning",
+      "new.revision = (select revision from cell where id = new.cell_id)",
+    ),
   ]
 }

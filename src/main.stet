@@ -24,6 +24,7 @@ import ./site_floor
 claim never uses Db.write except [
   registry.add_cell,
   registry.revise,
+  registry.commission,
   invitations.end_if_admin,
   site_floor.settle,
 ]

@@ -12,9 +12,10 @@ import server/test_db
 import server/two_worlds
 import ./samples { example_layout, floor_mm, roomy_layout, snug_layout, spanning, square }
 import ./site {
-  add_cell, add_engineer, can_insert, can_insert_json, controller_of, controller_with, disable,
-  edit_cell, enable, id_of, invite, is_at, is_refused, issue_key, join, log_in, password_of,
-  pulled_hash, receives, stored_numbers, stored_rows, try_login, with_server, with_upgraded_server,
+  add_cell, add_engineer, can_insert, can_insert_json, commission, controller_of, controller_with,
+  disable, edit_cell, enable, id_of, invite, is_at, is_refused, issue_key, join, log_in,
+  password_of, pulled_hash, receives, stored_numbers, stored_rows, try_login, with_server,
+  with_upgraded_server,
 }
 import ./layout { Layout, Parameters, Zones }
 import ./layout_hash
@@ -307,7 +308,8 @@ test "a cell starts at revision 1, under a name of its own" {
     expect added.body == `{"id":1,"revision":1,"margins":{"slowdown_mm":800,"stop_mm":275}}`
 
     expect add_cell(admin, "Welding", snug_layout()).text_at("code") == "name_taken"
-    expect admin.get("/cells").json_at("items") == `[{"id":1,"name":"Welding","revision":1}]`
+    expect admin.get("/cells").json_at("items")
+      == `[{"id":1,"name":"Welding","revision":1,"is_commissioned":false}]`
   })
 }
 
@@ -1193,7 +1195,7 @@ test "cells that would be refused today can still be read, pulled and edited" {
       (id, controller) = (at + 1, controller_of(at + 1))
       cell = engineer.get("/cells/{id}")
       expect cell.text_at("name") == name and cell.json_at("layout") == json.encode(layout)
-      expect receives(controller, 1, layout)
+      expect receives(controller, 1, layout) and cell.json_at("is_commissioned") == "false"
 
       hash = layout_hash.of(layout)
       expect cell.text_at("layout_hash") == hash and pulled_hash(controller) == hash
@@ -1248,6 +1250,9 @@ fn set_up_team(name: Str) -> Customer {
     _ = engineer.get("{path}?after={engineer.get("{path}?limit=1").text_at("next")}")
   }
 
+  live = add_cell(engineer, "{name} gluing", snug_layout()).int_at("id")
+  expect commission(engineer, live, 1).status() == 204
+
   controller = controller_with(issue_key(engineer, id, password_of(name), label: name))
   revoked = issue_key(engineer, id, password_of(name), label: "{name} retired")
   retired = controller_with(revoked)
@@ -1267,7 +1272,11 @@ fn set_up_team(name: Str) -> Customer {
       (retired, not_public),
       (leaver, not_public),
     ],
-    never_changes: [([controller], "select * from revision"), ([controller], "select * from cell")],
+    never_changes: [
+      ([controller], "select * from revision"),
+      ([controller], "select * from cell"),
+      ([controller], "select * from commissioning"),
+    ],
     never_sees: [
       ([controller], "select note from revision"),
       ([admin, engineer, controller], "select stamp from st_member"),  // a password's hash

@@ -8,6 +8,10 @@ import ./registry { Refusal }
 pub fn of_edit(refusal: Refusal) -> error.Error {
   match refusal {
     :no_such_cell => error.not_found()
+    :needs_sign_off => error.conflict(
+      "The cell is commissioned. Propose the change instead.",
+      code: "needs_sign_off",
+    )
     :stale(current) =>
       error.conflict("The cell is at revision {current}. Base the edit on that.", code: "stale")
     :falls_short(shortfalls) => {

@@ -1,4 +1,6 @@
 // Saves cells and their revisions. Nothing else writes to those tables.
+part sign_off
+
 import error
 import json
 import sql { Row }
@@ -16,7 +18,7 @@ pub type RevisionNumber = Int where 0 <= it < Int.max_value()
 // signing in makes a `SignedIn`, so no route can name another `author` than its caller.
 pub data Edit { based_on: RevisionNumber, author: SignedIn<Text>, note: Text, layout: Layout }
 
-pub type Refusal = no_such_cell | stale(Int) | falls_short(Shortfalls)
+pub type Refusal = no_such_cell | needs_sign_off | stale(Int) | falls_short(Shortfalls)
 
 data Cell is Row { revision: Int }
 
@@ -32,19 +34,25 @@ type Revision is Row {
   // No code can make a revision to save unless it holds at the floor that is saved with it.
   claim layout.holds(@layout.value, @floor_mm)
 
-// The rows that an edit locks and saves together: the cell's own, and that of the revision after
-// `based_on`. The earlier revisions aren't loaded, so an edit can't touch them.
-data Rows { cell: Cell? = none, next: Revision? = none }
+// The rows that an edit locks and saves together: the cell's own, its commissioning, and that of
+// the revision after `based_on`. The earlier revisions aren't loaded, so an edit can't touch them.
+data Rows { cell: Cell? = none, commissioning: Commissioning? = none, next: Revision? = none }
 
 // Returns the new revision's number.
 fn Rows.accept(edit self, change: Edit, floor: Length) -> Int {
-  // An edit is accepted exactly if it starts from the current revision and its layout holds.
+  // An edit is accepted exactly if the cell isn't commissioned, the edit starts from the current
+  // revision, and its layout holds.
   claim succeeds
-    == ((old self).cell?.revision == change.based_on and layout.holds(change.layout, floor))
+    == ((old self).commissioning is none
+      and (old self).cell?.revision == change.based_on
+      and layout.holds(change.layout, floor))
+
   claim if fails { identical(self, old self) }
+  claim @commissioning == old @commissioning
 
   // A refusal gives the true reason.
   claim if fails Refusal.no_such_cell { @cell is none }
+  claim (fails Refusal.needs_sign_off) == (@cell is not none and @commissioning is not none)
   claim if fails Refusal.stale(latest) { @cell?.revision == latest and latest != change.based_on }
   claim if fails Refusal.falls_short(found) {
     not layout.holds(change.layout, floor) and layout.explains(found, change.layout, floor)
@@ -62,6 +70,7 @@ fn Rows.accept(edit self, change: Edit, floor: Length) -> Int {
   }
 
   latest = @cell?.revision else fail Refusal.no_such_cell
+  if @commissioning is not none { fail Refusal.needs_sign_off }
   if latest != change.based_on { fail Refusal.stale(latest) }
 
   shortfalls = change.layout.shortfalls(floor)
@@ -119,8 +128,10 @@ pub fn revise(edit tx: Tx, cell_id: Int, change: Edit, floor: Length) -> Int {
     edit tx,
     Rows {},
     (rows, groups) => {
+      cell_key = db_group.key(["{cell_id}"])
       next_key = db_group.key(["{cell_id}", "{change.based_on + 1}"])
-      groups.add(db_group.key(["{cell_id}"]), edit rows.cell, cell_table, _ => true)
+      groups.add(cell_key, edit rows.cell, cell_table, _ => true)
+      groups.add(cell_key, edit rows.commissioning, commissioning_table, _ => true)
       groups.add(next_key, edit rows.next, revision_table, _ => true)
     },
     rows => rows.accept(change, floor),

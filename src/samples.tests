@@ -1,5 +1,6 @@
 // Layouts for the other tests to start from.
 import ./layout { Layout, Parameters, Zones }
+import ./margin { Length }
 import ./zone { Coordinate, Name, Rect }
 
 pub const floor_mm = 100
@@ -49,4 +50,11 @@ pub fn example_layout() -> Layout {
       stop: [spanning("arm", 2000, 4000)],
     },
   }
+}
+
+// The example with another reach. It holds up to 400 mm.
+pub fn with_reach(reach: Length) -> Layout {
+  var layout = example_layout()
+  layout.parameters.reach_mm = reach
+  layout
 }

@@ -72,6 +72,10 @@ pub fn edit_cell(
   engineer.post("/cells/{id}/revisions", body.finish())
 }
 
+pub fn commission(engineer: TestClient, id: Int, based_on: Int) -> Reply {
+  engineer.post("/cells/{id}/commission", json.object().put("based_on", based_on).finish())
+}
+
 pub fn issue_key(engineer: TestClient, id: Int, password: Str, label: Str = "controller") -> Reply {
   engineer.post(
     "/cells/{id}/keys",
@@ -126,6 +130,7 @@ pub fn stored_numbers() -> List<Text?> {
 pub fn stored_rows() -> List<List<Text?>> {
   test_db.rows("select * from cell order by id")
     + test_db.rows("select * from revision order by cell_id, number")
+    + test_db.rows("select * from commissioning order by cell_id")
 }
 
 pub fn is_refused(statement: sql.Statement) -> Bool {
