@@ -30,6 +30,9 @@ Revisions is tables.Shared { name = "revision" }
 pub type Commissionings {}
 Commissionings is tables.Shared { name = "commissioning" }
 
+pub type Proposals {}
+Proposals is tables.Shared { name = "proposal" }
+
 pub type Site {}
 Site is tables.Shared { name = "site" }
 
@@ -39,6 +42,7 @@ pub fn site() -> sql.Rows<Site> { Site.rows().read_only() }
 // A registry serves one site, whose engineers all work on every cell.
 pub fn cells(_engineer: SignedIn<Text>) -> sql.Rows<Cells> { Cells.rows().read_only() }
 pub fn revisions(_engineer: SignedIn<Text>) -> sql.Rows<Revisions> { Revisions.rows().read_only() }
+pub fn proposals(_engineer: SignedIn<Text>) -> sql.Rows<Proposals> { Proposals.rows().read_only() }
 
 pub fn commissionings(_engineer: SignedIn<Text>) -> sql.Rows<Commissionings> {
   Commissionings.rows().read_only()

@@ -13,13 +13,15 @@ import ./registry { Edit, Refusal, RevisionNumber }
 import ./site_floor
 import ./zone { Name }
 
+// This has room for three full zones.
+pub const max_edit_bytes = 4_000_000
+
 pub fn add_routes(edit router: http.Router<Text>) {
   router.read("GET /cells", list_cells)
   router.read("GET /cells/:id", show_cell)
   router.change("POST /cells/:id/commission", commission)
 
-  // This has room for three full zones.
-  router.with(http.Options { max_body: 4_000_000 }, group => {
+  router.with(http.Options { max_body: max_edit_bytes }, group => {
     group.change("POST /cells", add_cell)
     group.change("POST /cells/:id/revisions", edit_cell)
   })
@@ -92,7 +94,7 @@ fn commission(engineer: SignedIn<Text>, edit tx: Tx, id: Int, reviewed: Reviewed
   }
 }
 
-type Note = Text where it.char_count() <= 2000, "can't have over 2000 characters"
+pub type Note = Text where it.char_count() <= 2000, "can't have over 2000 characters"
 
 data NewCell is Json { name: Name, layout: Layout, note: Note = "" }
 data Saved is Json { id: Int, revision: Int, margins: Margins }
@@ -114,7 +116,7 @@ fn add_cell(engineer: SignedIn<Text>, edit tx: Tx, new: NewCell) -> Created<Save
   save(edit tx, id, Edit { based_on: 0, author: engineer, note: new.note, layout: new.layout })
 }
 
-data NewRevision is Json { based_on: RevisionNumber, layout: Layout, note: Note = "" }
+pub data NewRevision is Json { based_on: RevisionNumber, layout: Layout, note: Note = "" }
 
 fn edit_cell(engineer: SignedIn<Text>, edit tx: Tx, id: Int, new: NewRevision) -> Created<Saved> {
   // It saves what was sent, to the cell that was named, and only says so if that worked.
@@ -139,7 +141,7 @@ fn edit_cell(engineer: SignedIn<Text>, edit tx: Tx, id: Int, new: NewRevision) -
   })
 }
 
-fn check_speeds(layout: Layout) {
+pub fn check_speeds(layout: Layout) {
   claim fails
     == (layout.parameters.slowdown_speed_mm_per_s > layout.parameters.warning_speed_mm_per_s)
 

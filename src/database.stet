@@ -197,5 +197,35 @@ pub Migrations is db.Schema {
       "commissioning",
       "new.revision = (select revision from cell where id = new.cell_id)",
     ),
+
+    // A proposal's layout is kept apart from the revisions, where no pull looks.
+    db.step(
+      "create_proposal",
+      """
+        create table proposal (
+          cell_id bigint not null references cell,
+          number bigint not null check (number >= 1),
+          based_on bigint not null,
+          author_id text not null references st_member,
+          made_at timestamptz not null default now()
+            check (made_at between '1970-01-01Z' and '9999-12-31Z'),
+          note text not null,
+          layout jsonb not null,
+          primary key (cell_id, number),
+          foreign key (cell_id, based_on) references revision);
+        create index proposal_by_base on proposal (cell_id, based_on)
+        """,
+    ),
+    db_rules.on_update("proposal_never_changes", "proposal", "false"),
+    db_rules.on_delete("proposal_is_kept", "proposal", "false"),
+    db_rules.on_insert(
+      "proposal_follows_another",
+      "proposal",
+      """
+        new.number = 1 or exists (
+          select 1 from proposal previous
+          where previous.cell_id = new.cell_id and previous.number = new.number - 1)
+        """,
+    ),
   ]
 }

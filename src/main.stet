@@ -16,6 +16,7 @@ import ./database
 import ./engineers
 import ./history
 import ./invitations
+import ./proposals
 import ./refusals
 import ./registry
 import ./site_floor
@@ -25,6 +26,7 @@ claim never uses Db.write except [
   registry.add_cell,
   registry.revise,
   registry.commission,
+  registry.propose,
   invitations.end_if_admin,
   site_floor.settle,
 ]
@@ -37,6 +39,7 @@ fn add_routes(edit router: http.Router<Text>) {
   engineers.add_routes(edit router)
   cells.add_routes(edit router)
   history.add_routes(edit router)
+  proposals.add_routes(edit router)
   controller_keys.add_routes(edit router)
   controllers.add_routes(edit router)
   router.health("/healthz", () => true)

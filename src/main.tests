@@ -14,7 +14,7 @@ import ./samples { example_layout, floor_mm, roomy_layout, snug_layout, spanning
 import ./site {
   add_cell, add_engineer, can_insert, can_insert_json, commission, controller_of, controller_with,
   disable, edit_cell, enable, id_of, invite, is_at, is_refused, issue_key, join, log_in,
-  password_of, pulled_hash, receives, stored_numbers, stored_rows, try_login, with_server,
+  password_of, propose, pulled_hash, receives, stored_numbers, stored_rows, try_login, with_server,
   with_upgraded_server,
 }
 import ./layout { Layout, Parameters, Zones }
@@ -1252,6 +1252,7 @@ fn set_up_team(name: Str) -> Customer {
 
   live = add_cell(engineer, "{name} gluing", snug_layout()).int_at("id")
   expect commission(engineer, live, 1).status() == 204
+  expect propose(engineer, live, 1, roomy_layout(1), note: "{name} asks for room").status() == 201
 
   controller = controller_with(issue_key(engineer, id, password_of(name), label: name))
   revoked = issue_key(engineer, id, password_of(name), label: "{name} retired")
@@ -1276,9 +1277,11 @@ fn set_up_team(name: Str) -> Customer {
       ([controller], "select * from revision"),
       ([controller], "select * from cell"),
       ([controller], "select * from commissioning"),
+      ([controller], "select * from proposal"),
     ],
     never_sees: [
       ([controller], "select note from revision"),
+      ([controller], "select note from proposal"),
       ([admin, engineer, controller], "select stamp from st_member"),  // a password's hash
     ],
   }
@@ -1311,8 +1314,11 @@ test "nothing that a controller or a stranger is sent depends on another cell" {
       edit_cell(admin, 2, 1, roomy_layout(9), note: "A wider aisle")
     })
 
-    // To an engineer, this would be stale in one world and not in the other.
-    for outsider in outsiders { _ = edit_cell(outsider, 2, 1, snug_layout()) }
+    // To an engineer, these would be stale in one world and not in the other.
+    for outsider in outsiders {
+      _ = edit_cell(outsider, 2, 1, snug_layout())
+      _ = propose(outsider, 2, 1, snug_layout())
+    }
   })
 }
 

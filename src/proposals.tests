@@ -1,11 +1,13 @@
 // Scenes of commissioning a cell, and of signing off its changes.
+import json
 import keys { FakeKeys }
 import tasks
 import server/scenarios { Reply, TestClient, kill, start, wait }
-import ./samples { example_layout, with_reach }
+import ./samples { example_layout, with_arm_to, with_reach }
+import ./layout_hash
 import ./site {
-  add_cell, add_engineer, commission, controller_of, edit_cell, is_at, is_refused, log_in, receives,
-  stored_rows, with_server,
+  add_cell, add_engineer, commission, controller_of, edit_cell, is_at, is_refused, log_in, propose,
+  receives, stored_rows, with_server,
 }
 
 with scenarios
@@ -103,5 +105,95 @@ test "the database itself keeps a commissioning, which has to be at the current 
     expect is_refused("update commissioning set revision = 9")
     expect is_refused("delete from commissioning") and is_refused("truncate commissioning")
     expect team.ann.get("/cells/1").int_at("commissioned_revision") == 2
+  })
+}
+
+// ## Proposing
+
+test "each cell's proposals are numbered from 1, and none reaches its controller" {
+  with_team(team => {
+    Team { ann, bob, controller, .. } = team
+    expect commission(ann, 1, 1).status() == 204
+    proposed = propose(ann, 1, 1, with_reach(201))
+    expect proposed.status() == 201 and proposed.int_at("proposal") == 1
+    expect proposed.text_at("layout_hash") == layout_hash.of(with_reach(201))
+    expect proposed.json_at("margins") == `{"slowdown_mm":801,"stop_mm":276}`
+
+    expect propose(bob, 1, 1, with_reach(401)).status() == 422
+    expect propose(bob, 1, 1, with_reach(201)).int_at("proposal") == 2
+    other = add_cell(ann, "Painting", example_layout()).int_at("id")
+    expect propose(ann, other, 1, with_reach(202)).int_at("proposal") == 1
+    expect receives(controller, 1, example_layout()) and is_at(ann, 1, example_layout())
+  })
+}
+
+test "a proposal is refused just as an edit is" {
+  with_team(team => {
+    var swapped = example_layout()
+    swapped.parameters.warning_speed_mm_per_s = 250
+    swapped.parameters.slowdown_speed_mm_per_s = 2000
+
+    before = stored_rows()
+    for (id, based_on, layout, note, status) in [
+      (1, 1, with_arm_to(4750), "", 422),
+      (1, 1, swapped, "", 400),
+      (1, 2, swapped, "", 400),
+      (1, 2, example_layout(), "", 409),
+      (1, 0, with_arm_to(4750), "", 409),
+      (1, -1, example_layout(), "", 400),
+      (1, 1, example_layout(), "\0", 400),
+      (1, 1, example_layout(), "a".repeat(2001), 400),
+      (2, 1, example_layout(), "", 404),
+    ] {
+      refused = propose(team.ann, id, based_on, layout, note)
+      expect refused.status() == status
+      expect refused.body == edit_cell(team.ann, id, based_on, layout, note).body
+    }
+
+    short = propose(team.ann, 1, 1, with_arm_to(4750))
+    expect short.text_at("shortfalls.stop.0.box") == "arm"
+    expect short.int_at("shortfalls.stop.0.shortfall_mm") == 25
+    expect verdict(propose(team.ann, 1, 2, example_layout())) == "409 stale"
+    expect stored_rows() == before
+  })
+}
+
+test "proposals at once are all saved, each under a number of its own" {
+  set_time_limit(5m)
+  with_team(team => {
+    numbers = simulate(only: [], () => tasks.map_index(3, i => {
+      propose(if i == 0 { team.ann } else { team.bob }, 1, 1, with_reach(i)).int_at("proposal")
+    }))
+
+    expect numbers.sorted() == [1, 2, 3]
+  })
+}
+
+test "whatever fails, a proposal and its retry are saved once" {
+  set_time_limit(5m)
+  with_team(team => {
+    retrying = team.ann.with_header("idempotency-key", "longer tool")
+    _ = simulate(() => propose(retrying, 1, 1, with_reach(201)))
+    expect propose(retrying, 1, 1, with_reach(201)).int_at("proposal") == 1
+    expect propose(team.ann, 1, 1, with_reach(201)).int_at("proposal") == 2
+  })
+}
+
+// Tries to add a proposal of Ann's to cell 1 behind the server's back.
+fn can_insert_proposal(number: Int, based_on: Int) -> Bool {
+  not is_refused("""
+    insert into proposal (cell_id, number, based_on, author_id, note, layout)
+    select 1, {number}, {based_on}, id, '', {json.encode(with_reach(201))}::text::jsonb
+    from st_member where name = 'ann'
+    """)
+}
+
+test "the database itself keeps each proposal as it was, and skips no number" {
+  with_team(_ => {
+    expect not can_insert_proposal(2, based_on: 1) and not can_insert_proposal(1, based_on: 2)
+    expect can_insert_proposal(1, based_on: 1) and can_insert_proposal(2, based_on: 1)
+    expect is_refused("update proposal set note = 'forged'")
+    expect is_refused("delete from proposal where number = 2")
+    expect is_refused("truncate proposal cascade")
   })
 }

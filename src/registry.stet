@@ -7,6 +7,7 @@ import sql { Row }
 import server/db { Tx }
 import server/db_group
 import server/http { SignedIn }
+import server/row
 import ./access
 import ./layout { Layout, Shortfalls }
 import ./margin { Length }
@@ -72,9 +73,7 @@ fn Rows.accept(edit self, change: Edit, floor: Length) -> Int {
   latest = @cell?.revision else fail Refusal.no_such_cell
   if @commissioning is not none { fail Refusal.needs_sign_off }
   if latest != change.based_on { fail Refusal.stale(latest) }
-
-  shortfalls = change.layout.shortfalls(floor)
-  if not shortfalls.is_empty() { fail Refusal.falls_short(shortfalls) }
+  check_holds(change.layout, floor)
 
   number = latest + 1
   @cell = Cell { revision: number }
@@ -87,6 +86,11 @@ fn Rows.accept(edit self, change: Edit, floor: Length) -> Int {
   }
 
   number
+}
+
+fn check_holds(layout: Layout, floor: Length) {
+  shortfalls = layout.shortfalls(floor)
+  if not shortfalls.is_empty() { fail Refusal.falls_short(shortfalls) }
 }
 
 fn cell_table(edit cell: Cell?, edit tables: db_group.Tables) { tables.row("cell (id)", edit cell) }

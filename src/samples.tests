@@ -58,3 +58,10 @@ pub fn with_reach(reach: Length) -> Layout {
   layout.parameters.reach_mm = reach
   layout
 }
+
+// The example with its arm's box stretched. It holds up to 4725.
+pub fn with_arm_to(max_x: Coordinate) -> Layout {
+  var layout = example_layout()
+  layout.zones.stop = [Rect { ..layout.zones.stop[0], max_x }]
+  layout
+}

@@ -1,4 +1,5 @@
-// Commissions cells. Each change takes the cell's lock, as an edit does, so they all take turns.
+// Commissions cells, and saves their proposals. Each change takes the cell's lock, as an edit does,
+// so they all take turns.
 part of registry
 
 // ## Commissioning
@@ -32,4 +33,63 @@ pub fn commission(edit tx: Tx, cell_id: Int, engineer: SignedIn<Text>, based_on:
     },
     rows => rows.commission(engineer, based_on),
   )
+}
+
+// ## Proposing
+
+// `number` is also part of the row's key, as a revision's is.
+type Proposal is Row {
+  number: Int,
+  based_on: RevisionNumber,
+  author_id: Text,
+  note: Text,
+  layout: json.AsText<Layout>,
+}
+  claim not @layout.value.parameters.has_swapped_speeds()
+
+fn proposal_table(edit proposal: Proposal?, edit tables: db_group.Tables) {
+  tables.lock_by(["cell_id"])
+  tables.row("proposal (cell_id, number)", edit proposal)
+}
+
+data ProposalRows { cell: Cell? = none, proposal: Proposal? = none }
+
+fn ProposalRows.propose(edit self, number: Int, change: Edit, floor: Length) {
+  proved require not change.layout.parameters.has_swapped_speeds()
+
+  latest = @cell?.revision else fail Refusal.no_such_cell
+  if latest != change.based_on { fail Refusal.stale(latest) }
+  check_holds(change.layout, floor)
+
+  if @proposal is not none { panic("the same snapshot had no proposal with this number") }
+  @proposal = Proposal {
+    number,
+    based_on: change.based_on,
+    author_id: change.author.id,
+    note: change.note,
+    layout: json.AsText(change.layout),
+  }
+}
+
+// Saves the edit as the cell's next proposal, and returns that proposal's number.
+pub fn propose(edit tx: Tx, cell_id: Int, change: Edit, floor: Length) -> Int {
+  proved require not change.layout.parameters.has_swapped_speeds()
+
+  // If another request takes this number first, the transaction is run again.
+  number = row.required(tx.one<Int>("""
+    select coalesce(max(number), 0) + 1 from {access.proposals(change.author)} where cell_id = {cell_id}
+    """))
+
+  _ = db_group.update_several(
+    edit tx,
+    ProposalRows {},
+    (rows, groups) => {
+      proposal_key = db_group.key(["{cell_id}", "{number}"])
+      groups.add(db_group.key(["{cell_id}"]), edit rows.cell, cell_table, _ => true)
+      groups.add(proposal_key, edit rows.proposal, proposal_table, _ => true)
+    },
+    rows => rows.propose(number, change, floor),
+  )
+
+  number
 }

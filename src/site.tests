@@ -76,6 +76,17 @@ pub fn commission(engineer: TestClient, id: Int, based_on: Int) -> Reply {
   engineer.post("/cells/{id}/commission", json.object().put("based_on", based_on).finish())
 }
 
+pub fn propose(
+  engineer: TestClient,
+  id: Int,
+  based_on: Int,
+  layout: Layout,
+  note: Str = "",
+) -> Reply {
+  body = json.object().put("based_on", based_on).put("layout", layout).put("note", note)
+  engineer.post("/cells/{id}/proposals", body.finish())
+}
+
 pub fn issue_key(engineer: TestClient, id: Int, password: Str, label: Str = "controller") -> Reply {
   engineer.post(
     "/cells/{id}/keys",
@@ -131,6 +142,7 @@ pub fn stored_rows() -> List<List<Text?>> {
   test_db.rows("select * from cell order by id")
     + test_db.rows("select * from revision order by cell_id, number")
     + test_db.rows("select * from commissioning order by cell_id")
+    + test_db.rows("select * from proposal order by cell_id, number")
 }
 
 pub fn is_refused(statement: sql.Statement) -> Bool {
