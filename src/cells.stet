@@ -27,12 +27,20 @@ pub fn add_routes(edit router: http.Router<Text>) {
   })
 }
 
-data CellSummary is Json, Row { id: Int, name: Text, revision: Int, is_commissioned: Bool }
+data CellSummary is Json, Row {
+  id: Int,
+  name: Text,
+  revision: Int,
+  is_commissioned: Bool,
+  open_proposals: Int,
+}
 
 fn list_cells(engineer: SignedIn<Text>, paging: owned.Wanted<100>) -> Page<CellSummary> {
   summaries: sql.Rows<CellSummary> = """
     select id, name, revision,
-      exists (select 1 from {access.commissionings(engineer)} where cell_id = cell.id) as is_commissioned
+      exists (select 1 from {access.commissionings(engineer)} where cell_id = cell.id) as is_commissioned,
+      (select count(*) from {access.proposals(engineer)}
+        where cell_id = cell.id and based_on = cell.revision) as open_proposals
     from {access.cells(engineer)}
     """
   db.page<CellSummary>(summaries, "id", paging.page())

@@ -309,7 +309,7 @@ test "a cell starts at revision 1, under a name of its own" {
 
     expect add_cell(admin, "Welding", snug_layout()).text_at("code") == "name_taken"
     expect admin.get("/cells").json_at("items")
-      == `[{"id":1,"name":"Welding","revision":1,"is_commissioned":false}]`
+      == `[{"id":1,"name":"Welding","revision":1,"is_commissioned":false,"open_proposals":0}]`
   })
 }
 
@@ -1246,7 +1246,11 @@ fn set_up_team(name: Str) -> Customer {
   id = add_cell(engineer, "{name} welding", snug_layout()).int_at("id")
   _ = add_cell(leaver, "{name} painting", snug_layout(), note: "{name} laid it out")
   _ = edit_cell(engineer, id, 1, roomy_layout(1), note: "{name} widened the aisle")
-  for path in ["/cells", "/cells/{id}/revisions"] {
+  for extra in 2..=3 {
+    _ = propose(engineer, id, 2, roomy_layout(extra), note: "{name} wants more")
+  }
+
+  for path in ["/cells", "/cells/{id}/revisions", "/cells/{id}/proposals"] {
     _ = engineer.get("{path}?after={engineer.get("{path}?limit=1").text_at("next")}")
   }
 

@@ -1,11 +1,18 @@
 // The routes by which one engineer proposes a change to a cell, and another decides on it.
+import error
+import format
 import json { Json }
-import server/db { Tx }
+import sql { Row }
+import server/db { Page, Tx }
 import server/http { Created, SignedIn }
+import server/owned
+import server/row
 import server/row_ids
 import server/verbs { Verbs }
+import ./access
 import ./cells { NewRevision }
-import ./layout { Margins }
+import ./changes { Changes }
+import ./layout { Layout, Margins, Shortfalls }
 import ./layout_hash
 import ./refusals
 import ./registry { Edit, Refusal }
@@ -15,7 +22,12 @@ pub fn add_routes(edit router: http.Router<Text>) {
   router.with(http.Options { max_body: cells.max_edit_bytes }, group => {
     group.change("POST /cells/:id/proposals", add_proposal)
   })
+
+  router.query("GET /cells/:id/proposals", list_proposals)
+  router.query("GET /cells/:id/proposals/:number", show_proposal)
 }
+
+// ## Proposing
 
 data Proposed is Json { proposal: Int, layout_hash: Text, margins: Margins }
 
@@ -40,4 +52,82 @@ fn add_proposal(
     layout_hash: layout_hash.of(new.layout),
     margins: new.layout.parameters.margins(floor),
   })
+}
+
+// ## Reading
+
+type Status = open | superseded
+Status is Row
+
+data Entry is Json, Row {
+  proposal: Int,
+  author_id: Text,
+  author: Text,
+  made_at: Moment,
+  note: Text,
+  based_on: Int,
+  status: Status,
+}
+
+// No status is stored, so a new revision supersedes the proposals before it without touching them.
+fn entries(engineer: SignedIn<Text>, cell_id: Int) -> sql.Rows<Entry> {
+  """
+    select proposal.number as proposal, author_id, author.name as author, proposal.made_at, note, based_on,
+      case when based_on = cell.revision then 'open' else 'superseded' end as status
+    from {access.proposals(engineer)}
+      join {access.cells(engineer)} on cell.id = proposal.cell_id
+      join {access.engineer_names(engineer)} author on author.id = author_id
+    where proposal.cell_id = {cell_id}
+    """
+}
+
+data Filter is http.Query { status: Status? }
+
+// The newest comes first.
+fn list_proposals(
+  engineer: SignedIn<Text>,
+  edit tx: Tx,
+  id: Int,
+  filter: Filter,
+  paging: owned.Wanted<100>,
+) -> Page<Entry> {
+  access.check_cell_exists(edit tx, engineer, id)
+  var rows = entries(engineer, id)
+  if filter.status is some(status) { rows = rows.where("status = {status}") }
+  tx.page<Entry>(rows, "proposal desc", paging.page())
+}
+
+// The margins and `shortfalls` go by today's floor. `changes` and `margins_before` are left out if
+// the revision that it's based on can't be read, since a proposal may be the only way to mend that.
+data ProposalView is Json {
+  entry: format.Flat<Entry>,
+  layout: Layout,
+  layout_hash: Text,
+  changes: Changes?,
+  margins: Margins,
+  margins_before: Margins?,
+  shortfalls: Shortfalls,
+}
+
+fn show_proposal(engineer: SignedIn<Text>, edit tx: Tx, id: Int, number: Int) -> ProposalView {
+  entry = error.found(
+    tx.one<Entry>("select * from {entries(engineer, id)} entry where proposal = {number}")
+  )
+  proposed = row.required(tx.one<json.AsText<Layout>>("""
+    select layout from {access.proposals(engineer)} where cell_id = {id} and number = {number}
+    """))
+  base = row.required(tx.one<Text>("""
+    select layout from {access.revisions(engineer)} where cell_id = {id} and number = {entry.based_on}
+    """))
+
+  (layout, before, floor) = (proposed.value, json.try_decode<Layout>(base), site_floor.mm(edit tx))
+  ProposalView {
+    entry: format.Flat(entry),
+    layout,
+    layout_hash: layout_hash.of(layout),
+    changes: before.map(previous => changes.between(previous, layout)),
+    margins: layout.parameters.margins(floor),
+    margins_before: before.map(previous => previous.parameters.margins(floor)),
+    shortfalls: layout.shortfalls(floor),
+  }
 }

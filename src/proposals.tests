@@ -6,8 +6,8 @@ import server/scenarios { Reply, TestClient, kill, start, wait }
 import ./samples { example_layout, with_arm_to, with_reach }
 import ./layout_hash
 import ./site {
-  add_cell, add_engineer, commission, controller_of, edit_cell, is_at, is_refused, log_in, propose,
-  receives, stored_rows, with_server,
+  add_cell, add_engineer, can_insert_json, commission, controller_of, edit_cell, is_at, is_refused,
+  log_in, propose, receives, stored_rows, with_server,
 }
 
 with scenarios
@@ -195,5 +195,107 @@ test "the database itself keeps each proposal as it was, and skips no number" {
     expect is_refused("update proposal set note = 'forged'")
     expect is_refused("delete from proposal where number = 2")
     expect is_refused("truncate proposal cascade")
+  })
+}
+
+// ## Reading
+
+// The statuses of cell 1's proposals, from the oldest.
+fn statuses(engineer: TestClient) -> List<Text> {
+  listed = engineer.get("/cells/1/proposals")
+  List.filled_by(listed.int_at("items.size"), at => listed.text_at("items.{at}.status")).reversed()
+}
+
+fn open_count(engineer: TestClient) -> Int {
+  count = engineer.get("/cells").int_at("items.0.open_proposals")
+  expect engineer.get("/cells/1/proposals?status=open").int_at("items.size") == count
+  count
+}
+
+const longer_reach = `{"parameters":[{"name":"reach_mm","from":200,"to":201}],"boxes":[]}`
+
+test "a direct edit supersedes a proposal, which still shows its own change" {
+  with_team(team => {
+    Team { ann, bob, .. } = team
+    _ = propose(ann, 1, 1, with_reach(201))
+    expect statuses(bob) == ["open"] and open_count(bob) == 1
+
+    expect edit_cell(bob, 1, 1, with_reach(205)).int_at("revision") == 2
+    shown = bob.get("/cells/1/proposals/1")
+    expect shown.text_at("status") == "superseded" and shown.json_at("changes") == longer_reach
+    expect shown.int_at("margins_before.stop_mm") == 275 and open_count(bob) == 0
+
+    expect propose(ann, 1, 2, with_reach(201)).int_at("proposal") == 2
+    expect commission(ann, 1, 2).status() == 204
+    expect statuses(bob) == ["superseded", "open"] and open_count(bob) == 1
+  })
+}
+
+test "a cell's proposals are listed newest first, a page at a time, and apart from another's" {
+  with_team(team => {
+    Team { ann, bob, .. } = team
+    _ = add_cell(ann, "Painting", with_reach(9))
+    _ = propose(bob, 2, 1, with_reach(10))
+    _ = propose(bob, 1, 1, with_reach(201))
+    _ = edit_cell(bob, 1, 1, with_reach(205))
+    wait(2h)
+    for reach in 0..101 {
+      _ = propose(ann, 1, 2, with_reach(reach), note: "try {reach}")
+    }
+
+    for (filter, left) in [("", 2), ("status=open&", 1)] {
+      page = bob.get("/cells/1/proposals?{filter}")
+      expect page.int_at("items.size") == 100 and page.int_at("items.0.proposal") == 102
+      rest = bob.get("/cells/1/proposals?{filter}after={page.text_at("next")}")
+      expect rest.int_at("items.size") == left and rest.int_at("items.0.proposal") == 2
+      expect rest.text_at("items.0.author") == "ann" and rest.text_at("items.0.note") == "try 0"
+      expect rest.text_at("items.0.made_at").starts_with("2027-03-01T11:00")
+      expect rest.int_at("items.0.based_on") == 2
+    }
+
+    expect bob.get("/cells/1/proposals?status=superseded").int_at("items.0.proposal") == 1
+    expect bob.get("/cells/1/proposals?status=shut").status() == 400
+    cells = bob.get("/cells")
+    expect cells.int_at("items.0.open_proposals") == 101
+    expect cells.int_at("items.1.open_proposals") == 1
+
+    other = bob.get("/cells/2/proposals/1")
+    expect other.json_at("layout") == json.encode(with_reach(10))
+    expect other.int_at("changes.parameters.0.from") == 9
+    for path in ["3/proposals", "3/proposals/1", "2/proposals/2", "1/proposals/0"] {
+      expect bob.get("/cells/{path}").status() == 404
+    }
+  })
+}
+
+fn restart_with(settings: [Text]) {
+  kill()
+  start(settings)
+}
+
+test "a proposal is shown at today's floor" {
+  with_team(team => {
+    _ = propose(team.ann, 1, 1, with_arm_to(4725))
+    expect team.bob.get("/cells/1/proposals/1").json_at("shortfalls") == `{"slowdown":[],"stop":[]}`
+
+    restart_with(["MARGIN_FLOOR_MM=300"])
+    shown = team.bob.get("/cells/1/proposals/1")
+    expect shown.json_at("shortfalls.stop")
+      == `[{"box":"arm","nearest_box":"fence","side":"max_x","margin_mm":300,"shortfall_mm":25}]`
+    for margins in ["margins", "margins_before"] {
+      expect shown.json_at(margins) == `{"slowdown_mm":800,"stop_mm":300}`
+    }
+  })
+}
+
+test "a proposal to replace an unreadable revision can be shown" {
+  with_team(team => {
+    expect can_insert_json([2], 2, json.encode(example_layout()).replace(`"arm"`, `""`))
+    expect commission(team.ann, 1, 2).status() == 204
+    expect propose(team.ann, 1, 2, example_layout()).status() == 201
+
+    shown = team.bob.get("/cells/1/proposals/1")
+    expect shown.json_at("layout") == json.encode(example_layout())
+    expect not shown.contains("changes") and not shown.contains("margins_before")
   })
 }
