@@ -33,6 +33,9 @@ Commissionings is tables.Shared { name = "commissioning" }
 pub type Proposals {}
 Proposals is tables.Shared { name = "proposal" }
 
+pub type Decisions {}
+Decisions is tables.Shared { name = "decision" }
+
 pub type Site {}
 Site is tables.Shared { name = "site" }
 
@@ -43,6 +46,7 @@ pub fn site() -> sql.Rows<Site> { Site.rows().read_only() }
 pub fn cells(_engineer: SignedIn<Text>) -> sql.Rows<Cells> { Cells.rows().read_only() }
 pub fn revisions(_engineer: SignedIn<Text>) -> sql.Rows<Revisions> { Revisions.rows().read_only() }
 pub fn proposals(_engineer: SignedIn<Text>) -> sql.Rows<Proposals> { Proposals.rows().read_only() }
+pub fn decisions(_engineer: SignedIn<Text>) -> sql.Rows<Decisions> { Decisions.rows().read_only() }
 
 pub fn commissionings(_engineer: SignedIn<Text>) -> sql.Rows<Commissionings> {
   Commissionings.rows().read_only()

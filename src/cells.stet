@@ -40,7 +40,10 @@ fn list_cells(engineer: SignedIn<Text>, paging: owned.Wanted<100>) -> Page<CellS
     select id, name, revision,
       exists (select 1 from {access.commissionings(engineer)} where cell_id = cell.id) as is_commissioned,
       (select count(*) from {access.proposals(engineer)}
-        where cell_id = cell.id and based_on = cell.revision) as open_proposals
+        where cell_id = cell.id and based_on = cell.revision and not exists (
+          select 1 from {access.decisions(engineer)}
+          where decision.cell_id = proposal.cell_id and decision.proposal = proposal.number)
+      ) as open_proposals
     from {access.cells(engineer)}
     """
   db.page<CellSummary>(summaries, "id", paging.page())

@@ -227,5 +227,28 @@ pub Migrations is db.Schema {
           where previous.cell_id = new.cell_id and previous.number = new.number - 1)
         """,
     ),
+
+    // The key lets a proposal be decided only once. An approval has the revision that it made, and
+    // a rejection has a reason.
+    db.step(
+      "create_decision",
+      """
+        create table decision (
+          cell_id bigint not null,
+          proposal bigint not null,
+          engineer_id text not null references st_member,
+          made_at timestamptz not null default now()
+            check (made_at between '1970-01-01Z' and '9999-12-31Z'),
+          revision bigint,
+          reason text,
+          check ((revision is null) <> (reason is null)),
+          primary key (cell_id, proposal),
+          unique (cell_id, revision),
+          foreign key (cell_id, proposal) references proposal,
+          foreign key (cell_id, revision) references revision)
+        """,
+    ),
+    db_rules.on_update("decision_never_changes", "decision", "false"),
+    db_rules.on_delete("decision_is_kept", "decision", "false"),
   ]
 }

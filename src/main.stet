@@ -27,6 +27,7 @@ claim never uses Db.write except [
   registry.revise,
   registry.commission,
   registry.propose,
+  registry.reject,
   invitations.end_if_admin,
   site_floor.settle,
 ]

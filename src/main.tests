@@ -14,8 +14,8 @@ import ./samples { example_layout, floor_mm, roomy_layout, snug_layout, spanning
 import ./site {
   add_cell, add_engineer, can_insert, can_insert_json, commission, controller_of, controller_with,
   disable, edit_cell, enable, id_of, invite, is_at, is_refused, issue_key, join, log_in,
-  password_of, propose, pulled_hash, receives, stored_numbers, stored_rows, try_login, with_server,
-  with_upgraded_server,
+  password_of, propose, pulled_hash, receives, reject, stored_numbers, stored_rows, try_login,
+  with_server, with_upgraded_server,
 }
 import ./layout { Layout, Parameters, Zones }
 import ./layout_hash
@@ -1257,6 +1257,7 @@ fn set_up_team(name: Str) -> Customer {
   live = add_cell(engineer, "{name} gluing", snug_layout()).int_at("id")
   expect commission(engineer, live, 1).status() == 204
   expect propose(engineer, live, 1, roomy_layout(1), note: "{name} asks for room").status() == 201
+  expect reject(engineer, live, 1, "{name} thought again").status() == 204
 
   controller = controller_with(issue_key(engineer, id, password_of(name), label: name))
   revoked = issue_key(engineer, id, password_of(name), label: "{name} retired")
@@ -1282,10 +1283,12 @@ fn set_up_team(name: Str) -> Customer {
       ([controller], "select * from cell"),
       ([controller], "select * from commissioning"),
       ([controller], "select * from proposal"),
+      ([controller], "select * from decision"),
     ],
     never_sees: [
       ([controller], "select note from revision"),
       ([controller], "select note from proposal"),
+      ([controller], "select reason from decision"),
       ([admin, engineer, controller], "select stamp from st_member"),  // a password's hash
     ],
   }

@@ -15,7 +15,7 @@ import ./changes { Changes }
 import ./layout { Layout, Margins, Shortfalls }
 import ./layout_hash
 import ./refusals
-import ./registry { Edit, Refusal }
+import ./registry { DecisionRefusal, Edit, Refusal }
 import ./site_floor
 
 pub fn add_routes(edit router: http.Router<Text>) {
@@ -25,6 +25,7 @@ pub fn add_routes(edit router: http.Router<Text>) {
 
   router.query("GET /cells/:id/proposals", list_proposals)
   router.query("GET /cells/:id/proposals/:number", show_proposal)
+  router.change("POST /cells/:id/proposals/:number/reject", reject_proposal)
 }
 
 // ## Proposing
@@ -56,7 +57,7 @@ fn add_proposal(
 
 // ## Reading
 
-type Status = open | superseded
+type Status = open | approved | rejected | superseded
 Status is Row
 
 data Entry is Json, Row {
@@ -67,16 +68,29 @@ data Entry is Json, Row {
   note: Text,
   based_on: Int,
   status: Status,
+  decided_by: Text?,
+  decided_at: Moment?,
+  revision: Int?,
+  reason: Text?,
 }
 
 // No status is stored, so a new revision supersedes the proposals before it without touching them.
 fn entries(engineer: SignedIn<Text>, cell_id: Int) -> sql.Rows<Entry> {
   """
     select proposal.number as proposal, author_id, author.name as author, proposal.made_at, note, based_on,
-      case when based_on = cell.revision then 'open' else 'superseded' end as status
+      case
+        when decision.revision is not null then 'approved'
+        when decision.reason is not null then 'rejected'
+        when based_on = cell.revision then 'open'
+        else 'superseded'
+      end as status,
+      decider.name as decided_by, decision.made_at as decided_at, decision.revision, decision.reason
     from {access.proposals(engineer)}
       join {access.cells(engineer)} on cell.id = proposal.cell_id
       join {access.engineer_names(engineer)} author on author.id = author_id
+      left join {access.decisions(engineer)}
+        on decision.cell_id = proposal.cell_id and decision.proposal = proposal.number
+      left join {access.engineer_names(engineer)} decider on decider.id = decision.engineer_id
     where proposal.cell_id = {cell_id}
     """
 }
@@ -129,5 +143,17 @@ fn show_proposal(engineer: SignedIn<Text>, edit tx: Tx, id: Int, number: Int) ->
     margins: layout.parameters.margins(floor),
     margins_before: before.map(previous => previous.parameters.margins(floor)),
     shortfalls: layout.shortfalls(floor),
+  }
+}
+
+// ## Deciding
+
+type Reason = Text where 1 <= it.char_count() <= 2000, "must have 1 to 2000 characters"
+
+data Rejection is Json { reason: Reason }
+
+fn reject_proposal(engineer: SignedIn<Text>, edit tx: Tx, id: Int, number: Int, form: Rejection) {
+  registry.reject(edit tx, id, number, engineer, form.reason) catch DecisionRefusal(refusal) {
+    fail refusals.of_decision(refusal)
   }
 }

@@ -7,7 +7,7 @@ import ./samples { example_layout, with_arm_to, with_reach }
 import ./layout_hash
 import ./site {
   add_cell, add_engineer, can_insert_json, commission, controller_of, edit_cell, is_at, is_refused,
-  log_in, propose, receives, stored_rows, with_server,
+  log_in, propose, receives, reject, stored_rows, with_server,
 }
 
 with scenarios
@@ -297,5 +297,49 @@ test "a proposal to replace an unreadable revision can be shown" {
     shown = team.bob.get("/cells/1/proposals/1")
     expect shown.json_at("layout") == json.encode(example_layout())
     expect not shown.contains("changes") and not shown.contains("margins_before")
+  })
+}
+
+// ## Rejecting
+
+test "a rejected proposal says who rejected it and why, and stays rejected" {
+  with_team(team => {
+    Team { ann, bob, .. } = team
+    var instant = example_layout()
+    instant.parameters.stopping_time_ms = 0
+    for _ in 0..2 {
+      proposed = propose(ann.with_header("idempotency-key", "instant"), 1, 1, instant)
+      expect proposed.status() == 201 and proposed.int_at("proposal") == 1
+      expect proposed.json_at("margins") == `{"slowdown_mm":200,"stop_mm":200}`
+    }
+
+    for reason in ["", "a".repeat(2001), "\0"] { expect reject(bob, 1, 1, reason).status() == 400 }
+    expect reject(bob, 1, 2, "no").status() == 404 and reject(bob, 2, 1, "no").status() == 404
+    expect open_count(bob) == 1 and not bob.get("/cells/1/proposals/1").contains("decided_")
+
+    wait(2h)
+    expect verdict(reject(bob, 1, 1, "measured 300 ms")) == "204"
+    expect verdict(reject(ann, 1, 1, "withdrawn")) == "409 not_open"
+    expect open_count(bob) == 0 and is_at(bob, 1, example_layout())
+
+    expect edit_cell(bob, 1, 1, with_reach(205)).status() == 201
+    for (path, at) in [("/cells/1/proposals/1", ""), ("/cells/1/proposals", "items.0.")] {
+      shown = ann.get(path)
+      expect shown.text_at("{at}status") == "rejected" and shown.text_at("{at}decided_by") == "bob"
+      expect shown.text_at("{at}decided_at").starts_with("2027-03-01T11:00")
+      expect shown.text_at("{at}reason") == "measured 300 ms" and not shown.contains(`"revision"`)
+    }
+  })
+}
+
+test "an author can reject their own proposal, and nobody a superseded one" {
+  with_team(team => {
+    for reach in [201, 202] { _ = propose(team.ann, 1, 1, with_reach(reach)) }
+    expect verdict(reject(team.ann, 1, 1, "🤖".repeat(2000))) == "204"
+    expect statuses(team.ann) == ["rejected", "open"] and open_count(team.ann) == 1
+
+    expect edit_cell(team.bob, 1, 1, example_layout()).status() == 201
+    expect verdict(reject(team.bob, 1, 2, "too late")) == "409 not_open"
+    expect statuses(team.ann) == ["rejected", "superseded"]
   })
 }

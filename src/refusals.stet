@@ -1,9 +1,9 @@
-// Words a refused edit or pull for the client.
+// Words a refused edit, decision or pull for the client.
 import error
 import json
 import server/http
 import ./layout { Shortfalls }
-import ./registry { Refusal }
+import ./registry { DecisionRefusal, Refusal }
 
 pub fn of_edit(refusal: Refusal) -> error.Error {
   match refusal {
@@ -17,6 +17,13 @@ pub fn of_edit(refusal: Refusal) -> error.Error {
     :falls_short(shortfalls) => {
       listing(shortfalls, error.new(422, "A box falls short of its margin.", code: "shortfall"))
     }
+  }
+}
+
+pub fn of_decision(refusal: DecisionRefusal) -> error.Error {
+  match refusal {
+    :no_such_proposal => error.not_found()
+    :not_open => error.conflict("The proposal has been decided or superseded.", code: "not_open")
   }
 }
 

@@ -1,5 +1,5 @@
-// Commissions cells, and saves their proposals. Each change takes the cell's lock, as an edit does,
-// so they all take turns.
+// Commissions cells, and saves their proposals and the decisions on them. Each change takes the
+// cell's lock, as an edit does, so they all take turns.
 part of registry
 
 // ## Commissioning
@@ -92,4 +92,45 @@ pub fn propose(edit tx: Tx, cell_id: Int, change: Edit, floor: Length) -> Int {
   )
 
   number
+}
+
+// ## Deciding
+
+pub type DecisionRefusal = no_such_proposal | not_open
+
+// An approval has the revision that it made, and a rejection has a reason.
+data Decision is Row { engineer_id: Text, revision: Int? = none, reason: Text? = none }
+
+fn decision_table(edit decision: Decision?, edit tables: db_group.Tables) {
+  tables.lock_by(["cell_id"])
+  tables.row("decision (cell_id, proposal)", edit decision)
+}
+
+data DecisionRows { cell: Cell? = none, proposal: Proposal? = none, decision: Decision? = none }
+
+fn DecisionRows.add_groups(edit self, edit groups: db_group.Groups, cell_id: Int, number: Int) {
+  proposal_key = db_group.key(["{cell_id}", "{number}"])
+  groups.add(db_group.key(["{cell_id}"]), edit @cell, cell_table, _ => true)
+  groups.add(proposal_key, edit @proposal, proposal_table, _ => true)
+  groups.add(proposal_key, edit @decision, decision_table, _ => true)
+}
+
+fn DecisionRows.open_proposal(self) -> Proposal {
+  proposal = @proposal else fail DecisionRefusal.no_such_proposal
+  if @decision is not none or @cell?.revision != proposal.based_on { fail DecisionRefusal.not_open }
+  proposal
+}
+
+fn DecisionRows.reject(edit self, engineer: SignedIn<Text>, reason: Str) {
+  _ = @open_proposal()
+  @decision = Decision { engineer_id: engineer.id, reason }
+}
+
+pub fn reject(edit tx: Tx, cell_id: Int, number: Int, engineer: SignedIn<Text>, reason: Str) {
+  _ = db_group.update_several(
+    edit tx,
+    DecisionRows {},
+    (rows, groups) => rows.add_groups(edit groups, cell_id, number),
+    rows => rows.reject(engineer, reason),
+  )
 }

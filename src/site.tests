@@ -87,6 +87,11 @@ pub fn propose(
   engineer.post("/cells/{id}/proposals", body.finish())
 }
 
+pub fn reject(engineer: TestClient, id: Int, number: Int, reason: Str) -> Reply {
+  body = json.object().put("reason", reason)
+  engineer.post("/cells/{id}/proposals/{number}/reject", body.finish())
+}
+
 pub fn issue_key(engineer: TestClient, id: Int, password: Str, label: Str = "controller") -> Reply {
   engineer.post(
     "/cells/{id}/keys",
@@ -143,6 +148,7 @@ pub fn stored_rows() -> List<List<Text?>> {
     + test_db.rows("select * from revision order by cell_id, number")
     + test_db.rows("select * from commissioning order by cell_id")
     + test_db.rows("select * from proposal order by cell_id, number")
+    + test_db.rows("select * from decision order by cell_id, proposal")
 }
 
 pub fn is_refused(statement: sql.Statement) -> Bool {
