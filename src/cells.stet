@@ -108,7 +108,7 @@ fn commission(engineer: SignedIn<Text>, edit tx: Tx, id: Int, reviewed: Reviewed
 pub type Note = Text where it.char_count() <= 2000, "can't have over 2000 characters"
 
 data NewCell is Json { name: Name, layout: Layout, note: Note = "" }
-data Saved is Json { id: Int, revision: Int, margins: Margins }
+pub data Saved is Json { id: Int, revision: Int, margins: Margins }
 
 fn add_cell(engineer: SignedIn<Text>, edit tx: Tx, new: NewCell) -> Created<Saved> {
   claim before registry.revise(_, cell_id, change, _) {

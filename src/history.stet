@@ -24,13 +24,20 @@ data Entry is Json, Row {
   author: Text,
   made_at: Moment,
   note: Text,
+  approved_by: Text?,
+  proposal: Int?,
 }
 
 fn entries(engineer: SignedIn<Text>, cell_id: Int) -> sql.Rows<Entry> {
   """
-    select revision.number as revision, author_id, author.name as author, made_at, note
-    from {access.revisions(engineer)} join {access.engineer_names(engineer)} author on author.id = author_id
-    where cell_id = {cell_id}
+    select revision.number as revision, author_id, author.name as author, revision.made_at, note,
+      approver.name as approved_by, decision.proposal
+    from {access.revisions(engineer)}
+      join {access.engineer_names(engineer)} author on author.id = author_id
+      left join {access.decisions(engineer)}
+        on decision.cell_id = revision.cell_id and decision.revision = revision.number
+      left join {access.engineer_names(engineer)} approver on approver.id = decision.engineer_id
+    where revision.cell_id = {cell_id}
     """
 }
 

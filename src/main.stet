@@ -28,6 +28,7 @@ claim never uses Db.write except [
   registry.commission,
   registry.propose,
   registry.reject,
+  registry.approve,
   invitations.end_if_admin,
   site_floor.settle,
 ]

@@ -12,10 +12,10 @@ import server/test_db
 import server/two_worlds
 import ./samples { example_layout, floor_mm, roomy_layout, snug_layout, spanning, square }
 import ./site {
-  add_cell, add_engineer, can_insert, can_insert_json, commission, controller_of, controller_with,
-  disable, edit_cell, enable, id_of, invite, is_at, is_refused, issue_key, join, log_in,
-  password_of, propose, pulled_hash, receives, reject, stored_numbers, stored_rows, try_login,
-  with_server, with_upgraded_server,
+  add_cell, add_engineer, approve, can_insert, can_insert_json, commission, controller_of,
+  controller_with, disable, edit_cell, enable, id_of, invite, is_at, is_refused, issue_key, join,
+  log_in, password_of, propose, pulled_hash, receives, reject, stored_numbers, stored_rows,
+  try_login, with_server, with_upgraded_server,
 }
 import ./layout { Layout, Parameters, Zones }
 import ./layout_hash
@@ -1258,6 +1258,8 @@ fn set_up_team(name: Str) -> Customer {
   expect commission(engineer, live, 1).status() == 204
   expect propose(engineer, live, 1, roomy_layout(1), note: "{name} asks for room").status() == 201
   expect reject(engineer, live, 1, "{name} thought again").status() == 204
+  hash = propose(leaver, live, 1, roomy_layout(2)).text_at("layout_hash")
+  expect approve(engineer, live, 2, password_of(name), hash).status() == 201
 
   controller = controller_with(issue_key(engineer, id, password_of(name), label: name))
   revoked = issue_key(engineer, id, password_of(name), label: "{name} retired")

@@ -3,19 +3,23 @@ import error
 import format
 import json { Json }
 import sql { Row }
+import server/account { Password }
 import server/db { Page, Tx }
-import server/http { Created, SignedIn }
+import server/http { Created, Request, Response, SignedIn }
+import server/idempotency_sql
+import server/members
 import server/owned
 import server/row
 import server/row_ids
 import server/verbs { Verbs }
 import ./access
-import ./cells { NewRevision }
+import ./cells { NewRevision, Saved }
 import ./changes { Changes }
+import ./database { accounts }
 import ./layout { Layout, Margins, Shortfalls }
 import ./layout_hash
 import ./refusals
-import ./registry { DecisionRefusal, Edit, Refusal }
+import ./registry { Approval, DecisionRefusal, Edit, Refusal }
 import ./site_floor
 
 pub fn add_routes(edit router: http.Router<Text>) {
@@ -26,6 +30,9 @@ pub fn add_routes(edit router: http.Router<Text>) {
   router.query("GET /cells/:id/proposals", list_proposals)
   router.query("GET /cells/:id/proposals/:number", show_proposal)
   router.change("POST /cells/:id/proposals/:number/reject", reject_proposal)
+  router.with(members.slow, group => {
+    group.write("POST /cells/:id/proposals/:number/approve", approve_proposal)
+  })
 }
 
 // ## Proposing
@@ -156,4 +163,34 @@ fn reject_proposal(engineer: SignedIn<Text>, edit tx: Tx, id: Int, number: Int, 
   registry.reject(edit tx, id, number, engineer, form.reason) catch DecisionRefusal(refusal) {
     fail refusals.of_decision(refusal)
   }
+}
+
+data SignOff is Json { password: Password, layout_hash: Text }
+
+// The password keeps someone else's stolen or unattended session from being the second engineer.
+fn approve_proposal(
+  engineer: SignedIn<Text>,
+  request: Request,
+  id: Int,
+  number: Int,
+  form: SignOff,
+) -> Response {
+  members.confirm_caller(request, engineer, form.password, accounts)
+  approval = Approval { approver: engineer, layout_hash: form.layout_hash }
+  idempotency_sql.write(request, engineer, tx => {
+    http.json(201, json.encode(save_approval(edit tx, id, number, approval)))
+  })
+}
+
+fn save_approval(edit tx: Tx, id: Int, number: Int, approval: Approval) -> Saved {
+  floor = site_floor.mm(edit tx)
+  approved = registry.approve(edit tx, id, number, approval, floor) catch e {
+    match e {
+      DecisionRefusal(refusal) => fail refusals.of_decision(refusal)
+      Refusal(refusal) => fail refusals.of_edit(refusal)
+      error.Error(other) => fail other
+    }
+  }
+
+  Saved { id, revision: approved.revision, margins: approved.margins }
 }

@@ -4,10 +4,12 @@ import keys { FakeKeys }
 import tasks
 import server/scenarios { Reply, TestClient, kill, start, wait }
 import ./samples { example_layout, with_arm_to, with_reach }
+import ./layout { Layout }
 import ./layout_hash
 import ./site {
-  add_cell, add_engineer, can_insert_json, commission, controller_of, edit_cell, is_at, is_refused,
-  log_in, propose, receives, reject, stored_rows, with_server,
+  add_cell, add_engineer, approve, disable, enable, password_of, pulled_hash, can_insert_json,
+  commission, controller_of, edit_cell, is_at, is_refused, log_in, propose, receives, reject,
+  stored_rows, with_server,
 }
 
 with scenarios
@@ -30,6 +32,11 @@ fn with_team(scene: fn(Team)) {
 // The status, with the code if it's a refusal, as in "409 stale".
 fn verdict(reply: Reply) -> Text {
   if reply.status() < 400 { "{reply.status()}" } else { "{reply.status()} {reply.text_at("code")}" }
+}
+
+// Approves one of cell 1's proposals with the right password, having reviewed `layout`.
+fn sign_off(engineer: TestClient, name: Str, number: Int, layout: Layout) -> Reply {
+  approve(engineer, 1, number, password_of(name), layout_hash.of(layout))
 }
 
 // ## Commissioning
@@ -224,6 +231,8 @@ test "a direct edit supersedes a proposal, which still shows its own change" {
     shown = bob.get("/cells/1/proposals/1")
     expect shown.text_at("status") == "superseded" and shown.json_at("changes") == longer_reach
     expect shown.int_at("margins_before.stop_mm") == 275 and open_count(bob) == 0
+    expect verdict(sign_off(bob, "bob", 1, with_reach(201))) == "409 not_open"
+    expect not bob.get("/cells/1/revisions/2").contains("approved_by")
 
     expect propose(ann, 1, 2, with_reach(201)).int_at("proposal") == 2
     expect commission(ann, 1, 2).status() == 204
@@ -288,7 +297,7 @@ test "a proposal is shown at today's floor" {
   })
 }
 
-test "a proposal to replace an unreadable revision can be shown" {
+test "a proposal to replace an unreadable revision can be shown and approved" {
   with_team(team => {
     expect can_insert_json([2], 2, json.encode(example_layout()).replace(`"arm"`, `""`))
     expect commission(team.ann, 1, 2).status() == 204
@@ -297,6 +306,8 @@ test "a proposal to replace an unreadable revision can be shown" {
     shown = team.bob.get("/cells/1/proposals/1")
     expect shown.json_at("layout") == json.encode(example_layout())
     expect not shown.contains("changes") and not shown.contains("margins_before")
+    expect verdict(sign_off(team.bob, "bob", 1, example_layout())) == "201"
+    expect receives(team.controller, 3, example_layout())
   })
 }
 
@@ -320,6 +331,7 @@ test "a rejected proposal says who rejected it and why, and stays rejected" {
     wait(2h)
     expect verdict(reject(bob, 1, 1, "measured 300 ms")) == "204"
     expect verdict(reject(ann, 1, 1, "withdrawn")) == "409 not_open"
+    expect verdict(sign_off(bob, "bob", 1, instant)) == "409 not_open"
     expect open_count(bob) == 0 and is_at(bob, 1, example_layout())
 
     expect edit_cell(bob, 1, 1, with_reach(205)).status() == 201
@@ -341,5 +353,133 @@ test "an author can reject their own proposal, and nobody a superseded one" {
     expect edit_cell(team.bob, 1, 1, example_layout()).status() == 201
     expect verdict(reject(team.bob, 1, 2, "too late")) == "409 not_open"
     expect statuses(team.ann) == ["rejected", "superseded"]
+  })
+}
+
+// ## Approving
+
+test "one engineer's proposal reaches the controller once another has approved it" {
+  with_team(team => {
+    Team { ann, bob, controller, .. } = team
+    expect commission(ann, 1, 1).status() == 204
+    hash = propose(ann, 1, 1, with_reach(201), note: "longer tool").text_at("layout_hash")
+    expect receives(controller, 1, example_layout()) and open_count(bob) == 1
+
+    shown = bob.get("/cells/1/proposals/1")
+    expect shown.json_at("margins") == `{"slowdown_mm":801,"stop_mm":276}`
+    expect shown.json_at("margins_before") == `{"slowdown_mm":800,"stop_mm":275}`
+    expect shown.json_at("changes") == longer_reach and shown.text_at("layout_hash") == hash
+
+    before = stored_rows()
+    expect verdict(approve(ann, 1, 1, password_of("ann"), hash)) == "403 own_proposal"
+    expect verdict(approve(bob, 1, 1, password_of("ann"), hash)) == "403 bad_password"
+    expect verdict(sign_off(bob, "bob", 1, example_layout())) == "409 hash_mismatch"
+    for (id, number) in [(1, 2), (2, 1)] {
+      expect approve(bob, id, number, password_of("bob"), hash).status() == 404
+    }
+
+    expect stored_rows() == before
+
+    wait(2h)
+    approved = approve(bob, 1, 1, password_of("bob"), hash)
+    expect approved.status() == 201
+    expect approved.body == `{"id":1,"revision":2,"margins":{"slowdown_mm":801,"stop_mm":276}}`
+    expect pulled_hash(controller) == hash and receives(controller, 2, with_reach(201))
+    expect controller.get("/controller/zones").body
+      == json.object()
+        .put("cell_id", 1)
+        .put("cell_name", "Welding")
+        .put("revision", 2)
+        .put("layout", with_reach(201))
+        .put("layout_hash", hash)
+        .finish()
+
+    decided = ann.get("/cells/1/proposals/1")
+    expect decided.text_at("status") == "approved" and decided.text_at("decided_by") == "bob"
+    expect decided.int_at("revision") == 2 and not decided.contains("reason")
+    expect decided.text_at("decided_at").starts_with("2027-03-01T11:00")
+    for (path, at) in [("/cells/1/revisions/2", ""), ("/cells/1/revisions", "items.0.")] {
+      saved = ann.get(path)
+      expect saved.text_at("{at}author") == "ann" and saved.text_at("{at}note") == "longer tool"
+      expect saved.text_at("{at}approved_by") == "bob" and saved.int_at("{at}proposal") == 1
+      expect saved.text_at("{at}made_at") == decided.text_at("decided_at")
+    }
+
+    for first in [
+      ann.get("/cells/1/revisions/1").body,
+      ann.get("/cells/1/revisions").json_at("items.1"),
+    ] {
+      expect not first.contains("approved_by") and not first.contains("proposal")
+    }
+
+    expect verdict(sign_off(bob, "bob", 1, with_reach(201))) == "409 not_open"
+    expect verdict(reject(bob, 1, 1, "on second thoughts")) == "409 not_open"
+    expect verdict(commission(bob, 1, 2)) == "204"
+    expect bob.get("/cells/1").int_at("commissioned_revision") == 1
+    expect verdict(edit_cell(bob, 1, 2, with_reach(202))) == "409 needs_sign_off"
+  })
+}
+
+test "a proposal that misses a raised floor stays open, and is approved once that is lowered" {
+  with_team(team => {
+    expect commission(team.ann, 1, 1).status() == 204
+    expect propose(team.ann, 1, 1, with_arm_to(4725)).status() == 201
+    restart_with(["MARGIN_FLOOR_MM=300"])
+    expect receives(team.controller, 1, example_layout())
+
+    refused = sign_off(team.bob, "bob", 1, with_arm_to(4725))
+    expect verdict(refused) == "422 shortfall" and statuses(team.bob) == ["open"]
+    expect refused.json_at("shortfalls")
+      == team.bob.get("/cells/1/proposals/1").json_at("shortfalls")
+    expect refused.int_at("shortfalls.stop.0.shortfall_mm") == 25
+
+    restart_with(["MARGIN_FLOOR_MM=100", "LOWER_FLOOR_FROM_MM=300"])
+    expect verdict(sign_off(team.bob, "bob", 1, with_arm_to(4725))) == "201"
+  })
+}
+
+test "a controller that a raised floor has refused waits for a sign-off too" {
+  with_team(team => {
+    expect edit_cell(team.ann, 1, 1, with_arm_to(4725)).status() == 201
+    expect commission(team.ann, 1, 2).status() == 204
+    expect propose(team.ann, 1, 2, example_layout()).status() == 201
+    restart_with(["MARGIN_FLOOR_MM=300"])
+
+    expect verdict(edit_cell(team.admin, 1, 2, example_layout())) == "409 needs_sign_off"
+    expect verdict(team.controller.get("/controller/zones")) == "409 needs_revision"
+    expect sign_off(team.bob, "bob", 1, example_layout()).int_at("margins.stop_mm") == 300
+    expect receives(team.controller, 3, example_layout())
+    expect team.bob.get("/cells/1/revisions/3").int_at("floor_mm") == 300
+  })
+}
+
+test "a proposal can't be approved while its author is disabled" {
+  with_team(team => {
+    _ = propose(team.ann, 1, 1, with_reach(201))
+    expect disable(team.admin, "ann") == 204
+    expect verdict(sign_off(team.bob, "bob", 1, with_reach(201))) == "409 author_disabled"
+    expect statuses(team.bob) == ["open"]
+
+    expect enable(team.admin, "ann") == 204
+    expect verdict(sign_off(team.bob, "bob", 1, with_reach(201))) == "201"
+  })
+}
+
+test "an approval gets the first refusal that applies, and an admin is no exception" {
+  with_team(team => {
+    Team { admin, ann, bob, .. } = team
+    (tight, other) = (with_arm_to(4725), example_layout())
+    for author in [admin, admin, ann] { _ = propose(author, 1, 1, tight) }
+    expect reject(bob, 1, 1, "no").status() == 204 and disable(admin, "ann") == 204
+    restart_with(["MARGIN_FLOOR_MM=300"])
+
+    before = stored_rows()
+    expect verdict(sign_off(admin, "bob", 1, other)) == "403 bad_password"
+    expect verdict(sign_off(admin, "admin", 1, other)) == "409 not_open"
+    expect verdict(sign_off(admin, "admin", 2, other)) == "403 own_proposal"
+    expect verdict(sign_off(admin, "admin", 3, other)) == "409 hash_mismatch"
+    expect verdict(sign_off(admin, "admin", 3, tight)) == "409 author_disabled"
+    expect verdict(sign_off(bob, "bob", 2, tight)) == "422 shortfall"
+    expect stored_rows() == before
   })
 }

@@ -24,6 +24,11 @@ pub fn of_decision(refusal: DecisionRefusal) -> error.Error {
   match refusal {
     :no_such_proposal => error.not_found()
     :not_open => error.conflict("The proposal has been decided or superseded.", code: "not_open")
+    :own_proposal => error.new(403, "Another engineer has to approve it.", code: "own_proposal")
+    :hash_mismatch =>
+      error.conflict("That isn't the proposal's layout_hash.", code: "hash_mismatch")
+    :author_disabled =>
+      error.conflict("The proposal's author is disabled.", code: "author_disabled")
   }
 }
 

@@ -9,7 +9,8 @@ import server/db_group
 import server/http { SignedIn }
 import server/row
 import ./access
-import ./layout { Layout, Shortfalls }
+import ./layout { Layout, Margins, Shortfalls }
+import ./layout_hash
 import ./margin { Length }
 
 // There's always room for the next one.

@@ -96,7 +96,12 @@ pub fn propose(edit tx: Tx, cell_id: Int, change: Edit, floor: Length) -> Int {
 
 // ## Deciding
 
-pub type DecisionRefusal = no_such_proposal | not_open
+pub type DecisionRefusal =
+  | no_such_proposal
+  | not_open
+  | own_proposal
+  | hash_mismatch
+  | author_disabled
 
 // An approval has the revision that it made, and a rejection has a reason.
 data Decision is Row { engineer_id: Text, revision: Int? = none, reason: Text? = none }
@@ -106,7 +111,13 @@ fn decision_table(edit decision: Decision?, edit tables: db_group.Tables) {
   tables.row("decision (cell_id, proposal)", edit decision)
 }
 
-data DecisionRows { cell: Cell? = none, proposal: Proposal? = none, decision: Decision? = none }
+// `next` is the revision after the one that the proposal is based on. Only an approval loads it.
+data DecisionRows {
+  cell: Cell? = none,
+  proposal: Proposal? = none,
+  decision: Decision? = none,
+  next: Revision? = none,
+}
 
 fn DecisionRows.add_groups(edit self, edit groups: db_group.Groups, cell_id: Int, number: Int) {
   proposal_key = db_group.key(["{cell_id}", "{number}"])
@@ -133,4 +144,76 @@ pub fn reject(edit tx: Tx, cell_id: Int, number: Int, engineer: SignedIn<Text>, 
     (rows, groups) => rows.add_groups(edit groups, cell_id, number),
     rows => rows.reject(engineer, reason),
   )
+}
+
+// `layout_hash` is that of the layout which the approver reviewed.
+pub data Approval { approver: SignedIn<Text>, layout_hash: Text }
+
+pub data Approved { revision: Int, margins: Margins }
+
+fn DecisionRows.approve(
+  edit self,
+  approval: Approval,
+  is_author_disabled: Bool,
+  floor: Length,
+) -> Approved {
+  proposal = @open_proposal()
+  proposed = proposal.layout.value
+  if proposal.author_id == approval.approver.id { fail DecisionRefusal.own_proposal }
+  if layout_hash.of(proposed) != approval.layout_hash { fail DecisionRefusal.hash_mismatch }
+  if is_author_disabled { fail DecisionRefusal.author_disabled }
+  check_holds(proposed, floor)
+
+  number = proposal.based_on + 1
+  @cell = Cell { revision: number }
+  @decision = Decision { engineer_id: approval.approver.id, revision: number }
+  @next = Revision {
+    number,
+    author_id: proposal.author_id,
+    note: proposal.note,
+    floor_mm: floor,
+    layout: proposal.layout,
+  }
+
+  Approved { revision: number, margins: proposed.parameters.margins(floor) }
+}
+
+data Origin is Row { author_id: Text, based_on: RevisionNumber }
+
+// Saves the proposal's layout as the cell's next revision, together with the decision.
+pub fn approve(
+  edit tx: Tx,
+  cell_id: Int,
+  number: Int,
+  approval: Approval,
+  floor: Length,
+) -> Approved {
+  origin = tx.one<Origin>("""
+    select author_id, based_on from {access.proposals(approval.approver)}
+    where cell_id = {cell_id} and number = {number}
+    """)
+    else fail DecisionRefusal.no_such_proposal
+  is_author_disabled = is_disabled(edit tx, origin.author_id)
+
+  (approved, _) = db_group.update_several(
+    edit tx,
+    DecisionRows {},
+    (rows, groups) => {
+      // The revision is saved first, since the decision refers to it.
+      next_key = db_group.key(["{cell_id}", "{origin.based_on + 1}"])
+      groups.add(next_key, edit rows.next, revision_table, _ => true)
+      rows.add_groups(edit groups, cell_id, number)
+    },
+    rows => rows.approve(approval, is_author_disabled, floor),
+  )
+
+  approved
+}
+
+// server/members can't say this inside a transaction, so this names its table. The lock keeps an
+// approval from being saved after an admin has been told that its author is disabled.
+fn is_disabled(edit tx: Tx, engineer_id: Str) -> Bool {
+  row.required(tx.one<Bool>(db.unchecked("""
+    select disabled from st_member where id = {engineer_id} for share
+    """)))
 }

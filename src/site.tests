@@ -87,6 +87,11 @@ pub fn propose(
   engineer.post("/cells/{id}/proposals", body.finish())
 }
 
+pub fn approve(engineer: TestClient, id: Int, number: Int, password: Str, hash: Str) -> Reply {
+  body = json.object().put("password", password).put("layout_hash", hash)
+  engineer.post("/cells/{id}/proposals/{number}/approve", body.finish())
+}
+
 pub fn reject(engineer: TestClient, id: Int, number: Int, reason: Str) -> Reply {
   body = json.object().put("reason", reason)
   engineer.post("/cells/{id}/proposals/{number}/reject", body.finish())
