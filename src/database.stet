@@ -250,5 +250,34 @@ pub Migrations is db.Schema {
     ),
     db_rules.on_update("decision_never_changes", "decision", "false"),
     db_rules.on_delete("decision_is_kept", "decision", "false"),
+
+    // The rules of signing off, which bind even an older build that's still running.
+    db_rules.always(
+      "revision_is_signed_off",
+      "revision",
+      """
+        not exists (
+          select 1 from commissioning
+          where commissioning.cell_id = revision.cell_id and commissioning.revision < revision.number)
+        or exists (
+          select 1 from decision
+          where decision.cell_id = revision.cell_id and decision.revision = revision.number)
+        """,
+    ),
+    db_rules.on_insert(
+      "approval_matches_its_proposal",
+      "decision",
+      """
+        new.revision is null or exists (
+          select 1 from proposal, revision
+          where proposal.cell_id = new.cell_id and proposal.number = new.proposal
+            and revision.cell_id = new.cell_id and revision.number = new.revision
+            and revision.number = proposal.based_on + 1
+            and revision.layout = proposal.layout
+            and revision.note = proposal.note
+            and revision.author_id = proposal.author_id
+            and new.engineer_id <> proposal.author_id)
+        """,
+    ),
   ]
 }

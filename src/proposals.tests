@@ -2,7 +2,7 @@
 import json
 import keys { FakeKeys }
 import tasks
-import server/scenarios { Reply, TestClient, kill, start, wait }
+import server/scenarios { Reply, TestClient, anonymous, kill, start, wait }
 import ./samples { example_layout, with_arm_to, with_reach }
 import ./layout { Layout }
 import ./layout_hash
@@ -481,5 +481,93 @@ test "an approval gets the first refusal that applies, and an admin is no except
     expect verdict(sign_off(admin, "admin", 3, tight)) == "409 author_disabled"
     expect verdict(sign_off(bob, "bob", 2, tight)) == "422 shortfall"
     expect stored_rows() == before
+  })
+}
+
+// ## What the database refuses
+
+// A revision of cell 1 and the approval that goes with it, as another program might write them.
+data Forgery {
+  proposal: Int = 2,
+  layout: Layout = with_reach(202),
+  note: Text = "longer tool",
+  author: Text = "ann",
+  approver: Text = "bob",
+}
+
+fn can_forge(forgery: Forgery) -> Bool {
+  Forgery { proposal, layout, note, author, approver } = forgery
+  not is_refused("""
+    with added as (
+      insert into revision (cell_id, number, author_id, note, floor_mm, layout)
+      select 1, 3, id, {note}, 100, {json.encode(layout)}::text::jsonb from st_member where name = {author}),
+    decided as (
+      insert into decision (cell_id, proposal, engineer_id, revision)
+      select 1, {proposal}, id, 3 from st_member where name = {approver})
+    update cell set revision = 3 where id = 1
+    """)
+}
+
+test "the database itself gives a commissioned cell only what one proposed and another approved" {
+  with_team(team => {
+    _ = propose(team.ann, 1, 1, with_reach(202), note: "longer tool")
+    expect edit_cell(team.bob, 1, 1, with_reach(201)).status() == 201
+    for _ in 2..=3 {
+      _ = propose(team.ann, 1, 2, with_reach(202), note: "longer tool")
+    }
+
+    expect reject(team.bob, 1, 3, "twice").status() == 204
+    expect commission(team.ann, 1, 2).status() == 204
+
+    expect not can_insert_json([3], 3, json.encode(with_reach(202)))
+    for forgery in [
+      Forgery { proposal: 1 },  // superseded
+      Forgery { proposal: 3 },  // rejected
+      Forgery { proposal: 4 },
+      Forgery { layout: with_reach(203) },
+      Forgery { note: "shorter tool" },
+      Forgery { author: "admin" },
+      Forgery { approver: "ann" },
+    ] {
+      expect not can_forge(forgery)
+    }
+
+    expect is_refused("""
+      insert into decision (cell_id, proposal, engineer_id, revision)
+      select 1, 2, id, 3 from st_member where name = 'bob'
+      """)
+
+    expect can_forge(Forgery {})
+    expect statuses(team.bob) == ["superseded", "approved", "rejected"]
+    expect is_refused("update decision set reason = 'forged' where proposal = 3")
+    expect is_refused("delete from decision where proposal = 3") and is_refused("truncate decision")
+  })
+}
+
+// ## Who may call
+
+// A decision only works once, so the access test can't look at the rows around one.
+test "signing off changes and shows nothing for a key, a disabled engineer or a stranger" {
+  with_team(team => {
+    _ = propose(team.admin, 1, 1, with_reach(201))
+    expect disable(team.admin, "bob") == 204
+
+    before = stored_rows()
+    stranger = anonymous().get("/cells")
+    for (caller, name) in [(team.controller, "admin"), (team.bob, "bob"), (anonymous(), "ann")] {
+      for refused in [
+        commission(caller, 1, 1),
+        propose(caller, 1, 1, with_reach(202)),
+        caller.get("/cells/1/proposals"),
+        caller.get("/cells/1/proposals/1"),
+        sign_off(caller, name, 1, with_reach(201)),
+        reject(caller, 1, 1, "no"),
+      ] {
+        expect refused.status() == 401 and refused.body == stranger.body
+      }
+    }
+
+    expect stored_rows() == before
+    expect verdict(sign_off(team.ann, "ann", 1, with_reach(201))) == "201"
   })
 }
