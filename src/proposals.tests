@@ -2,13 +2,15 @@
 import json
 import keys { FakeKeys }
 import tasks
+import server/db
 import server/scenarios { Reply, TestClient, anonymous, kill, start, wait }
+import server/test_db
 import ./samples { example_layout, with_arm_to, with_reach }
 import ./layout { Layout }
 import ./layout_hash
 import ./site {
-  add_cell, add_engineer, approve, disable, enable, password_of, pulled_hash, can_insert_json,
-  commission, controller_of, edit_cell, is_at, is_refused, log_in, propose, receives, reject,
+  add_cell, add_engineer, approve, can_insert_json, commission, controller_of, disable, edit_cell,
+  enable, id_of, is_at, is_refused, log_in, password_of, propose, pulled_hash, receives, reject,
   stored_rows, with_server,
 }
 
@@ -37,6 +39,32 @@ fn verdict(reply: Reply) -> Text {
 // Approves one of cell 1's proposals with the right password, having reviewed `layout`.
 fn sign_off(engineer: TestClient, name: Str, number: Int, layout: Layout) -> Reply {
   approve(engineer, 1, number, password_of(name), layout_hash.of(layout))
+}
+
+// Sends two requests at once. That seldom has them meet at the worst moment, so they're also sent
+// in each order while the cells' locks are held up, when both have read but neither can save yet.
+fn race(send: concurrent fn(Int) -> Text) -> List<Text> {
+  delays = each([0s, 0s, 0s], [100ms, 200ms, 300ms], [200ms, 100ms, 300ms])
+  outcomes = simulate(only: [], () => tasks.map_index(3, i => {
+    if i == 2 {
+      hold_up_changes(delays[i])
+      return ""
+    }
+
+    wait(delays[i])
+    send(i)
+  }))
+
+  copy outcomes[..2]
+}
+
+fn hold_up_changes(time: Duration) {
+  with db.Pool = db.new_pool(), db.Db = test_db.of_scene() {
+    db.transaction_no_retry(tx => {
+      _ = tx.execute_and_count(db.unchecked("lock table st_group"))
+      wait(time)
+    })
+  }
 }
 
 // ## Commissioning
@@ -85,10 +113,9 @@ test "a commissioned cell says who did that, and takes no direct edit from anyon
 test "a commissioning and a direct edit at once never both succeed" {
   set_time_limit(5m)
   with_team(team => {
-    verdicts = simulate(only: [], () => tasks.map_index(2, i => {
-      verdict(
-        if i == 0 { commission(team.ann, 1, 1) } else { edit_cell(team.bob, 1, 1, with_reach(201)) }
-      )
+    verdicts = race(i => verdict(match i {
+      0 => commission(team.ann, 1, 1)
+      else => edit_cell(team.bob, 1, 1, with_reach(201))
     }))
 
     if team.ann.get("/cells/1").json_at("is_commissioned") == "true" {
@@ -481,6 +508,109 @@ test "an approval gets the first refusal that applies, and an admin is no except
     expect verdict(sign_off(admin, "admin", 3, tight)) == "409 author_disabled"
     expect verdict(sign_off(bob, "bob", 2, tight)) == "422 shortfall"
     expect stored_rows() == before
+  })
+}
+
+// ## Races and failures
+
+test "of two engineers who approve each other's proposals at once, exactly one succeeds" {
+  set_time_limit(5m)
+  with_team(team => {
+    expect commission(team.ann, 1, 1).status() == 204
+    _ = propose(team.ann, 1, 1, with_reach(201))
+    _ = propose(team.bob, 1, 1, with_reach(202))
+    verdicts = race(i => verdict(match i {
+      0 => sign_off(team.bob, "bob", 1, with_reach(201))
+      else => sign_off(team.ann, "ann", 2, with_reach(202))
+    }))
+
+    expect verdicts.sorted() == ["201", "409 not_open"] and open_count(team.ann) == 0
+    if verdicts[0] == "201" {
+      expect is_at(team.ann, 2, with_reach(201))
+        and statuses(team.ann) == ["approved", "superseded"]
+    } else {
+      expect is_at(team.ann, 2, with_reach(202))
+        and statuses(team.ann) == ["superseded", "approved"]
+    }
+  })
+}
+
+// What's sent during Bob's approval, with its verdict if it comes first, and if it comes second.
+table Rival | if_first: Str | if_second: Str | leaves: Str {
+  approval  | "201"         | "409 not_open" | "approved"
+  rejection | "204"         | "409 not_open" | "rejected"
+  direct    | "201"         | "409 stale"    | "superseded"
+}
+
+test "an approval that races another decision or a direct edit either wins or changes nothing" {
+  set_time_limit(5m)
+  rival = each(Rival.all)
+  with_team(team => {
+    _ = propose(team.ann, 1, 1, with_reach(201))
+    verdicts = race(i => verdict(match (i, rival) {
+      (0, _) => sign_off(team.bob, "bob", 1, with_reach(201))
+      (_, :approval) => sign_off(team.admin, "admin", 1, with_reach(201))
+      (_, :rejection) => reject(team.ann, 1, 1, "withdrawn")
+      (_, :direct) => edit_cell(team.ann, 1, 1, with_reach(205))
+    }))
+
+    if verdicts[0] == "201" {
+      expect verdicts[1] == rival.if_second and is_at(team.ann, 2, with_reach(201))
+      expect team.ann.get("/cells/1/revisions/2").text_at("approved_by") == "bob"
+    } else {
+      expect verdicts[0] == "409 not_open" and verdicts[1] == rival.if_first
+      expect statuses(team.ann) == [rival.leaves] and match rival {
+        :approval => is_at(team.ann, 2, with_reach(201))
+        :rejection => is_at(team.ann, 1, example_layout())
+        :direct => is_at(team.ann, 2, with_reach(205))
+      }
+    }
+  })
+}
+
+test "no approval is saved after the admin has been told that its author is disabled" {
+  set_time_limit(5m)
+  with_team(team => {
+    _ = propose(team.ann, 1, 1, with_reach(201))
+    ann_id = id_of(team.admin, "ann")
+    outcomes = race(i => {
+      if i == 0 {
+        return verdict(sign_off(team.bob, "bob", 1, with_reach(201)))
+      }
+
+      expect team.admin.post("/engineers/{ann_id}/disable", "").status() == 204
+      team.admin.get("/cells/1/proposals/1").text_at("status")
+    })
+
+    expect outcomes == ["201", "approved"] or outcomes == ["409 author_disabled", "open"]
+  })
+}
+
+test "whatever fails, an approval and its revision are saved together, and only once" {
+  set_time_limit(5m)
+  with_team(team => {
+    expect commission(team.ann, 1, 1).status() == 204
+    _ = propose(team.ann, 1, 1, with_reach(201))
+    first = simulate(() => sign_off(team.bob, "bob", 1, with_reach(201)))
+
+    was_saved = first.end is :status(201) or statuses(team.bob) != ["open"]
+    if not was_saved {
+      expect receives(team.controller, 1, example_layout())
+      expect verdict(sign_off(team.bob, "bob", 1, with_reach(201))) == "201"
+    }
+
+    expect verdict(sign_off(team.bob, "bob", 1, with_reach(201))) == "409 not_open"
+    expect statuses(team.bob) == ["approved"] and receives(team.controller, 2, with_reach(201))
+  })
+}
+
+test "an approval that's repeated under its idempotency key is told that it's done" {
+  with_team(team => {
+    _ = propose(team.ann, 1, 1, with_reach(201))
+    retrying = team.bob.with_header("idempotency-key", "looks right")
+    expect verdict(sign_off(retrying, "bob", 1, example_layout())) == "409 hash_mismatch"
+    expect verdict(sign_off(retrying, "bob", 1, with_reach(201))) == "201"
+    expect verdict(sign_off(retrying, "bob", 1, with_reach(201))) == "409 already_done"
   })
 }
 
