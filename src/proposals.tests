@@ -511,6 +511,122 @@ test "an approval gets the first refusal that applies, and an admin is no except
   })
 }
 
+// ## A plain model
+// It follows the ticket's words, and stores each status where the server works it out.
+
+type Who = ann | bob
+
+type Step =
+  | commission(Who, is_stale: Bool)
+  | edit_directly(Who, is_stale: Bool)
+  | propose(Who, is_stale: Bool)
+  | approve(Who, pick: u8, has_wrong_hash: Bool)
+  | reject(Who, pick: u8)
+  | toggle_ann
+
+type Steps = List<Step> where it.size <= 12
+
+data ModelProposal { author: Who, reach: Int, status: Text = "open" }
+
+data Model {
+  revision: Int = 1,
+  reach: Int = 200,
+  is_commissioned: Bool = false,
+  is_ann_disabled: Bool = false,
+  proposals: List<ModelProposal> = [],
+}
+
+fn Model.add_revision(edit self, reach: Int) -> Text {
+  (@revision, @reach) = (@revision + 1, reach)
+  for edit proposal in @proposals {
+    if proposal.status == "open" { proposal.status = "superseded" }
+  }
+
+  "201"
+}
+
+// Returns the verdict. `reach` is that of the layout which an edit or a proposal sends.
+fn Model.apply(edit self, step: Step, reach: Int) -> Text {
+  match step {
+    :edit_directly(_, _) if @is_commissioned => "409 needs_sign_off"
+    :commission(_, true) | :edit_directly(_, true) | :propose(_, true) => "409 stale"
+    :commission(_, false) => {
+      @is_commissioned = true
+      "204"
+    }
+    :edit_directly(_, false) => @add_revision(reach)
+    :propose(author, false) => {
+      @proposals.push(ModelProposal { author, reach })
+      "201"
+    }
+    :approve(who, pick, has_wrong_hash) => {
+      edit proposal = @proposals[@place_of(pick)]
+      if proposal.status != "open" { return "409 not_open" }
+      if proposal.author == who { return "403 own_proposal" }
+      if has_wrong_hash { return "409 hash_mismatch" }
+      if proposal.author == :ann and @is_ann_disabled { return "409 author_disabled" }
+      proposal.status = "approved"
+      @add_revision(proposal.reach)
+    }
+    :reject(_, pick) => {
+      edit proposal = @proposals[@place_of(pick)]
+      if proposal.status != "open" { return "409 not_open" }
+      proposal.status = "rejected"
+      "204"
+    }
+    :toggle_ann => {
+      @is_ann_disabled = not @is_ann_disabled
+      "204"
+    }
+  }
+}
+
+// A small pick is a recent proposal, which is likelier to be open.
+fn Model.place_of(self, pick: u8) -> Int { @proposals.size - 1 - Int(pick) % @proposals.size }
+
+// Sends the step to a server that's in the model's state, and returns its verdict.
+fn Model.send(self, admin: TestClient, step: Step, reach: Int) -> Text {
+  based_on = @revision
+    - if step is (:commission(_, true) | :edit_directly(_, true) | :propose(_, true)) {
+      1
+    } else {
+      0
+    }
+
+  match step {
+    :commission(who, _) => verdict(commission(log_in(who.name), 1, based_on))
+    :edit_directly(who, _) => verdict(edit_cell(log_in(who.name), 1, based_on, with_reach(reach)))
+    :propose(who, _) => verdict(propose(log_in(who.name), 1, based_on, with_reach(reach)))
+    :approve(who, pick, has_wrong_hash) => {
+      reviewed = if has_wrong_hash { 200 } else { @proposals[@place_of(pick)].reach }
+      verdict(sign_off(log_in(who.name), who.name, @place_of(pick) + 1, with_reach(reviewed)))
+    }
+    :reject(who, pick) => verdict(reject(log_in(who.name), 1, @place_of(pick) + 1, "no"))
+    :toggle_ann => "{if @is_ann_disabled { enable(admin, "ann") } else { disable(admin, "ann") }}"
+  }
+}
+
+test "whatever engineers do, the server agrees with a plain model" (steps: Steps) {
+  set_time_limit(5m)
+  with_team(team => {
+    var model = Model {}
+    for reach, step in [Step.propose(:ann, false), :propose(:bob, false)] + steps {
+      is_by_ann = step is (:commission(:ann, _)
+        | :edit_directly(:ann, _)
+        | :propose(:ann, _)
+        | :approve(:ann, _, _)
+        | :reject(:ann, _))
+      if is_by_ann and model.is_ann_disabled { continue }
+
+      found = model.send(team.admin, step, reach)
+      expect found == model.apply(step, reach)
+      expect receives(team.controller, model.revision, with_reach(model.reach))
+      expect statuses(team.admin) == model.proposals.map(proposal => copy proposal.status)
+      expect open_count(team.admin) == model.proposals.count(proposal => proposal.status == "open")
+    }
+  })
+}
+
 // ## Races and failures
 
 test "of two engineers who approve each other's proposals at once, exactly one succeeds" {
