@@ -32,7 +32,7 @@ def call(path, token=None, body=None, port=PORTS[0]):
     except urllib.error.HTTPError as refusal:
         reply = refusal
     with reply:
-        return reply.status, json.load(reply)
+        return reply.status, None if reply.status == 204 else json.load(reply)
 
 
 def expect(status, path, token=None, body=None, port=PORTS[0]):
@@ -191,6 +191,69 @@ def check_racing_names(token):
         assert verdicts == [(201, "")] + [(409, "name_taken")] * 7, replies
 
 
+def add_engineer(token, name):
+    """Returns a token of theirs."""
+    code = expect(201, "/engineers", token, {"name": name})["code"]
+    expect(204, "/join", body={"code": code, "password": PASSWORD})
+    return expect(200, "/login", body={"name": name, "password": PASSWORD})["token"]
+
+
+def race(requests):
+    """Sends each (path, token, body) at once, to the copies in turn."""
+    with ThreadPoolExecutor(len(requests)) as pool:
+        return list(pool.map(lambda n: call(*requests[n], PORTS[n % 2]), range(len(requests))))
+
+
+def verdicts_of(replies):
+    return [(status, (reply or {}).get("code")) for status, reply in replies]
+
+
+def approval(path, number, token, reviewed):
+    body = {"password": PASSWORD, "layout_hash": model_hash(reviewed)}
+    return f"{path}/proposals/{number}/approve", token, body
+
+
+def check_racing_commissions(token):
+    for number in range(20):
+        path, _ = add_cell(token, f"commission {number}", plain_layout())
+        verdicts = verdicts_of(race([
+            (f"{path}/commission", token, {"based_on": 1}),
+            (f"{path}/revisions", token, {"based_on": 1, "layout": plain_layout(301)}),
+        ]))
+        cell = expect(200, path, token)
+        assert (verdicts, cell["is_commissioned"], cell["revision"]) in [
+            ([(204, None), (409, "needs_sign_off")], True, 1),
+            ([(409, "stale"), (201, None)], False, 2),
+        ], (verdicts, cell)
+
+
+def check_racing_sign_offs(token):
+    pair = [add_engineer(token, name) for name in ("ann", "bob")]
+    path, key = add_cell(token, "sign-off", plain_layout())
+    expect(204, f"{path}/commission", token, {"based_on": 1})
+    layouts = [plain_layout(300 + n) for n in range(8)]
+    for based_on in range(1, 6):
+        proposed = race([
+            (f"{path}/proposals", pair[n % 2], {"based_on": based_on, "layout": layouts[n]})
+            for n in range(8)
+        ])
+        assert verdicts_of(proposed) == [(201, None)] * 8, proposed
+        numbers = [reply["proposal"] for _, reply in proposed]
+        assert sorted(numbers) == list(range(8 * based_on - 7, 8 * based_on + 1)), numbers
+
+        verdicts = verdicts_of(race([
+            approval(path, numbers[n], pair[1 - n % 2], layouts[n]) for n in range(4)
+        ]))
+        assert sorted(verdicts) == [(201, None)] + [(409, "not_open")] * 3, verdicts
+        winner = verdicts.index((201, None))
+        pulled = expect(200, "/controller/zones", key)
+        assert (pulled["revision"], pulled["layout"]) == (based_on + 1, layouts[winner]), pulled
+        listed = expect(200, f"{path}/proposals?limit=8", token)["items"]
+        assert {item["proposal"]: item["status"] for item in listed} == {
+            number: "approved" if number == numbers[winner] else "superseded" for number in numbers
+        }, listed
+
+
 def check_the_largest_layout(token):
     def largest(letter, boxes=1000, reach=0):
         zones = [
@@ -218,6 +281,17 @@ def check_the_largest_layout(token):
     assert expect(200, path, token)["layout"] == renamed
     assert len(expect(200, f"{path}/revisions/2", token)["changes"]["boxes"]) == 6000
 
+    expect(204, f"{path}/commission", token, {"based_on": 2})
+    proposed, text = largest("\U0001F9BE"), "\U0001F916" * 2000
+    body = {"based_on": 2, "layout": proposed, "note": text}
+    expect(409, f"{path}/revisions", token, body)
+    for number in (1, 2):
+        assert expect(201, f"{path}/proposals", token, body)["proposal"] == number
+    assert len(expect(200, f"{path}/proposals/2", token)["changes"]["boxes"]) == 6000
+    expect(204, f"{path}/proposals/1/reject", token, {"reason": text})
+    expect(201, *approval(path, 2, add_engineer(token, "cy"), proposed))
+    assert expect(200, "/controller/zones", key)["layout"] == proposed
+
 
 def main():
     check_a_floor_is_required()
@@ -233,6 +307,8 @@ def main():
             check_the_hash_of_odd_names,
             check_racing_edits,
             check_racing_names,
+            check_racing_commissions,
+            check_racing_sign_offs,
             check_the_largest_layout,
         ):
             check(token)
