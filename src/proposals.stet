@@ -8,6 +8,7 @@ import server/db { Page, Tx }
 import server/http { Created, Request, Response, SignedIn }
 import server/idempotency_sql
 import server/members
+import server/members_sql
 import server/owned
 import server/row
 import server/row_ids
@@ -48,6 +49,18 @@ fn add_proposal(
   id: Int,
   new: NewRevision,
 ) -> Created<Proposed> {
+  claim before registry.propose(_, cell_id, change, _) {
+    cell_id == id
+      and change.based_on == new.based_on
+      and change.layout == new.layout
+      and change.note == new.note
+  }
+
+  claim if succeeds {
+    registry.propose returned result.value.proposal
+      and layout_hash.of(new.layout) returned result.value.layout_hash
+  }
+
   cells.check_speeds(new.layout)
   change = Edit { based_on: new.based_on, author: engineer, note: new.note, layout: new.layout }
   floor = site_floor.mm(edit tx)
@@ -175,6 +188,17 @@ fn approve_proposal(
   number: Int,
   form: SignOff,
 ) -> Response {
+  // The approver is the caller, who has given their password.
+  claim before registry.approve(_, cell_id, proposal, approval, _) {
+    cell_id == id
+      and proposal == number
+      and approval.layout_hash == form.layout_hash
+      and approval.approver.id == engineer.id
+      and any members.confirm_caller<members_sql.Accounts>(_, confirmed, _, _, _) returned _ {
+        confirmed.id == engineer.id
+      }
+  }
+
   members.confirm_caller(request, engineer, form.password, accounts)
   approval = Approval { approver: engineer, layout_hash: form.layout_hash }
   idempotency_sql.write(request, engineer, tx => {

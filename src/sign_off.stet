@@ -14,6 +14,18 @@ fn commissioning_table(edit commissioning: Commissioning?, edit tables: db_group
 data CommissioningRows { cell: Cell? = none, commissioning: Commissioning? = none }
 
 fn CommissioningRows.commission(edit self, engineer: SignedIn<Text>, based_on: Int) {
+  claim succeeds == ((old self).cell?.revision == based_on)
+  claim @cell == old @cell
+
+  // Only the first one that succeeds changes anything.
+  claim if succeeds and (old self).commissioning is none {
+    @commissioning is some(saved)
+      and saved.revision == based_on
+      and saved.engineer_id == engineer.id
+  } else {
+    identical(self, old self)
+  }
+
   latest = @cell?.revision else fail Refusal.no_such_cell
   if latest != based_on { fail Refusal.stale(latest) }
   if @commissioning is none {
@@ -57,6 +69,22 @@ data ProposalRows { cell: Cell? = none, proposal: Proposal? = none }
 fn ProposalRows.propose(edit self, number: Int, change: Edit, floor: Length) {
   proved require not change.layout.parameters.has_swapped_speeds()
 
+  claim succeeds
+    == ((old self).cell?.revision == change.based_on and layout.holds(change.layout, floor))
+  claim if fails { identical(self, old self) }
+
+  // It leaves the cell at its revision, and replaces no other proposal.
+  claim @cell == old @cell
+  claim if succeeds { (old self).proposal is none }
+  claim if succeeds {
+    @proposal is some(saved)
+      and saved.number == number
+      and saved.based_on == change.based_on
+      and saved.layout.value == change.layout
+      and saved.author_id == change.author.id
+      and saved.note == change.note
+  }
+
   latest = @cell?.revision else fail Refusal.no_such_cell
   if latest != change.based_on { fail Refusal.stale(latest) }
   check_holds(change.layout, floor)
@@ -74,6 +102,11 @@ fn ProposalRows.propose(edit self, number: Int, change: Edit, floor: Length) {
 // Saves the edit as the cell's next proposal, and returns that proposal's number.
 pub fn propose(edit tx: Tx, cell_id: Int, change: Edit, floor: Length) -> Int {
   proved require not change.layout.parameters.has_swapped_speeds()
+
+  claim if succeeds { ProposalRows.propose(number: result) returned _ }
+  claim before ProposalRows.propose(_, _, checked, checked_at) {
+    identical(checked, change) and checked_at == floor
+  }
 
   // If another request takes this number first, the transaction is run again.
   number = row.required(tx.one<Int>("""
@@ -126,6 +159,10 @@ fn DecisionRows.add_groups(edit self, edit groups: db_group.Groups, cell_id: Int
   groups.add(proposal_key, edit @decision, decision_table, _ => true)
 }
 
+spec fn DecisionRows.is_open(self) -> Bool {
+  @proposal is some(proposal) and @decision is none and @cell?.revision == proposal.based_on
+}
+
 fn DecisionRows.open_proposal(self) -> Proposal {
   proposal = @proposal else fail DecisionRefusal.no_such_proposal
   if @decision is not none or @cell?.revision != proposal.based_on { fail DecisionRefusal.not_open }
@@ -133,6 +170,17 @@ fn DecisionRows.open_proposal(self) -> Proposal {
 }
 
 fn DecisionRows.reject(edit self, engineer: SignedIn<Text>, reason: Str) {
+  claim succeeds == (old self).is_open()
+  claim if fails { identical(self, old self) }
+  claim identical(self, DecisionRows { ..old self, decision: @decision })
+  claim if succeeds {
+    @decision is some(saved)
+      and saved.engineer_id == engineer.id
+      and saved.reason is some(given)
+      and given == reason
+      and saved.revision is none
+  }
+
   _ = @open_proposal()
   @decision = Decision { engineer_id: engineer.id, reason }
 }
@@ -157,6 +205,55 @@ fn DecisionRows.approve(
   is_author_disabled: Bool,
   floor: Length,
 ) -> Approved {
+  claim if fails { identical(self, old self) }
+  claim @proposal == old @proposal
+
+  // It's refused for the first of these that applies, and for nothing else.
+  claim if (old self).proposal is some(asked) {
+    if not (old self).is_open() {
+      fails DecisionRefusal.not_open
+    } else if asked.author_id == approval.approver.id {
+      fails DecisionRefusal.own_proposal
+    } else if layout_hash.of(asked.layout.value) != approval.layout_hash {
+      fails DecisionRefusal.hash_mismatch
+    } else if is_author_disabled {
+      fails DecisionRefusal.author_disabled
+    } else if not layout.holds(asked.layout.value, floor) {
+      fails Refusal.falls_short(found) and layout.explains(found, asked.layout.value, floor)
+    } else {
+      succeeds
+    }
+  } else {
+    fails DecisionRefusal.no_such_proposal
+  }
+
+  // The next revision is the whole proposal, and comes with the decision that names it.
+  claim if succeeds {
+    @proposal is some(asked)
+      and @next is some(saved)
+      and saved.number == result.revision
+      and saved.layout.value == asked.layout.value
+      and saved.author_id == asked.author_id
+      and saved.note == asked.note
+      and saved.floor_mm == floor
+      and @cell?.revision == result.revision
+      and @decision is some(decided)
+      and decided.engineer_id == approval.approver.id
+      and decided.revision == result.revision
+      and decided.reason is none
+  }
+
+  // The harms: one engineer acting alone, a decision that's overturned, a revision that's replaced
+  // unseen, and a gap that's too small at either speed.
+  claim if succeeds {
+    @next is some(saved)
+      and @decision?.engineer_id != saved.author_id
+      and (old self).decision is none
+      and (old self).cell?.revision == @proposal?.based_on
+      and (old self).cell?.revision == saved.number - 1
+      and layout.is_clear_at_either_speed(saved.layout.value, floor)
+  }
+
   proposal = @open_proposal()
   proposed = proposal.layout.value
   if proposal.author_id == approval.approver.id { fail DecisionRefusal.own_proposal }
@@ -188,6 +285,15 @@ pub fn approve(
   approval: Approval,
   floor: Length,
 ) -> Approved {
+  // It has no shortcut: it only reports what came of the locked update.
+  claim if succeeds {
+    db_group.update_several returned _ and DecisionRows.approve returned result
+  }
+
+  claim before DecisionRows.approve(_, checked, was_disabled, checked_at) {
+    identical(checked, approval) and is_disabled returned was_disabled and checked_at == floor
+  }
+
   origin = tx.one<Origin>("""
     select author_id, based_on from {access.proposals(approval.approver)}
     where cell_id = {cell_id} and number = {number}
