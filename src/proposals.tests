@@ -214,10 +214,10 @@ test "whatever fails, a proposal and its retry are saved once" {
 }
 
 // Tries to add a proposal of Ann's to cell 1 behind the server's back.
-fn can_insert_proposal(number: Int, based_on: Int) -> Bool {
+fn can_insert_proposal(number: Int, based_on: Int, layout: Layout = with_reach(201)) -> Bool {
   not is_refused("""
     insert into proposal (cell_id, number, based_on, author_id, note, layout)
-    select 1, {number}, {based_on}, id, '', {json.encode(with_reach(201))}::text::jsonb
+    select 1, {number}, {based_on}, id, '', {json.encode(layout)}::text::jsonb
     from st_member where name = 'ann'
     """)
 }
@@ -787,6 +787,24 @@ test "the database itself gives a commissioned cell only what one proposed and a
     expect statuses(team.bob) == ["superseded", "approved", "rejected"]
     expect is_refused("update decision set reason = 'forged' where proposal = 3")
     expect is_refused("delete from decision where proposal = 3") and is_refused("truncate decision")
+  })
+}
+
+test "another program's proposal isn't approved if it falls short or has swapped speeds" {
+  with_team(team => {
+    var swapped = example_layout()
+    swapped.parameters.warning_speed_mm_per_s = 249
+    expect can_insert_proposal(1, based_on: 1, layout: with_arm_to(4726))
+    expect can_insert_proposal(2, based_on: 1, layout: swapped)
+
+    expect verdict(sign_off(team.bob, "bob", 1, with_arm_to(4726))) == "422 shortfall"
+    expect sign_off(team.bob, "bob", 2, swapped).status() == 500
+    expect reject(team.bob, 1, 2, "swapped").status() == 500
+    expect receives(team.controller, 1, example_layout())
+
+    expect propose(team.ann, 1, 1, with_reach(201)).int_at("proposal") == 3
+    expect verdict(sign_off(team.bob, "bob", 3, with_reach(201))) == "201"
+    expect open_count(team.bob) == 0
   })
 }
 
