@@ -7,7 +7,8 @@ it, with this margin in millimeters on every side:
     max(floor, ceil(top speed in the outer zone × stopping time / 1000) + reach)
 
 The slowdown zone's speed can't be above the warning zone's. Every accepted revision is kept, and each
-cell's controller pulls the latest with its own key. NOTES.md has the rules, and the open questions.
+cell's controller pulls the latest with its own key. Once a cell is commissioned, a second engineer has
+to sign off each change. NOTES.md has the rules, and the open questions.
 
 ## Running it
 Build it with `stet build`. With DATABASE_URL naming a database on Postgres 14 or later:
@@ -45,6 +46,51 @@ An edit that brings the arm's box too close to the fence is refused with 422:
   {"box": "arm", "nearest_box": "fence", "side": "max_x", "margin_mm": 275, "shortfall_mm": 25}]}}
 ```
 
+### Signing off a change
+Commission the cell at the revision that you've checked. That can't be undone, and a direct edit then
+gets 409 `needs_sign_off`, even from an admin. So propose the change, here a longer reach:
+
+    api $TOKEN /cells/1/commission '{"based_on": 1}'
+    LONGER=${LAYOUT/'"reach_mm": 200'/'"reach_mm": 201'}
+    api $TOKEN /cells/1/proposals '{"based_on": 1, "note": "longer tool", "layout": '"$LONGER"'}'
+
+The controller still gets revision 1. Another engineer has to approve it, so invite one:
+
+    CODE=$(api $TOKEN /engineers '{"name": "bob"}' | field code)
+    curl -s 127.0.0.1:8080/join --json '{"code": "'$CODE'", "password": "a secret of his own"}'
+    BOB=$(curl -s 127.0.0.1:8080/login --json '{"name": "bob", "password": "a secret of his own"}' | field token)
+
+Bob reads its `changes`, and compares its `margins` of 801 and 276 with `margins_before`. He approves
+it with his password and the hash of what he read, and the controller gets revision 2:
+
+    REVIEWED=$(api $BOB /cells/1/proposals/1); echo "$REVIEWED"
+    HASH=$(echo "$REVIEWED" | field layout_hash)
+    api $BOB /cells/1/proposals/1/approve '{"password": "a secret of his own", "layout_hash": "'$HASH'"}'
+    api $KEY /controller/zones
+
+Any engineer, including its author, could have rejected it with a `reason` instead. A proposal is
+`open` until it's `approved` or `rejected`, or until another revision makes it `superseded`. To go on
+with a superseded change, propose it again from the new revision.
+
+A wrong password gets 403 `bad_password`. After that, an approval gets the first of these that applies:
+
+| Refusal | If |
+|-|-|
+| 409 `not_open` | The proposal isn't open |
+| 403 `own_proposal` | The approver proposed it |
+| 409 `hash_mismatch` | The hash isn't the proposal's |
+| 409 `author_disabled` | Its author is disabled now |
+| 422 `shortfall` | It misses today's floor |
+
+A sign-off has limits:
+- **It tells accounts apart, not people.** Someone who knows two passwords can approve their own change.
+- **An admin could invite a second account** and use it, as above. So could whoever sets ADMIN_NAME.
+  Check that each account in `GET /engineers` belongs to a different person.
+- **A restore undoes later commissioning,** along with later proposals and decisions. Such a cell takes
+  direct edits until it's commissioned again, so go through `GET /cells` afterwards.
+- **There's no emergency bypass.** A controller that a raised floor has refused gets no zones until two
+  engineers have signed off some that hold. So mend commissioned cells before you raise the floor.
+
 ### Replacing an admin
 To replace an admin who has left, or whose password is lost or stolen, start it with a new ADMIN_NAME
 and ADMIN_PASSWORD. The new admin can then disable the old one, which ends every unused invitation.
@@ -64,21 +110,29 @@ LOWER_FLOOR_FROM_MM too, or it would undo a later raise to the same number.
 
 ### Upgrading
 Stop every copy of an older build first, since one that's running keeps its old rules. It won't start
-again afterwards. The first start stores its MARGIN_FLOOR_MM as the site's floor, so check that value.
+again afterwards. If the site has no stored floor, the first start stores its MARGIN_FLOOR_MM, so check
+that value. Existing cells begin uncommissioned.
 
-The upgrade ends the unused invitations if an admin may have been disabled before it: that is, if one
-is disabled, or one who has been replaced was ever disabled or changed their password.
+An upgrade from a build that kept no floor ends the unused invitations if an admin may have been
+disabled before it: that is, if one is disabled, or one who has been replaced was ever disabled or
+changed their password.
 
 ## Routes
 | Route | Caller | What it does |
 |-|-|-|
 | `GET /controller/zones` | controller | Its cell's current `revision`, `layout` and `layout_hash` |
-| `GET /cells` | engineer | Lists the cells |
+| `GET /cells` | engineer | Lists the cells, each with `is_commissioned` and its count of `open_proposals` |
 | `POST /cells` | engineer | Adds a cell from `name`, `layout` and an optional `note` |
-| `GET /cells/:id` | engineer | The current `revision`, `layout` and `layout_hash`, with `margins` and any `shortfalls` at today's floor |
-| `POST /cells/:id/revisions` | engineer | Saves a whole new `layout`, with an optional `note`. It gets 409 unless `based_on` is the current revision |
-| `GET /cells/:id/revisions` | engineer | Who made each revision and when, newest first |
+| `GET /cells/:id` | engineer | The current `revision`, `layout` and `layout_hash`, with `margins` and any `shortfalls` at today's floor. If it `is_commissioned`, it has `commissioned_by`, `commissioned_at` and `commissioned_revision` |
+| `POST /cells/:id/revisions` | engineer | Saves a whole new `layout`, with an optional `note`. It gets 409 if the cell is commissioned, or `based_on` isn't the current revision |
+| `GET /cells/:id/revisions` | engineer | Who made each revision and when, newest first. One that was signed off has `approved_by` and `proposal` |
 | `GET /cells/:id/revisions/:number` | engineer | One revision, with its `layout_hash`, and its `changes` from the one before |
+| `POST /cells/:id/commission` | engineer | Commissions the cell. It gets 409 unless `based_on` is the current revision |
+| `POST /cells/:id/proposals` | engineer | Takes an edit's body, on any cell, and returns the `proposal`'s number, its `layout_hash` and its `margins` |
+| `GET /cells/:id/proposals` | engineer | Each `proposal`, newest first, with its `author`, `made_at`, `note`, `based_on` and `status`. A decided one has `decided_by`, `decided_at`, and its `revision` or `reason`. `?status=open`, or another status, lists only those |
+| `GET /cells/:id/proposals/:number` | engineer | Adds its `layout`, `layout_hash` and `changes`, and at today's floor its `margins`, `shortfalls` and `margins_before` |
+| `POST /cells/:id/proposals/:number/approve` | engineer | Makes it the next revision, given the approver's `password` and the `layout_hash` that they reviewed |
+| `POST /cells/:id/proposals/:number/reject` | engineer | Rejects it for a `reason`. It gets 409 unless it's open |
 | `POST /cells/:id/keys` | engineer | Makes a controller's `key`, shown once, from a `label` and the engineer's `password` |
 | `GET /cells/:id/keys`, `DELETE /cells/:id/keys/:key_id` | engineer | Lists or revokes the cell's keys |
 | `POST /password`, `POST /logout` | engineer | Replaces `password` with `new_password`, or ends the session |
@@ -88,8 +142,10 @@ is disabled, or one who has been replaced was ever disabled or changed their pas
 | `POST /login` | anyone | Returns a `token` for a `name` and `password` |
 | `GET /healthz` | anyone | 200 while the server is ready, even if its database is down |
 
-The lists of cells and revisions come 100 at a time. Pass a page's `next` as `?after=`. A new cell or
-an edit that's sent again within a day with the same `Idempotency-Key` header gets its first reply.
+The lists of cells, revisions and proposals come 100 at a time. Pass a page's `next` as `?after=`. A
+new cell, an edit or a proposal that's sent again within a day with the same `Idempotency-Key` header
+gets its first reply. An approval has a password, so its reply isn't kept, and a repeat gets 409
+`already_done`.
 
 ### Cells' names
 A new cell gets 409 `name_taken` if its name equals another's once the case of A to Z is ignored,
@@ -134,14 +190,28 @@ Proved, for every input:
 - None of those calculations can overflow or panic.
 - No route saves a layout whose slowdown speed is above its warning speed, so a new revision's outer
   gap is enough for either speed. That check refuses no other layout. Older revisions aren't covered.
-- Given the cell's row, an edit that passed that check is accepted exactly if it's based on the
-  current revision and its layout holds. The number then goes up by one, and the new revision has that
-  number, the whole edit and its signed-in author. A refused edit changes neither row, and its reason
-  is true.
+- Given the cell's rows, a direct edit that passed that check is accepted exactly if the cell isn't
+  commissioned, the edit is based on the current revision and its layout holds. The number then goes
+  up by one, and the new revision has that number, the whole edit and its signed-in author. A refused
+  edit changes no row, and its reason is true.
+- Given the cell's rows, commissioning succeeds exactly if it names the current revision. The first
+  records that revision and the engineer, and a later one changes nothing.
+- Given the cell's row, a proposal that passed the check of its speeds is accepted exactly if it's
+  based on the current revision and its layout holds. It keeps the whole edit and its signed-in
+  author, and leaves the cell's revision as it was.
+- Given a proposal's rows and whether its author is disabled, an approval gets the first refusal in
+  the table above that applies, which changes nothing, and otherwise succeeds. So it only succeeds for
+  an undecided proposal that's based on the current revision, and for another account than its
+  author's. The next revision then has the proposal's layout, author and note, and is made together
+  with the decision.
+- Given the same rows, a rejection succeeds exactly if the proposal is open, and only adds a decision
+  with the engineer and the reason.
+- The route that approves passes on the cell, the proposal and the hash that it was sent, with its
+  caller as the approver, and only after the library has accepted that caller's password.
 - A revision that the server makes holds at the floor that's in it, and that floor was read in the
   transaction that saves it, whichever route that is.
-- The routes that add and edit a cell pass on the layout and the note that they were sent. They only
-  report success once the edit was accepted, and give its number.
+- The routes that add a cell, edit one and propose a change pass on the layout and the note that they
+  were sent. They only report success once that was accepted, and give its number.
 - A pull reads one revision and a floor together. It returns that revision's cell, number and layout
   if the layout holds at that floor, and is refused only if it doesn't, or if the key's cell or those
   rows can't be read. So the layout is checked again on every pull.
@@ -154,8 +224,8 @@ The proofs stop at the database and at HTTP. They don't say which rows a stateme
 whose a key is, or how a request or a reply is spelled. They trust Stet's libraries.
 
 Checked at run time:
-- After saving an edit, the server reads both rows back by their keys, and rolls back unless they
-  are the ones that the proof is about. That includes the revision's number.
+- After each of those changes, the server reads the rows back by their keys, and rolls back unless
+  they are the ones that the proof is about. That includes a revision's or a proposal's number.
 - The database refuses any commit, from this server or another program, that would:
   - store a revision whose boxes don't hold at the floor that's stored with it, or that has a number
     missing or out of range, or a box that's inside out
@@ -163,14 +233,21 @@ Checked at run time:
   - change, delete or truncate revisions, or delete their cell or their author
   - add a cell whose name looks like another's, unless its row is marked `is_old_look_alike`
   - give a revision an author who isn't an engineer, such as a controller's key
+  - give a commissioned cell a new revision that has no approval
+  - store an approval by the proposal's author, or without a revision that follows the proposal's
+    `based_on` and has its layout, author and note
+  - decide a proposal twice, skip a proposal's number, or commission a cell at any revision but its
+    current one
+  - change, delete or truncate a commissioning, a proposal or a decision
 
 The database's protection stops here:
 - It binds statements that write rows. Whoever owns the tables can drop or alter them, or turn the
   rules off, and so can a superuser. The server creates the tables, so anyone who has its
   DATABASE_URL is their owner. The registry wouldn't notice that.
 - Restoring an older backup takes revision numbers back, and undoes later changes to the floor,
-  accounts and keys. The server may log a warning when it next starts, but it carries on. Stop every
-  copy for a restore, and start them with the MARGIN_FLOOR_MM that the site needs today.
+  accounts and keys, and later commissioning. The server may log a warning when it next starts, but it
+  carries on. Stop every copy for a restore, and start them with the MARGIN_FLOOR_MM that the site
+  needs today.
 - Anyone who may write to the tables can add a cell's next revision under any engineer's name, with
   a time and a floor of their choice. It has to hold at that floor, and is only delivered if it holds
   at the site's too. The database doesn't check the boxes' names, or that a zone has at most 1,000,
@@ -178,12 +255,21 @@ The database's protection stops here:
   for an edit based on the one before it. While it's current, the cell and its pull get 500 too. To
   mend that, take its number from `GET /cells`, and base an edit on it. The new revision is shown
   without `changes`. Nor does the database refuse swapped speeds, and those are delivered.
+- If the cell is commissioned, they have to add a proposal and an approval too, but can do that under
+  any two names. An unreadable revision there is mended by a proposal, which is shown without
+  `changes` or `margins_before`. Approving an older proposal that it superseded gets 500. The database
+  doesn't check a proposal's layout until it's approved. One that's unreadable, or has swapped speeds,
+  gets 500 if it's approved or rejected, and stays open until it's superseded.
 - They can also rename a cell or an engineer, which changes the name that the history shows, and can
   change the floor, accounts and keys.
 
 Only tested:
 - Locking, saving and reading the rows, including racing edits, crashes and lost replies, and that a
   pull's query finds the cell's current revision.
+- That racing proposals, decisions, commissionings and edits take turns, that proposals are numbered
+  without gaps, and that a crash saves both an approval and its revision, or neither.
+- That the routes which commission and reject pass on their caller and what they were sent.
+- Finding whether a proposal's author is disabled, including while that is being done.
 - That the database's rules refuse bad rows and accept good ones.
 - Who may call each route. A disabled engineer and a revoked key are refused by every route that
   isn't public, and so is a working key, apart from its pull.
@@ -197,10 +283,11 @@ Only tested:
 - That `layout_hash` is the one described above, in a pull, a cell and a revision.
 - Reading the settings, reading and writing JSON, how a refusal is put together from the shortfalls,
   which box and side it names in a tie, and what engineers are shown: a cell, the `margins` in a
-  reply, and the history, with a revision's `changes`.
+  reply, the history, with a revision's `changes`, and the proposals, with their statuses and counts.
 
-`stet test` notes that the access test can't compare the rows around a key's edit, since an edit only
-works once. The scene "an edit that an engineer could save changes and shows nothing if anyone else
-sends it" does that.
+`stet test` notes that the access test can't compare the rows around a key's request if that only works
+once, as an edit or a decision does. Two scenes do that: "an edit that an engineer could save changes
+and shows nothing if anyone else sends it", and "signing off changes and shows nothing for a key, a
+disabled engineer or a stranger".
 
 Nothing here can tell whether the speeds, times and boxes that were entered match the real cell.
