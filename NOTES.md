@@ -1,11 +1,12 @@
 # Notes
 
 ## Open questions about the spec
-1. **Which floor should `margins_before` go by?** The ticket can be read as today's, or as the one
-   that the revision was saved at. It goes by today's, so that it differs from `margins` only by
-   what the proposal changes. The revision itself still shows the margins of its day.
-2. **Should a commissioned cell's keys need a sign-off too?** The ticket only names its layout. So
-   one engineer can still revoke its controller's key, or make a new one.
+1. **Should a commissioned cell have a quick way back?** The ticket for reverts doesn't mention
+   commissioning, and rule 12 allows no bypass. So a revert there gets 409 `needs_sign_off`, even to a
+   revision that was signed off. The old layout has to be proposed, and gets no `reverted_to`.
+2. **Should a revert restore a layout that an edit couldn't save today?** The ticket says that it was
+   accepted once. But one that misses a floor raised since gets 422 `shortfall`, by rule 10. One with
+   swapped speeds gets 400, since its outer gap may be too small for the robot to stop (rule 2).
 
 ## Rules that must always hold
 1. Every box of an inner zone lies inside one box of the zone around it, with at least the margin on
@@ -30,6 +31,8 @@
     the one it's based on.
 14. Every proposal is kept as it was, and is decided at most once. Its approval and its revision are
     saved together or not at all.
+15. A revert's revision has exactly the layout of the revision that it names, from the same cell.
+16. Going back only adds to the history, and never replaces a revision that the engineer hasn't seen.
 
 ## Other rules
 - A margin is the distance that the robot covers while it stops, rounded up, plus the reach allowance,
@@ -48,12 +51,18 @@
   and the reach and the floor go from 0 to that. Speeds and stopping times go from 0 to 1,000,000.
 - A new cell or an edit whose slowdown speed is above its warning speed gets 400, with the field
   `layout.parameters.slowdown_speed_mm_per_s`. Equal speeds are fine. Such a revision that's already
-  stored is still read and delivered, until an edit replaces it.
+  stored is still read and delivered, until an edit replaces it. A revert to it gets that 400 too.
 - A shortfall is measured against the outer box that comes closest to enclosing the box, on its
   tightest side. A tie goes to the first box, and to the first of min_x, min_y, max_x and max_y.
 - The server doesn't start without MARGIN_FLOOR_MM. A controller whose zones miss a raised floor gets
   409 `needs_revision`, with the shortfalls, until the cell has a revision that holds.
-- An edit that changes nothing is still a new revision. To go back, send an old layout as a new edit.
+- An edit that changes nothing is still a new revision, and so is a revert to the current one.
+- A revert's revision has its caller as its author, and the note that was sent, or an empty one. It's
+  checked and stored at today's floor, so its margins may differ from the old revision's.
+- `reverted_to` is the number that was asked for, even if that revision was a revert too. No other
+  revision has it, even one that repeats an old layout.
+- A revert with a bad field gets 400 before its revision is looked for. Unlike an edit, a stale one
+  gets `stale` even if the cell is commissioned or the old speeds are swapped.
 - A direct edit to a commissioned cell gets `needs_sign_off` even if it's stale or falls short. A bad
   field, including swapped speeds, still gets 400. A repeat under the `Idempotency-Key` of an edit
   that was saved before the commissioning gets its first reply, and saves nothing.
@@ -63,13 +72,14 @@
   even with the same layout. Any new revision supersedes those that are undecided, even if it changes
   nothing, and a superseded one can't be rejected.
 - A proposal on an uncommissioned cell needs a second engineer too.
+- A proposal's `margins_before` goes by today's floor, and not by the one that its revision was saved at.
 - An approval's password is checked before the cell or the proposal is looked for, as for a key.
 - A proposal whose author is disabled, or that misses today's floor, stays open and can be rejected.
 - A reason has 1 to 2,000 characters, and no NUL.
 - In a revision's changes, a box is known by its zone and name, so a renamed one is removed and added.
 - Cells can't be renamed or deleted, and their ids may have gaps.
-- A registry serves one site. Every engineer may work on every cell, and manage its keys. The admin is
-  an engineer too.
+- A registry serves one site. Every engineer may work on every cell. Any one of them may make or
+  revoke its keys, even if it's commissioned. The admin is an engineer too.
 - A cell may have several keys, so that one can be replaced without a pause. A key works until it's
   revoked, even if whoever made it is disabled.
 - An invitation works once, within a week, and inviting the same name again replaces it. The admin
