@@ -1,6 +1,5 @@
 import json
 import keys { FakeKeys }
-import sql
 import tasks
 import server/access_test { Customer }
 import server/request_search
@@ -14,8 +13,8 @@ import ./samples { example_layout, floor_mm, roomy_layout, snug_layout, spanning
 import ./site {
   add_cell, add_engineer, approve, can_insert, can_insert_json, commission, controller_of,
   controller_with, disable, edit_cell, enable, id_of, invite, is_at, is_refused, issue_key, join,
-  log_in, password_of, propose, pulled_hash, receives, reject, stored_numbers, stored_rows,
-  try_login, with_server, with_upgraded_server,
+  log_in, old_author, old_cell, password_of, propose, pulled_hash, receives, reject, stored_numbers,
+  stored_rows, try_login, with_server, with_upgraded_server,
 }
 import ./layout { Layout, Parameters, Zones }
 import ./layout_hash
@@ -1171,17 +1170,6 @@ fn with_one_field_changed(layout: Layout) -> List<Layout> {
 }
 
 // ## Data from older builds
-
-fn old_cell(name: Str, layout: Layout) -> Sql {
-  """
-    with added as (insert into cell (name, revision) values ({name}, 1) returning id)
-    insert into revision (cell_id, number, author_id, note, floor_mm, layout)
-    select id, 1, 'old', '', 100, {json.encode(layout)}::text::jsonb from added
-    """
-}
-
-const old_author: Sql =
-  "insert into st_member (id, name, login_name, stamp) values ('old', 'old', 'old', '')"
 
 test "cells that would be refused today can still be read, pulled and edited" {
   cells = [

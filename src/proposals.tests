@@ -2,70 +2,20 @@
 import json
 import keys { FakeKeys }
 import tasks
-import server/db
 import server/scenarios { Reply, TestClient, anonymous, kill, start, wait }
-import server/test_db
 import ./samples { example_layout, with_arm_to, with_reach }
 import ./layout { Layout }
 import ./layout_hash
 import ./site {
-  add_cell, add_engineer, approve, can_insert_json, commission, controller_of, disable, edit_cell,
-  enable, id_of, is_at, is_refused, log_in, password_of, propose, pulled_hash, receives, reject,
-  stored_rows, with_server,
+  Team, add_cell, approve, can_insert_json, commission, controller_of, disable, edit_cell, enable,
+  id_of, is_at, is_refused, log_in, password_of, propose, pulled_hash, race, receives, reject,
+  restart_with, sign_off, stored_rows, verdict, with_team,
 }
 
 with scenarios
 
 // The test database accepts any client, so its password is empty.
 with Keys, KeyChecks = FakeKeys.with_keys([("DATABASE_URL", "".bytes)])
-
-data Team { admin: TestClient, ann: TestClient, bob: TestClient, controller: TestClient }
-
-// Starts a scene with the example as revision 1 of cell 1.
-fn with_team(scene: fn(Team)) {
-  with_server(() => {
-    admin = log_in("admin")
-    for name in ["ann", "bob"] { _ = add_engineer(admin, name) }
-    expect add_cell(admin, "Welding", example_layout()).int_at("id") == 1
-    scene(Team { admin, ann: log_in("ann"), bob: log_in("bob"), controller: controller_of(1) })
-  })
-}
-
-// The status, with the code if it's a refusal, as in "409 stale".
-fn verdict(reply: Reply) -> Text {
-  if reply.status() < 400 { "{reply.status()}" } else { "{reply.status()} {reply.text_at("code")}" }
-}
-
-// Approves one of cell 1's proposals with the right password, having reviewed `layout`.
-fn sign_off(engineer: TestClient, name: Str, number: Int, layout: Layout) -> Reply {
-  approve(engineer, 1, number, password_of(name), layout_hash.of(layout))
-}
-
-// Sends two requests at once. That seldom has them meet at the worst moment, so they're also sent
-// in each order while the cells' locks are held up, when both have read but neither can save yet.
-fn race(send: concurrent fn(Int) -> Text) -> List<Text> {
-  delays = each([0s, 0s, 0s], [100ms, 200ms, 300ms], [200ms, 100ms, 300ms])
-  outcomes = simulate(only: [], () => tasks.map_index(3, i => {
-    if i == 2 {
-      hold_up_changes(delays[i])
-      return ""
-    }
-
-    wait(delays[i])
-    send(i)
-  }))
-
-  copy outcomes[..2]
-}
-
-fn hold_up_changes(time: Duration) {
-  with db.Pool = db.new_pool(), db.Db = test_db.of_scene() {
-    db.transaction_no_retry(tx => {
-      _ = tx.execute_and_count(db.unchecked("lock table st_group"))
-      wait(time)
-    })
-  }
-}
 
 // ## Commissioning
 
@@ -302,11 +252,6 @@ test "a cell's proposals are listed newest first, a page at a time, and apart fr
       expect bob.get("/cells/{path}").status() == 404
     }
   })
-}
-
-fn restart_with(settings: [Text]) {
-  kill()
-  start(settings)
 }
 
 test "a proposal is shown at today's floor" {

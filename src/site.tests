@@ -2,13 +2,15 @@
 // steps that its scenes share.
 import json
 import sql
+import tasks
 import server/db { Schema }
-import server/scenarios { Reply, TestClient, anonymous, as_user }
+import server/scenarios { Reply, TestClient, anonymous, as_user, kill, start, wait }
 import server/test_db
 import ./database
 import ./layout { Layout }
+import ./layout_hash
 import ./main
-import ./samples { floor_mm, snug_layout }
+import ./samples { example_layout, floor_mm, snug_layout }
 
 const settings: List<Text> = [
   "ADMIN_NAME=admin",
@@ -30,6 +32,17 @@ pub fn with_upgraded_server(inserts: [Sql], scene: fn()) {
     scene,
   )
 }
+
+pub fn old_cell(name: Str, layout: Layout) -> Sql {
+  """
+    with added as (insert into cell (name, revision) values ({name}, 1) returning id)
+    insert into revision (cell_id, number, author_id, note, floor_mm, layout)
+    select id, 1, 'old', '', 100, {json.encode(layout)}::text::jsonb from added
+    """
+}
+
+pub const old_author: Sql =
+  "insert into st_member (id, name, login_name, stamp) values ('old', 'old', 'old', '')"
 
 pub fn password_of(name: Str) -> Text { "the password of {name}" }
 
@@ -182,4 +195,57 @@ pub fn can_insert_json(numbers: [Int], current: Int, layout: Str, floor: Int = f
       from st_member where name = 'admin')
     update cell set revision = {current} where id = 1
     """)
+}
+
+pub data Team { admin: TestClient, ann: TestClient, bob: TestClient, controller: TestClient }
+
+// Starts a scene with the example as revision 1 of cell 1.
+pub fn with_team(scene: fn(Team)) {
+  with_server(() => {
+    admin = log_in("admin")
+    for name in ["ann", "bob"] { _ = add_engineer(admin, name) }
+    expect add_cell(admin, "Welding", example_layout()).int_at("id") == 1
+    scene(Team { admin, ann: log_in("ann"), bob: log_in("bob"), controller: controller_of(1) })
+  })
+}
+
+// The status, with the code if it's a refusal, as in "409 stale".
+pub fn verdict(reply: Reply) -> Text {
+  if reply.status() < 400 { "{reply.status()}" } else { "{reply.status()} {reply.text_at("code")}" }
+}
+
+// Approves one of cell 1's proposals with the right password, having reviewed `layout`.
+pub fn sign_off(engineer: TestClient, name: Str, number: Int, layout: Layout) -> Reply {
+  approve(engineer, 1, number, password_of(name), layout_hash.of(layout))
+}
+
+// Sends two requests at once. That seldom has them meet at the worst moment, so they're also sent
+// in each order while the cells' locks are held up, when both have read but neither can save yet.
+pub fn race(send: concurrent fn(Int) -> Text) -> List<Text> {
+  delays = each([0s, 0s, 0s], [100ms, 200ms, 300ms], [200ms, 100ms, 300ms])
+  outcomes = simulate(only: [], () => tasks.map_index(3, i => {
+    if i == 2 {
+      hold_up_changes(delays[i])
+      return ""
+    }
+
+    wait(delays[i])
+    send(i)
+  }))
+
+  copy outcomes[..2]
+}
+
+fn hold_up_changes(time: Duration) {
+  with db.Pool = db.new_pool(), db.Db = test_db.of_scene() {
+    db.transaction_no_retry(tx => {
+      _ = tx.execute_and_count(db.unchecked("lock table st_group"))
+      wait(time)
+    })
+  }
+}
+
+pub fn restart_with(changed: [Text]) {
+  kill()
+  start(changed)
 }
