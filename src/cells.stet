@@ -159,7 +159,7 @@ pub fn check_speeds(layout: Layout) {
   if layout.parameters.has_swapped_speeds() { fail refusals.of_swapped_speeds() }
 }
 
-fn save(edit tx: Tx, id: Int, change: Edit) -> Created<Saved> {
+pub fn save(edit tx: Tx, id: Int, change: Edit) -> Created<Saved> {
   proved require not change.layout.parameters.has_swapped_speeds()
 
   floor = site_floor.mm(edit tx)

@@ -279,5 +279,8 @@ pub Migrations is db.Schema {
             and new.engineer_id <> proposal.author_id)
         """,
     ),
+
+    // It's null unless the revision was made by a revert.
+    db.step("add_reverted_to", "alter table revision add column reverted_to bigint"),
   ]
 }

@@ -26,12 +26,13 @@ data Entry is Json, Row {
   note: Text,
   approved_by: Text?,
   proposal: Int?,
+  reverted_to: Int?,
 }
 
 fn entries(engineer: SignedIn<Text>, cell_id: Int) -> sql.Rows<Entry> {
   """
     select revision.number as revision, author_id, author.name as author, revision.made_at, note,
-      approver.name as approved_by, decision.proposal
+      approver.name as approved_by, decision.proposal, reverted_to
     from {access.revisions(engineer)}
       join {access.engineer_names(engineer)} author on author.id = author_id
       left join {access.decisions(engineer)}
@@ -52,9 +53,9 @@ fn list_revisions(
   tx.page<Entry>(entries(engineer, id), "revision desc", paging.page())
 }
 
-data Content is Row { floor_mm: Length, layout: json.AsText<Layout> }
+pub data Content is Row { floor_mm: Length, layout: json.AsText<Layout> }
 
-fn content(edit tx: Tx, engineer: SignedIn<Text>, cell_id: Int, number: Int) -> Content? {
+pub fn content(edit tx: Tx, engineer: SignedIn<Text>, cell_id: Int, number: Int) -> Content? {
   tx.one<Content>("""
     select floor_mm, layout from {access.revisions(engineer)} where cell_id = {cell_id} and number = {number}
     """)

@@ -19,6 +19,7 @@ import ./invitations
 import ./proposals
 import ./refusals
 import ./registry
+import ./reverts
 import ./site_floor
 
 // Only these functions write to the database, apart from the library's.
@@ -43,6 +44,7 @@ fn add_routes(edit router: http.Router<Text>) {
   engineers.add_routes(edit router)
   cells.add_routes(edit router)
   history.add_routes(edit router)
+  reverts.add_routes(edit router)
   proposals.add_routes(edit router)
   controller_keys.add_routes(edit router)
   controllers.add_routes(edit router)

@@ -13,8 +13,8 @@ import ./samples { example_layout, floor_mm, roomy_layout, snug_layout, spanning
 import ./site {
   add_cell, add_engineer, approve, can_insert, can_insert_json, commission, controller_of,
   controller_with, disable, edit_cell, enable, id_of, invite, is_at, is_refused, issue_key, join,
-  log_in, old_author, old_cell, password_of, propose, pulled_hash, receives, reject, stored_numbers,
-  stored_rows, try_login, with_server, with_upgraded_server,
+  log_in, old_author, old_cell, password_of, propose, pulled_hash, receives, reject, revert,
+  stored_numbers, stored_rows, try_login, with_server, with_upgraded_server,
 }
 import ./layout { Layout, Parameters, Zones }
 import ./layout_hash
@@ -1242,6 +1242,9 @@ fn set_up_team(name: Str) -> Customer {
     _ = engineer.get("{path}?after={engineer.get("{path}?limit=1").text_at("next")}")
   }
 
+  undone = add_cell(engineer, "{name} sanding", snug_layout()).int_at("id")
+  expect revert(engineer, undone, 1, 1, note: "{name} went back").status() == 201
+
   live = add_cell(engineer, "{name} gluing", snug_layout()).int_at("id")
   expect commission(engineer, live, 1).status() == 204
   expect propose(engineer, live, 1, roomy_layout(1), note: "{name} asks for room").status() == 201
@@ -1315,6 +1318,7 @@ test "nothing that a controller or a stranger is sent depends on another cell" {
     for outsider in outsiders {
       _ = edit_cell(outsider, 2, 1, snug_layout())
       _ = propose(outsider, 2, 1, snug_layout())
+      _ = revert(outsider, 2, 1, 1)
     }
   })
 }

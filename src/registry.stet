@@ -18,7 +18,13 @@ pub type RevisionNumber = Int where 0 <= it < Int.max_value()
 
 // `based_on` is the revision that the engineer started from, or 0 for a cell's first. Only
 // signing in makes a `SignedIn`, so no route can name another `author` than its caller.
-pub data Edit { based_on: RevisionNumber, author: SignedIn<Text>, note: Text, layout: Layout }
+pub data Edit {
+  based_on: RevisionNumber,
+  author: SignedIn<Text>,
+  note: Text,
+  layout: Layout,
+  reverted_to: Int? = none,  // The revision that a revert took the layout from.
+}
 
 pub type Refusal = no_such_cell | needs_sign_off | stale(Int) | falls_short(Shortfalls)
 
@@ -32,6 +38,7 @@ type Revision is Row {
   note: Text,
   floor_mm: Length,
   layout: json.AsText<Layout>,
+  reverted_to: Int? = none,
 }
   // No code can make a revision to save unless it holds at the floor that is saved with it.
   claim layout.holds(@layout.value, @floor_mm)
@@ -84,6 +91,7 @@ fn Rows.accept(edit self, change: Edit, floor: Length) -> Int {
     note: change.note,
     floor_mm: floor,
     layout: json.AsText(change.layout),
+    reverted_to: change.reverted_to,
   }
 
   number

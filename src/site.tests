@@ -85,6 +85,18 @@ pub fn edit_cell(
   engineer.post("/cells/{id}/revisions", body.finish())
 }
 
+pub fn revert(
+  engineer: TestClient,
+  id: Int,
+  number: Int,
+  based_on: Int,
+  note: Str? = none,
+) -> Reply {
+  var body = json.object().put("based_on", based_on)
+  if note is some(text) { body = body.put("note", text) }
+  engineer.post("/cells/{id}/revisions/{number}/revert", body.finish())
+}
+
 pub fn commission(engineer: TestClient, id: Int, based_on: Int) -> Reply {
   engineer.post("/cells/{id}/commission", json.object().put("based_on", based_on).finish())
 }
