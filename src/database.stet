@@ -282,5 +282,16 @@ pub Migrations is db.Schema {
 
     // It's null unless the revision was made by a revert.
     db.step("add_reverted_to", "alter table revision add column reverted_to bigint"),
+    db_rules.on_insert(
+      "revert_matches_its_revision",
+      "revision",
+      """
+        new.reverted_to is null or exists (
+          select 1 from revision named
+          where named.cell_id = new.cell_id and named.number = new.reverted_to
+            and named.number < new.number
+            and named.layout = new.layout)
+        """,
+    ),
   ]
 }

@@ -2,11 +2,12 @@
 import json
 import keys { FakeKeys }
 import server/scenarios { TestClient, anonymous, wait }
+import ./layout { Layout }
 import ./samples { example_layout, with_arm_to, with_reach }
 import ./site {
   Team, add_cell, add_engineer, can_insert_json, commission, controller_of, disable, edit_cell,
-  id_of, is_at, log_in, old_author, old_cell, propose, receives, restart_with, revert, sign_off,
-  stored_numbers, stored_rows, verdict, with_server, with_upgraded_server,
+  id_of, is_at, is_refused, log_in, old_author, old_cell, propose, receives, restart_with, revert,
+  sign_off, stored_numbers, stored_rows, verdict, with_server, with_upgraded_server,
 }
 
 with scenarios
@@ -250,5 +251,41 @@ test "a revert can mend an unreadable revision, and never brings one back" {
     expect verdict(revert(team.bob, 1, 3, based_on: 3)) == "409 stale"
     expect revert(team.bob, 1, 3, based_on: 4).status() == 500
     expect receives(team.controller, 4, example_layout())
+  })
+}
+
+// ## What the database refuses
+
+// Tries to add a revert to cell 1 as its revision 3, behind the server's back.
+fn can_forge(named: Int, layout: Layout) -> Bool {
+  not is_refused("""
+    with added as (
+      insert into revision (cell_id, number, author_id, note, floor_mm, layout, reverted_to)
+      select 1, 3, id, '', 100, {json.encode(layout)}::text::jsonb, {named} from st_member where name = 'bob')
+    update cell set revision = 3 where id = 1
+    """)
+}
+
+test "the database itself refuses a revert without the layout of an earlier revision of its cell" {
+  with_two_revisions(team => {
+    expect add_cell(team.ann, "Painting", with_arm_to(4500)).status() == 201
+    for named in [0, 2, 3, 4] { expect not can_forge(named, example_layout()) }
+    expect not can_forge(1, with_arm_to(4500))
+    expect is_refused("update revision set reverted_to = 1 where number = 2")
+
+    expect can_forge(1, example_layout())
+    expect reverted_to(team.bob) == [none, none, 1]
+  })
+}
+
+test "a revert isn't saved if it would drop a field that another program put in the layout" {
+  with_two_revisions(team => {
+    expect can_insert_json(
+      [3],
+      3,
+      json.encode(example_layout()).replace(`"arm"`, `"arm","max_z":9`),
+    )
+    expect revert(team.bob, 1, 3, based_on: 3).status() == 500
+    expect receives(team.controller, 3, example_layout())
   })
 }
