@@ -9,7 +9,7 @@ import ./layout_hash
 import ./site {
   Team, add_cell, approve, can_insert_json, commission, controller_of, disable, edit_cell, enable,
   id_of, is_at, is_refused, log_in, password_of, propose, pulled_hash, race, receives, reject,
-  restart_with, sign_off, stored_rows, verdict, with_team,
+  restart_with, revert, reverted_to, sign_off, stored_rows, verdict, with_team,
 }
 
 with scenarios
@@ -464,6 +464,7 @@ type Who = ann | bob
 type Step =
   | commission(Who, is_stale: Bool)
   | edit_directly(Who, is_stale: Bool)
+  | revert(Who, pick: u8, is_stale: Bool)
   | propose(Who, is_stale: Bool)
   | approve(Who, pick: u8, has_wrong_hash: Bool)
   | reject(Who, pick: u8)
@@ -473,16 +474,17 @@ type Steps = List<Step> where it.size <= 12
 
 data ModelProposal { author: Who, reach: Int, status: Text = "open" }
 
+data ModelRevision { reach: Int, reverted_to: Int? = none }
+
 data Model {
-  revision: Int = 1,
-  reach: Int = 200,
+  revisions: List<ModelRevision> = [ModelRevision { reach: 200 }],
   is_commissioned: Bool = false,
   is_ann_disabled: Bool = false,
   proposals: List<ModelProposal> = [],
 }
 
-fn Model.add_revision(edit self, reach: Int) -> Text {
-  (@revision, @reach) = (@revision + 1, reach)
+fn Model.add_revision(edit self, reach: Int, named: Int? = none) -> Text {
+  @revisions.push(ModelRevision { reach, reverted_to: named })
   for edit proposal in @proposals {
     if proposal.status == "open" { proposal.status = "superseded" }
   }
@@ -500,6 +502,13 @@ fn Model.apply(edit self, step: Step, reach: Int) -> Text {
       "204"
     }
     :edit_directly(_, false) => @add_revision(reach)
+    :revert(_, pick, is_stale) => {
+      number = @number_of(pick)
+      named = @revisions.get(number - 1) else return "404"
+      if is_stale { return "409 stale" }
+      if @is_commissioned { return "409 needs_sign_off" }
+      @add_revision(named.reach, number)
+    }
     :propose(author, false) => {
       @proposals.push(ModelProposal { author, reach })
       "201"
@@ -529,18 +538,21 @@ fn Model.apply(edit self, step: Step, reach: Int) -> Text {
 // A small pick is a recent proposal, which is likelier to be open.
 fn Model.place_of(self, pick: u8) -> Int { @proposals.size - 1 - Int(pick) % @proposals.size }
 
+// The revision that a revert names. It may be one past the current one.
+fn Model.number_of(self, pick: u8) -> Int { 1 + Int(pick) % (@revisions.size + 1) }
+
 // Sends the step to a server that's in the model's state, and returns its verdict.
 fn Model.send(self, admin: TestClient, step: Step, reach: Int) -> Text {
-  based_on = @revision
-    - if step is (:commission(_, true) | :edit_directly(_, true) | :propose(_, true)) {
-      1
-    } else {
-      0
-    }
+  is_stale = step is (:commission(_, true)
+    | :edit_directly(_, true)
+    | :revert(_, _, true)
+    | :propose(_, true))
+  based_on = if is_stale { @revisions.size - 1 } else { @revisions.size }
 
   match step {
     :commission(who, _) => verdict(commission(log_in(who.name), 1, based_on))
     :edit_directly(who, _) => verdict(edit_cell(log_in(who.name), 1, based_on, with_reach(reach)))
+    :revert(who, pick, _) => verdict(revert(log_in(who.name), 1, @number_of(pick), based_on))
     :propose(who, _) => verdict(propose(log_in(who.name), 1, based_on, with_reach(reach)))
     :approve(who, pick, has_wrong_hash) => {
       reviewed = if has_wrong_hash { 200 } else { @proposals[@place_of(pick)].reach }
@@ -558,6 +570,7 @@ test "whatever engineers do, the server agrees with a plain model" (steps: Steps
     for reach, step in [Step.propose(:ann, false), :propose(:bob, false)] + steps {
       is_by_ann = step is (:commission(:ann, _)
         | :edit_directly(:ann, _)
+        | :revert(:ann, _, _)
         | :propose(:ann, _)
         | :approve(:ann, _, _)
         | :reject(:ann, _))
@@ -565,10 +578,13 @@ test "whatever engineers do, the server agrees with a plain model" (steps: Steps
 
       found = model.send(team.admin, step, reach)
       expect found == model.apply(step, reach)
-      expect receives(team.controller, model.revision, with_reach(model.reach))
+      latest = model.revisions.size
+      expect receives(team.controller, latest, with_reach(model.revisions[latest - 1].reach))
       expect statuses(team.admin) == model.proposals.map(proposal => copy proposal.status)
       expect open_count(team.admin) == model.proposals.count(proposal => proposal.status == "open")
     }
+
+    expect reverted_to(team.admin) == model.revisions.map(revision => revision.reverted_to)
   })
 }
 

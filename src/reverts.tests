@@ -6,8 +6,9 @@ import ./layout { Layout }
 import ./samples { example_layout, with_arm_to, with_reach }
 import ./site {
   Team, add_cell, add_engineer, can_insert_json, commission, controller_of, disable, edit_cell,
-  id_of, is_at, is_refused, log_in, old_author, old_cell, propose, receives, restart_with, revert,
-  sign_off, stored_numbers, stored_rows, verdict, with_server, with_upgraded_server,
+  id_of, is_at, is_refused, log_in, old_author, old_cell, propose, race, receives, restart_with,
+  revert, reverted_to, sign_off, stored_numbers, stored_rows, verdict, with_server,
+  with_upgraded_server,
 }
 
 with scenarios
@@ -25,22 +26,6 @@ fn with_two_revisions(scene: fn(Team)) {
     expect edit_cell(ann, 1, 1, with_reach(205)).int_at("revision") == 2
     scene(Team { admin, ann, bob: log_in("bob"), controller: controller_of(1) })
   })
-}
-
-// The `reverted_to` of each of cell 1's revisions, from the oldest. Each has to show the same
-// singly.
-fn reverted_to(engineer: TestClient) -> List<Int?> {
-  listed = json.parse(engineer.get("/cells/1/revisions").body)
-  var found = List<Int?>()
-  for entry in listed.at("items").items() {
-    number = entry.at("reverted_to").opt_int()
-    shown = engineer.get("/cells/1/revisions/{entry.at("revision").int()}")
-    expect json.parse(shown.body).at("reverted_to").opt_int() == number
-    expect shown.contains("reverted_to") == (number is not none)
-    found.push(number)
-  }
-
-  found.reversed()
 }
 
 // ## Going back
@@ -251,6 +236,61 @@ test "a revert can mend an unreadable revision, and never brings one back" {
     expect verdict(revert(team.bob, 1, 3, based_on: 3)) == "409 stale"
     expect revert(team.bob, 1, 3, based_on: 4).status() == 500
     expect receives(team.controller, 4, example_layout())
+  })
+}
+
+// ## Races and failures
+
+// What's sent during Bob's revert, reverted_to, with its verdict if it comes first, and if it comes
+// second. If it comes first, Bob gets `bob_gets`.
+table Rival     | if_first: Str | if_second: Str | bob_gets: Str {
+  direct        | "201"         | "409 stale"    | "409 stale"
+  revert        | "201"         | "409 stale"    | "409 stale"
+  approval      | "201"         | "409 not_open" | "409 stale"
+  commissioning | "204"         | "409 stale"    | "409 needs_sign_off"
+}
+
+test "a revert that races another change either wins or changes nothing" {
+  set_time_limit(5m)
+  rival = each(Rival.all)
+  with_two_revisions(team => {
+    Team { admin, ann, bob, controller } = team
+    expect propose(ann, 1, 2, with_reach(210)).status() == 201
+    verdicts = race(i => verdict(match (i, rival) {
+      (0, _) => revert(bob, 1, 1, based_on: 2)
+      (_, :direct) => edit_cell(ann, 1, 2, with_reach(210))
+      (_, :revert) => revert(ann, 1, 2, based_on: 2)
+      (_, :approval) => sign_off(admin, "admin", 1, with_reach(210))
+      (_, :commissioning) => commission(ann, 1, 2)
+    }))
+
+    if verdicts[0] == "201" {
+      expect verdicts[1] == rival.if_second and receives(controller, 3, example_layout())
+      expect reverted_to(bob) == [none, none, 1]
+    } else {
+      expect verdicts[0] == rival.bob_gets and verdicts[1] == rival.if_first
+      expect match rival {
+        :direct | :approval =>
+          receives(controller, 3, with_reach(210)) and reverted_to(bob) == [none, none, none]
+        :revert => receives(controller, 3, with_reach(205)) and reverted_to(bob) == [none, none, 2]
+        :commissioning => receives(controller, 2, with_reach(205))
+      }
+    }
+  })
+}
+
+test "whatever fails, a revert is saved whole or not at all, and its retry is saved once" {
+  set_time_limit(5m)
+  with_two_revisions(team => {
+    retrying = team.bob.with_header("idempotency-key", "back to 1")
+    first = simulate(() => revert(retrying, 1, 1, based_on: 2))
+
+    if first.end is :status(201) or not is_at(team.bob, 2, with_reach(205)) {
+      expect is_at(team.bob, 3, example_layout())
+    }
+
+    expect revert(retrying, 1, 1, based_on: 2).int_at("revision") == 3
+    expect is_at(team.bob, 3, example_layout()) and reverted_to(team.bob) == [none, none, 1]
   })
 }
 

@@ -221,9 +221,10 @@ pub fn with_team(scene: fn(Team)) {
   })
 }
 
-// The status, with the code if it's a refusal, as in "409 stale".
+// The status, with the code if it's a refusal, as in "409 stale". A 404 has no code.
 pub fn verdict(reply: Reply) -> Text {
-  if reply.status() < 400 { "{reply.status()}" } else { "{reply.status()} {reply.text_at("code")}" }
+  status = reply.status()
+  if status < 400 or status == 404 { "{status}" } else { "{status} {reply.text_at("code")}" }
 }
 
 // Approves one of cell 1's proposals with the right password, having reviewed `layout`.
@@ -260,4 +261,20 @@ fn hold_up_changes(time: Duration) {
 pub fn restart_with(changed: [Text]) {
   kill()
   start(changed)
+}
+
+// The `reverted_to` of each of cell 1's revisions, from the oldest. Each has to show the same
+// singly.
+pub fn reverted_to(engineer: TestClient) -> List<Int?> {
+  listed = json.parse(engineer.get("/cells/1/revisions").body)
+  var found = List<Int?>()
+  for entry in listed.at("items").items() {
+    number = entry.at("reverted_to").opt_int()
+    shown = engineer.get("/cells/1/revisions/{entry.at("revision").int()}")
+    expect json.parse(shown.body).at("reverted_to").opt_int() == number
+    expect shown.contains("reverted_to") == (number is not none)
+    found.push(number)
+  }
+
+  found.reversed()
 }
