@@ -162,6 +162,8 @@ def check_the_hash_of_odd_names(token):
     path, key = add_cell(token, "odd names", odd)
     for where, caller in [("/controller/zones", key), (path, token), (f"{path}/revisions/1", token)]:
         assert expect(200, where, caller)["layout_hash"] == model_hash(odd), where
+    expect(201, f"{path}/revisions/1/revert", token, {"based_on": 1})
+    assert expect(200, "/controller/zones", key)["layout_hash"] == model_hash(odd)
 
 
 def check_racing_edits(token):
@@ -227,6 +229,24 @@ def check_racing_commissions(token):
         ], (verdicts, cell)
 
 
+def check_racing_reverts(token):
+    path, key = add_cell(token, "revert", plain_layout())
+    for based_on in range(1, 11):
+        edited = plain_layout(300 + based_on)
+        edit = (f"{path}/revisions", token, {"based_on": based_on, "layout": edited})
+        revert = (f"{path}/revisions/1/revert", token, {"based_on": based_on})
+        requests = [edit, edit, revert, revert] if based_on % 2 else [revert, revert, edit, edit]
+        verdicts = verdicts_of(race(requests))
+        assert sorted(verdicts) == [(201, None)] + [(409, "stale")] * 3, verdicts
+
+        has_reverted = requests[verdicts.index((201, None))] is revert
+        pulled = expect(200, "/controller/zones", key)
+        assert pulled["revision"] == based_on + 1, pulled
+        assert pulled["layout"] == (plain_layout() if has_reverted else edited), pulled
+        saved = expect(200, f"{path}/revisions/{based_on + 1}", token)
+        assert saved.get("reverted_to") == (1 if has_reverted else None), saved
+
+
 def check_racing_sign_offs(token):
     pair = [add_engineer(token, name) for name in ("ann", "bob")]
     path, key = add_cell(token, "sign-off", plain_layout())
@@ -281,9 +301,15 @@ def check_the_largest_layout(token):
     assert expect(200, path, token)["layout"] == renamed
     assert len(expect(200, f"{path}/revisions/2", token)["changes"]["boxes"]) == 6000
 
-    expect(204, f"{path}/commission", token, {"based_on": 2})
-    proposed, text = largest("\U0001F9BE"), "\U0001F916" * 2000
-    body = {"based_on": 2, "layout": proposed, "note": text}
+    text = "\U0001F916" * 2000
+    for number, restored in [(1, largest("\U0001F9BE")), (2, renamed)]:
+        expect(201, f"{path}/revisions/{number}/revert", token, {"based_on": number + 1, "note": text})
+        assert expect(200, "/controller/zones", key)["layout"] == restored
+        assert len(expect(200, f"{path}/revisions/{number + 2}", token)["changes"]["boxes"]) == 6000
+
+    expect(204, f"{path}/commission", token, {"based_on": 4})
+    proposed = largest("\U0001F9BE")
+    body = {"based_on": 4, "layout": proposed, "note": text}
     expect(409, f"{path}/revisions", token, body)
     for number in (1, 2):
         assert expect(201, f"{path}/proposals", token, body)["proposal"] == number
@@ -308,6 +334,7 @@ def main():
             check_racing_edits,
             check_racing_names,
             check_racing_commissions,
+            check_racing_reverts,
             check_racing_sign_offs,
             check_the_largest_layout,
         ):
