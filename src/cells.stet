@@ -116,6 +116,7 @@ fn add_cell(engineer: SignedIn<Text>, edit tx: Tx, new: NewCell) -> Created<Save
       and change.based_on == 0
       and change.layout == new.layout
       and change.note == new.note
+      and change.reverted_to is none
   }
 
   claim if succeeds {
@@ -136,6 +137,7 @@ fn edit_cell(engineer: SignedIn<Text>, edit tx: Tx, id: Int, new: NewRevision) -
       and change.based_on == new.based_on
       and change.layout == new.layout
       and change.note == new.note
+      and change.reverted_to is none
   }
 
   claim succeeds == (registry.revise returned _)

@@ -76,6 +76,7 @@ fn Rows.accept(edit self, change: Edit, floor: Length) -> Int {
       and saved.floor_mm == floor
       and saved.author_id == change.author.id
       and saved.note == change.note
+      and saved.reverted_to == change.reverted_to
   }
 
   latest = @cell?.revision else fail Refusal.no_such_cell

@@ -27,6 +27,40 @@ fn revert_cell(
   number: Int,
   form: Revert,
 ) -> Created<Saved> {
+  // It saves the layout that it read for this cell and number, with its caller and their note.
+  claim before registry.revise(_, cell_id, change, _) {
+    cell_id == id
+      and change.based_on == form.based_on
+      and change.author.id == engineer.id
+      and change.note == form.note
+      and change.reverted_to == number
+      and any history.content(_, _, read_cell, read_number) returned found {
+        read_cell == id and read_number == number and found?.layout.value == change.layout
+      }
+  }
+
+  claim succeeds == (registry.revise returned _)
+  claim if succeeds {
+    result.value.id == id and result.value.revision == form.based_on + 1
+  }
+
+  // It's only refused for its numbers, for a layout that can't be read, or as an edit would be.
+  claim if fails {
+    latest_revision failed _
+      or any latest_revision returned current {
+        number < 1 or number > current or form.based_on != current
+      }
+      or history.content failed _
+      or history.content returned none
+      or cells.check_speeds failed _
+      or cells.save failed _
+  }
+
+  // The harms: a revision that's replaced unseen, and a revert to one that doesn't exist yet.
+  claim if succeeds {
+    latest_revision(_, _, id) returned form.based_on and number < result.value.revision
+  }
+
   // These refusals come before an edit's. `save` checks `based_on` again, under the cell's lock.
   latest = latest_revision(edit tx, engineer, id)
   if not 1 <= number <= latest { fail error.not_found() }

@@ -236,6 +236,7 @@ fn DecisionRows.approve(
       and saved.author_id == asked.author_id
       and saved.note == asked.note
       and saved.floor_mm == floor
+      and saved.reverted_to is none
       and @cell?.revision == result.revision
       and @decision is some(decided)
       and decided.engineer_id == approval.approver.id
