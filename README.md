@@ -46,9 +46,35 @@ An edit that brings the arm's box too close to the fence is refused with 422:
   {"box": "arm", "nearest_box": "fence", "side": "max_x", "margin_mm": 275, "shortfall_mm": 25}]}}
 ```
 
+### Going back
+To undo a change, name the revision to go back to, with the current one as `based_on`. Here a second
+cell gets a longer reach as revision 2, and then goes back to revision 1:
+
+    api $TOKEN /cells '{"name": "Painting", "layout": '"$LAYOUT"'}'
+    api $TOKEN /cells/2/revisions '{"based_on": 1, "layout": '"${LAYOUT/'"reach_mm": 200'/'"reach_mm": 205'}"'}'
+    api $TOKEN /cells/2/revisions/1/revert '{"based_on": 2, "note": "tool taken off"}'
+
+```json
+{"id": 2, "revision": 3, "margins": {"slowdown_mm": 800, "stop_mm": 275}}
+```
+
+Revision 3 has revision 1's parameters and zones, and the controller gets it on its next pull. The
+history shows it with your name and note, and with `reverted_to` 1. Revision 2 is kept.
+
+A well-formed revert gets the first of these that applies. So an old layout is checked again, just as
+if it had been sent as an edit:
+
+| Refusal | If |
+|-|-|
+| 404 | The cell or the revision is unknown |
+| 409 `stale` | `based_on` isn't the current revision |
+| 400 | The layout is from an older build, and its slowdown speed is above its warning speed |
+| 409 `needs_sign_off` | The cell is commissioned. Fetch the old revision, and propose its `layout` |
+| 422 `shortfall` | The layout misses today's floor |
+
 ### Signing off a change
-Commission the cell at the revision that you've checked. That can't be undone, and a direct edit then
-gets 409 `needs_sign_off`, even from an admin. So propose the change, here a longer reach:
+Commission the cell at the revision that you've checked. That can't be undone, and a direct edit or a
+revert then gets 409 `needs_sign_off`, even from an admin. So propose the change, here a longer reach:
 
     api $TOKEN /cells/1/commission '{"based_on": 1}'
     LONGER=${LAYOUT/'"reach_mm": 200'/'"reach_mm": 201'}
@@ -109,9 +135,10 @@ After lowering it, give every copy the new value, or the next one to restart rai
 LOWER_FLOOR_FROM_MM too, or it would undo a later raise to the same number.
 
 ### Upgrading
-Stop every copy of an older build first, since one that's running keeps its old rules. It won't start
-again afterwards. If the site has no stored floor, the first start stores its MARGIN_FLOOR_MM, so check
-that value. Existing cells begin uncommissioned.
+Stop every copy of an older build first, since one that's running keeps its old rules. One from
+before commissioning won't start again afterwards. A later one will, but doesn't show `reverted_to`. If
+the site has no stored floor, the first start stores its MARGIN_FLOOR_MM, so check that value. Cells
+from before commissioning begin uncommissioned.
 
 An upgrade from a build that kept no floor ends the unused invitations if an admin may have been
 disabled before it: that is, if one is disabled, or one who has been replaced was ever disabled or
@@ -125,7 +152,8 @@ changed their password.
 | `POST /cells` | engineer | Adds a cell from `name`, `layout` and an optional `note` |
 | `GET /cells/:id` | engineer | The current `revision`, `layout` and `layout_hash`, with `margins` and any `shortfalls` at today's floor. If it `is_commissioned`, it has `commissioned_by`, `commissioned_at` and `commissioned_revision` |
 | `POST /cells/:id/revisions` | engineer | Saves a whole new `layout`, with an optional `note`. It gets 409 if the cell is commissioned, or `based_on` isn't the current revision |
-| `GET /cells/:id/revisions` | engineer | Who made each revision and when, newest first. One that was signed off has `approved_by` and `proposal` |
+| `POST /cells/:id/revisions/:number/revert` | engineer | Saves that revision's layout as the next one, given `based_on` and an optional `note` |
+| `GET /cells/:id/revisions` | engineer | Who made each revision and when, newest first. One that was signed off has `approved_by` and `proposal`, and a revert has `reverted_to` |
 | `GET /cells/:id/revisions/:number` | engineer | One revision, with its `layout_hash`, and its `changes` from the one before |
 | `POST /cells/:id/commission` | engineer | Commissions the cell. It gets 409 unless `based_on` is the current revision |
 | `POST /cells/:id/proposals` | engineer | Takes an edit's body, on any cell, and returns the `proposal`'s number, its `layout_hash` and its `margins` |
@@ -143,9 +171,9 @@ changed their password.
 | `GET /healthz` | anyone | 200 while the server is ready, even if its database is down |
 
 The lists of cells, revisions and proposals come 100 at a time. Pass a page's `next` as `?after=`. A
-new cell, an edit or a proposal that's sent again within a day with the same `Idempotency-Key` header
-gets its first reply. An approval has a password, so its reply isn't kept, and a repeat gets 409
-`already_done`.
+new cell, an edit, a revert or a proposal that's sent again within a day with the same
+`Idempotency-Key` header gets its first reply. An approval has a password, so its reply isn't kept, and
+a repeat gets 409 `already_done`.
 
 ### Cells' names
 A new cell gets 409 `name_taken` if its name equals another's once the case of A to Z is ignored,
@@ -194,6 +222,10 @@ Proved, for every input:
   commissioned, the edit is based on the current revision and its layout holds. The number then goes
   up by one, and the new revision has that number, the whole edit and its signed-in author. A refused
   edit changes no row, and its reason is true.
+- A revert is saved as such an edit, or not at all. That edit has the layout which was read for the
+  cell and the number in the path, that number as `reverted_to`, the caller, and the `based_on` and the
+  note that were sent. It's only refused if its number or its `based_on` is wrong, if those rows can't
+  be read, or as the edit would be. A new cell, an ordinary edit and an approval save no `reverted_to`.
 - Given the cell's rows, commissioning succeeds exactly if it names the current revision. The first
   records that revision and the engineer, and a later one changes nothing.
 - Given the cell's row, a proposal that passed the check of its speeds is accepted exactly if it's
@@ -233,6 +265,7 @@ Checked at run time:
   - change, delete or truncate revisions, or delete their cell or their author
   - add a cell whose name looks like another's, unless its row is marked `is_old_look_alike`
   - give a revision an author who isn't an engineer, such as a controller's key
+  - store a revision with `reverted_to`, unless it has the layout of that earlier revision of its cell
   - give a commissioned cell a new revision that has no approval
   - store an approval by the proposal's author, or without a revision that follows the proposal's
     `based_on` and has its layout, author and note
@@ -254,7 +287,8 @@ The database's protection stops here:
   and the server can't read a layout that breaks those rules. It answers 500 for that revision and
   for an edit based on the one before it. While it's current, the cell and its pull get 500 too. To
   mend that, take its number from `GET /cells`, and base an edit on it. The new revision is shown
-  without `changes`. Nor does the database refuse swapped speeds, and those are delivered.
+  without `changes`. Nor does the database refuse swapped speeds, and those are delivered. A revert to
+  an unreadable revision gets 500, and so does one to a layout with a field that the server doesn't know.
 - If the cell is commissioned, they have to add a proposal and an approval too, but can do that under
   any two names. An unreadable revision there is mended by a proposal, which is shown without
   `changes` or `margins_before`. Approving an older proposal that it superseded gets 500. The database
@@ -268,6 +302,8 @@ Only tested:
   pull's query finds the cell's current revision.
 - That racing proposals, decisions, commissionings and edits take turns, that proposals are numbered
   without gaps, and that a crash saves both an approval and its revision, or neither.
+- Finding the revision that a revert names, the order of its refusals, and that a revert which races
+  another change or meets a crash is saved once or not at all.
 - That the routes which commission and reject pass on their caller and what they were sent.
 - Finding whether a proposal's author is disabled, including while that is being done.
 - That the database's rules refuse bad rows and accept good ones.
@@ -283,11 +319,12 @@ Only tested:
 - That `layout_hash` is the one described above, in a pull, a cell and a revision.
 - Reading the settings, reading and writing JSON, how a refusal is put together from the shortfalls,
   which box and side it names in a tie, and what engineers are shown: a cell, the `margins` in a
-  reply, the history, with a revision's `changes`, and the proposals, with their statuses and counts.
+  reply, the history, with a revision's `changes` and `reverted_to`, and the proposals, with their
+  statuses and counts.
 
 `stet test` notes that the access test can't compare the rows around a key's request if that only works
-once, as an edit or a decision does. Two scenes do that: "an edit that an engineer could save changes
-and shows nothing if anyone else sends it", and "signing off changes and shows nothing for a key, a
-disabled engineer or a stranger".
+once, as an edit, a revert or a decision does. Three scenes do that: "an edit that an engineer could
+save changes and shows nothing if anyone else sends it", "a revert changes and shows nothing for a key,
+a disabled engineer or a stranger", and the like-named one for signing off.
 
 Nothing here can tell whether the speeds, times and boxes that were entered match the real cell.
