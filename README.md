@@ -218,28 +218,29 @@ Proved, for every input:
 - None of those calculations can overflow or panic.
 - No route saves a layout whose slowdown speed is above its warning speed, so a new revision's outer
   gap is enough for either speed. That check refuses no other layout. Older revisions aren't covered.
-- Given the cell's rows, a direct edit that passed that check is accepted exactly if the cell isn't
-  commissioned, the edit is based on the current revision and its layout holds. The number then goes
-  up by one, and the new revision has that number, the whole edit and its signed-in author. A refused
-  edit changes no row, and its reason is true.
-- A revert is saved as such an edit, or not at all. That edit has the layout which was read for the
-  cell and the number in the path, that number as `reverted_to`, the caller, and the `based_on` and the
-  note that were sent. It's only refused if its number or its `based_on` is wrong, if those rows can't
-  be read, or as the edit would be. A new cell, an ordinary edit and an approval save no `reverted_to`.
+- Given the cell's rows, a direct edit that passed the check of its speeds is accepted exactly if the
+  cell isn't commissioned, the edit is based on the current revision and its layout holds. The number
+  then goes up by one, and the new revision has that number, the whole edit and its signed-in author.
+  A refused edit changes no row, and its reason is true.
+- A revert is saved as a direct edit, or not at all. It has the layout that was read for the revision
+  that it names, and that number as `reverted_to`. Its author is its caller, and its `based_on` and note
+  are the ones sent. A new cell, an ordinary edit and an approval save no `reverted_to`.
+- Apart from an edit's refusals, a revert is only refused if its number or its `based_on` is wrong, or
+  if the cell or that revision can't be read.
 - Given the cell's rows, commissioning succeeds exactly if it names the current revision. The first
   records that revision and the engineer, and a later one changes nothing.
 - Given the cell's row, a proposal that passed the check of its speeds is accepted exactly if it's
   based on the current revision and its layout holds. It keeps the whole edit and its signed-in
   author, and leaves the cell's revision as it was.
-- Given a proposal's rows and whether its author is disabled, an approval gets the first refusal in
-  the table above that applies, which changes nothing, and otherwise succeeds. So it only succeeds for
-  an undecided proposal that's based on the current revision, and for another account than its
-  author's. The next revision then has the proposal's layout, author and note, and is made together
-  with the decision.
+- Given a proposal's rows and whether its author is disabled, an approval succeeds exactly if no refusal
+  in the table under "Signing off a change" applies. So the proposal has to be undecided, based on the
+  current revision, and another account's. The next revision then has its layout, author and note, and
+  is made together with the decision. A refused approval gets the first that applies, and changes nothing.
 - Given the same rows, a rejection succeeds exactly if the proposal is open, and only adds a decision
   with the engineer and the reason.
 - The route that approves passes on the cell, the proposal and the hash that it was sent, with its
-  caller as the approver, and only after the library has accepted that caller's password.
+  caller as the approver. It first has the accounts library confirm that caller. That this takes the
+  right password every time is only tested.
 - A revision that the server makes holds at the floor that's in it, and that floor was read in the
   transaction that saves it, whichever route that is.
 - The routes that add a cell, edit one and propose a change pass on the layout and the note that they
@@ -247,13 +248,16 @@ Proved, for every input:
 - A pull reads one revision and a floor together. It returns that revision's cell, number and layout
   if the layout holds at that floor, and is refused only if it doesn't, or if the key's cell or those
   rows can't be read. So the layout is checked again on every pull.
-- A pull's `layout_hash` is worked out from the layout in that reply, and the text that's hashed
-  differs for any two layouts that differ.
+- A pull's `layout_hash` is worked out from the layout in that reply, and layouts that differ have
+  different JSON. That the hash covers all of that JSON is only tested, and approvals rely on it too.
 - Given the stored floor, a start chooses its own MARGIN_FLOOR_MM or the stored one, and never less
   than its own. It goes under the stored one exactly if its own is less and LOWER_FLOOR_FROM_MM names it.
 
 The proofs stop at the database and at HTTP. They don't say which rows a statement finds or changes,
 whose a key is, or how a request or a reply is spelled. They trust Stet's libraries.
+
+A rule that begins with "Given" is proved of the step that decides, once its rows have been read. That
+the route around it refuses nothing more, and gives each refusal the right `code`, is only tested.
 
 Checked at run time:
 - After each of those changes, the server reads the rows back by their keys, and rolls back unless
@@ -304,7 +308,8 @@ Only tested:
   without gaps, and that a crash saves both an approval and its revision, or neither.
 - Finding the revision that a revert names, the order of its refusals, and that a revert which races
   another change or meets a crash is saved once or not at all.
-- That the routes which commission and reject pass on their caller and what they were sent.
+- That the routes which commission and reject pass on their caller and what they were sent, and that
+  those two and the one that approves only report success once the change is saved.
 - Finding whether a proposal's author is disabled, including while that is being done.
 - That the database's rules refuse bad rows and accept good ones.
 - Who may call each route. A disabled engineer and a revoked key are refused by every route that
