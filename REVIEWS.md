@@ -59,3 +59,57 @@ These follow from gaps that README.md or NOTES.md names. Each was seen, and coul
 ### Noticed
 - On `stet run`'s development build, 2 of 16 simultaneous edits with the largest layout got 500 for
   going over the request's CPU limit, and weren't saved. On `stet build`'s, all 96 such edits succeeded.
+
+## 2027-01-07, again, at "Say in README.md which parts of signing off and of the hash are only tested"
+This looked where the review above didn't. The code is the same, so that one's bug and gaps still
+stand. One more small bug was found, in upgrading. Nothing that was tried lost a revision, or got a
+controller zones that fall short or aren't its cell's.
+
+### What was tried
+All of it ran against `stet build`'s server on Postgres 15.
+- Upgrading from each of the five older builds that finished a ticket, with revisions, keys, sessions,
+  invitations and idempotency keys from before. Starting each old build again afterwards. Leaving three
+  of them running through the upgrade, and having them edit a cell that had just been commissioned.
+- 4,581 sign-offs on 40 cells through two servers, while eight starts raised the floor. 150 more while
+  a third of the database's replies to commits were lost. Each was saved once, and pulled.
+- A database that goes silent, and another program that holds a cell's lock. Four first starts at once.
+- The largest replies: refusals with 2,000 shortfalls, and proposals that rename all 3,000 boxes.
+  A cell with 6,000 sign-offs, one with 10,000 edits, and 6,000 cells. Saving didn't slow down.
+- Keys' labels, and their limit of 1,000 a cell. Odd engineers' names, expired invitations, the 21st
+  login, an ADMIN_NAME or ADMIN_PASSWORD that can't be used, and the settings for a proxy.
+- Guessing a password through approvals, and approving while a stranger guesses at the login. Pulls
+  during 900 half-sent requests, and during a flood of logins.
+- Restoring a backup with and without marking it as a copy. README.md's commands, as they're written.
+
+Other versions of Postgres, a real proxy or pooler, and a failover weren't tried.
+
+### Bugs
+1. **Minor: on a site upgraded from an early build, the newest admin can't shut out an older one.**
+   - Input: on the build at 5d20f32 or f86f854, start with ADMIN_NAME=admin, and then with
+     ADMIN_NAME=admin2, as 5d20f32's NOTES.md says to for a lost password. Upgrade. As admin2, send
+     `POST /engineers/:id/disable` with admin's id.
+   - Right answer: 204. Rule 8 in NOTES.md says that "the newest admin can shut out anyone else", and
+     README.md's "Upgrading" gives no exception.
+   - What it did: 403 `outranked`. The old admin could still log in and invite engineers, and the
+     upgrade logged no warning. Starting with a third ADMIN_NAME gets around it, as the message of
+     commit 2ea49f2 says.
+
+### For the owner to decide
+Each was seen. The first two add to gaps 1 and 2 above.
+1. **After a restore, an edit can land on a different cell.** Cells' ids are reused too, and README.md
+   doesn't say so. "Paint" was added as cell 2 after the backup. After the restore, a new cell "Grind"
+   got id 2. An edit meant for Paint, sent to `/cells/2/revisions` with `based_on` 1, got 201 and replaced
+   Grind's layout. The reply doesn't name the cell. Should a cell's id never be used twice?
+2. **After a restore, a used invitation code works again.** Bob joined after the backup, and the admin
+   who had invited him was disabled. After the restore, his code set a new password, which logged in as
+   "bob", despite rule 9. Running `update st_origin set is_copy = true` before the first start ended
+   that code and the old sessions, and controllers' keys kept working. The log's warning gives that
+   step, but README.md's advice on restoring doesn't. Should it?
+3. **Edits that are stuck on one cell can hold up other cells' controllers.** Another program held one
+   cell's row lock, and 14 edits waited for it. Another cell's pull then took 10 s, until the lock was
+   freed, and so did its edit. With a longer lock, a pull took 28 s. That was with keys that hadn't been
+   used yet. One that had just been used wasn't held up, and with 8 edits waiting nothing else was.
+   Does a pull need a time limit that it can count on?
+4. **A refused edit can be saved when it's repeated under its `Idempotency-Key`.** One got 422 at a floor
+   of 1,500. After the floor was lowered, the same request with the same key got 201. README.md says
+   that a repeat "gets its first reply", which is only true of one that was saved. Which should change?
