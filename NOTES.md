@@ -1,12 +1,7 @@
 # Notes
 
 ## Open questions about the spec
-1. **Should a commissioned cell have a quick way back?** The ticket for reverts doesn't mention
-   commissioning, and rule 12 allows no bypass. So a revert there gets 409 `needs_sign_off`, even to a
-   revision that was signed off. The old layout has to be proposed, and gets no `reverted_to`.
-2. **Should a revert restore a layout that an edit couldn't save today?** The ticket says that it was
-   accepted once. But one that misses a floor raised since gets 422 `shortfall`, by rule 10. One with
-   swapped speeds gets 400, since its outer gap may be too small for the robot to stop (rule 2).
+None.
 
 ## Rules that must always hold
 1. Every box of an inner zone lies inside one box of the zone around it, with at least the margin on
@@ -58,7 +53,10 @@
   409 `needs_revision`, with the shortfalls, until the cell has a revision that holds.
 - An edit that changes nothing is still a new revision, and so is a revert to the current one.
 - A revert's revision has its caller as its author, and the note that was sent, or an empty one. It's
-  checked and stored at today's floor, so its margins may differ from the old revision's.
+  checked as an edit would be today, and stored at today's floor, so its margins may differ from the
+  old revision's.
+- A commissioned cell only goes back by a proposal, even to a revision that was signed off. That gets
+  no `reverted_to`.
 - `reverted_to` is the number that was asked for, even if that revision was a revert too. No other
   revision has it, even one that repeats an old layout.
 - A revert with a bad field gets 400 before its revision is looked for. Unlike an edit, a stale one
