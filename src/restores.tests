@@ -1,0 +1,81 @@
+// Scenes of restoring a backup.
+import keys { FakeKeys }
+import sql
+import server/db
+import server/scenarios { kill, start }
+import server/test_db
+import ./samples { example_layout, with_reach }
+import ./site { add_cell, controller_of, edit_cell, log_in, receives, with_server }
+
+with scenarios
+
+// The test database accepts any client, so its password is empty.
+with Keys, KeyChecks = FakeKeys.with_keys([("DATABASE_URL", "".bytes)])
+
+// Each comes after those that it refers to.
+const tables: List<Sql> = ["cell", "revision", "commissioning", "proposal", "decision"]
+
+// `rows` has the JSON of each of `tables`.
+data Backup { rows: List<Text>, last_id: Text, has_used_id: Text }
+
+fn value_of(query: Sql) -> Text { test_db.rows(query)[0][0] else panic("it isn't null") }
+
+fn back_up() -> Backup {
+  Backup {
+    rows: tables.map(name => value_of("select coalesce(json_agg(saved), '[]') from {name} saved")),
+    last_id: value_of("select last_value from cell_id_seq"),
+    has_used_id: value_of("select is_called from cell_id_seq"),
+  }
+}
+
+// Follows README.md's steps, but only takes the cells back, and not the accounts or the keys.
+fn restore(backup: Backup) {
+  var steps = List<Sql>()
+  for name in tables { steps.push("alter table {name} disable trigger user") }
+  steps.push("truncate cell cascade")
+  for at, name in tables {
+    steps.push("""
+      insert into {name} select * from json_populate_recordset(null::{name}, {backup.rows[at]}::text::json)
+      """)
+  }
+
+  steps.push("set constraints all immediate")
+  for name in tables { steps.push("alter table {name} enable trigger user") }
+  steps.push(
+    "select setval('cell_id_seq', {backup.last_id}::text::int8, {backup.has_used_id}::text::bool)"
+  )
+  steps.push("update st_origin set is_copy = true")
+
+  kill()
+  with db.Pool = db.new_pool(), db.Db = test_db.of_scene() {
+    db.transaction(tx => for step in steps { _ = tx.execute_and_count(db.unchecked(step)) })
+  }
+
+  start([])
+}
+
+// ## Cells' ids
+
+fn new_id(name: Str) -> Int {
+  add_cell(log_in("admin"), name, with_reach(400)).int_at("id")
+}
+
+test "an edit to a cell that a restore has undone gets 404, and changes no other cell" {
+  with_server(() => {
+    expect add_cell(log_in("admin"), "Welding", example_layout()).int_at("id") == 1
+    (welding, backup) = (controller_of(1), back_up())
+    paint = new_id("Paint")
+
+    restore(backup)
+    grind = new_id("Grind")
+    expect edit_cell(log_in("admin"), paint, 1, with_reach(205)).status() == 404
+    expect grind != paint and receives(controller_of(grind), 1, with_reach(400))
+    expect log_in("admin").get("/cells/1").text_at("name") == "Welding"
+    expect receives(welding, 1, example_layout())
+
+    restore(backup)
+    expect not [paint, grind].has(new_id("Press"))
+    expect log_in("admin").get("/cells/1").text_at("name") == "Welding"
+    expect receives(welding, 1, example_layout())
+  })
+}
