@@ -2,7 +2,7 @@
 import keys { FakeKeys }
 import sql
 import server/db
-import server/scenarios { kill, start }
+import server/scenarios { kill, move_clock, start }
 import server/test_db
 import ./samples { example_layout, with_reach }
 import ./site { add_cell, controller_of, edit_cell, log_in, receives, with_server }
@@ -77,5 +77,42 @@ test "an edit to a cell that a restore has undone gets 404, and changes no other
     expect not [paint, grind].has(new_id("Press"))
     expect log_in("admin").get("/cells/1").text_at("name") == "Welding"
     expect receives(welding, 1, example_layout())
+  })
+}
+
+type IdStep = add_cell | back_up | restore(pick: u8) | move_clock(days: i8)
+type IdSteps = List<IdStep> where it.size <= 10
+
+test "whichever backups are restored, and whatever the clock says, an id only ever means one cell" (
+  steps: IdSteps,
+) {
+  set_time_limit(5m)
+  with_server(() => {
+    // The name that each id was ever given for, and the ids that are there now.
+    var names = Map<Int, Text>(), present = List<Int>()
+    var backups: List<(Backup, List<Int>)> = [(back_up(), [])]
+    for at, step in [IdStep.add_cell] + steps + [IdStep.add_cell, :restore(0), :add_cell] {
+      match step {
+        :add_cell => {
+          id = new_id("Cell {at}")
+          expect not names.has(id) and 1 <= id < 1 << 53
+          names[id] = "Cell {at}"
+          present.push(id)
+        }
+        :back_up => backups.push((back_up(), copy present))
+        :restore(pick) => {
+          (backup, ids) = backups[backups.size - 1 - Int(pick) % backups.size]
+          restore(backup)
+          present = copy ids
+        }
+        :move_clock(days) => move_clock(24h * Int(days))
+      }
+    }
+
+    engineer = log_in("admin")
+    for id, name in names {
+      cell = engineer.get("/cells/{id}")
+      expect if present.has(id) { cell.text_at("name") == name } else { cell.status() == 404 }
+    }
   })
 }
