@@ -28,6 +28,7 @@ None.
     saved together or not at all.
 15. A revert's revision has exactly the layout of the revision that it names, from the same cell.
 16. Going back only adds to the history, and never replaces a revision that the engineer hasn't seen.
+17. After a restore by README.md's steps, a cell's id never comes to mean another cell.
 
 ## Other rules
 - A margin is the distance that the robot covers while it stops, rounded up, plus the reach allowance,

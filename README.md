@@ -134,6 +134,44 @@ The site has one floor, which is kept in the database. Every copy obeys it from 
 After lowering it, give every copy the new value, or the next one to restart raises it again. Unset
 LOWER_FLOOR_FROM_MM too, or it would undo a later raise to the same number.
 
+### Restoring a backup
+A backup can be taken while the server runs:
+
+    pg_dump -Fc -f registry.dump -d "$DATABASE_URL"
+
+To restore one, follow all of these steps in order, even if it's a backup that you've restored before.
+1. **Stop every copy of the server.** One that's left running goes on saving changes and delivering
+   zones from the old database.
+2. **Restore it into a new, empty database,** as the server's own role. Over existing tables, it can
+   fail or leave newer rows behind. Here that role is `registry`:
+
+       createdb -O registry restored
+       export DATABASE_URL=postgres://registry:secret@127.0.0.1/restored
+       pg_restore --single-transaction --no-owner -d "$DATABASE_URL" registry.dump
+
+3. **Mark it as a copy, before any server starts on it.** This has to print `UPDATE 1`:
+
+       psql -d "$DATABASE_URL" -c 'update st_origin set is_copy = true'
+
+   Without the mark, a new cell gets the id of one that the restore undid, so an edit meant for that
+   one changes the new cell's zones. Sessions that had ended and invitation codes that were used work
+   again too. The server may log a warning, but it carries on.
+4. **Start this build or a later one,** with the new DATABASE_URL in every copy. An older build would
+   use up the mark, and still reuse ids. Give it the MARGIN_FLOOR_MM that the site needs today, or the
+   backup's floor may be all that it has.
+5. **Repeat what was done since the backup.** Revoke keys, disable engineers, change passwords and
+   commission cells again. Until then, a revoked key pulls zones, a disabled engineer or an old password
+   can log in, and such a cell takes direct edits. Keys that were made since have to be replaced.
+
+Steps 1, 3, 4 and 5 also apply to any other kind of restore, such as from a snapshot or to a point in
+time. If you missed step 3, stop every copy and go on from there, and check the cells that were added
+meanwhile, which keep their ids.
+
+Afterwards, engineers log in again, and unused invitations have ended. The backup's cells keep their
+ids and keys. New cells' ids go on from the database's clock, in microseconds since 1970, so they have
+16 digits and are under 2^53. A clock that's wrong does no harm, unless it repeats the time of an
+earlier restore to within a microsecond for each id given out after that one.
+
 ### Upgrading
 Stop every copy of an older build first, since one that's running keeps its old rules. One from
 before commissioning won't start again afterwards. A later one will, but doesn't show `reverted_to`. If
@@ -282,9 +320,7 @@ The database's protection stops here:
   rules off, and so can a superuser. The server creates the tables, so anyone who has its
   DATABASE_URL is their owner. The registry wouldn't notice that.
 - Restoring an older backup takes revision numbers back, and undoes later changes to the floor,
-  accounts and keys, and later commissioning. The server may log a warning when it next starts, but it
-  carries on. Stop every copy for a restore, and start them with the MARGIN_FLOOR_MM that the site
-  needs today.
+  accounts and keys, and later commissioning. Nothing enforces the steps in "Restoring a backup".
 - Anyone who may write to the tables can add a cell's next revision under any engineer's name, with
   a time and a floor of their choice. It has to hold at that floor, and is only delivered if it holds
   at the site's too. The database doesn't check the boxes' names, or that a zone has at most 1,000,
@@ -320,6 +356,7 @@ Only tested:
   edited.
 - Storing and reading the floor: that a running copy edits and delivers by the stored one, and that
   the highest wins when copies start at once.
+- That after a restore by the steps above, no new cell gets an id that a cell has had.
 - Which names look alike, including in racing requests, and that older look-alikes keep working.
 - That `layout_hash` is the one described above, in a pull, a cell and a revision.
 - Reading the settings, reading and writing JSON, how a refusal is put together from the shortfalls,

@@ -293,5 +293,10 @@ pub Migrations is db.Schema {
             and named.layout = new.layout)
         """,
     ),
+
+    // A backup can't say which ids were given out after it, so a restored site's go on from the
+    // time in microseconds, which is under 2^53 until the year 2255. It doesn't take the greater of
+    // that and the backup's last id, since a clock that's behind would then repeat the next ones.
+    db.clear_in_copies("select setval('cell_id_seq', (extract(epoch from now()) * 1000000)::int8)"),
   ]
 }

@@ -1,4 +1,4 @@
-// Scenes of restoring a backup.
+// Scenes of restoring a backup. test/built_server.py does it with Postgres's own tools.
 import keys { FakeKeys }
 import sql
 import server/db
@@ -77,6 +77,18 @@ test "an edit to a cell that a restore has undone gets 404, and changes no other
     expect not [paint, grind].has(new_id("Press"))
     expect log_in("admin").get("/cells/1").text_at("name") == "Welding"
     expect receives(welding, 1, example_layout())
+  })
+}
+
+test "no id is used again if the clock is behind the backup's ids" {
+  with_server(() => {
+    restore(back_up())
+    (welding, backup) = (new_id("Welding"), back_up())
+    paint = new_id("Paint")
+
+    move_clock(-24h)
+    restore(backup)
+    expect new_id("Grind") < welding < paint
   })
 }
 

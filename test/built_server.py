@@ -1,7 +1,8 @@
 #!/usr/bin/env python3
 """Runs two copies of the built server on one database.
 
-It compares their verdicts with a plain model, races them, and sends them the largest layout.
+It compares their verdicts with a plain model, races them, sends them the largest layout, and restores
+a backup.
 """
 import hashlib
 import json
@@ -13,6 +14,7 @@ import time
 import urllib.error
 import urllib.request
 from concurrent.futures import ThreadPoolExecutor
+from contextlib import contextmanager
 from fractions import Fraction
 
 FLOOR = 3
@@ -319,15 +321,66 @@ def check_the_largest_layout(token):
     assert expect(200, "/controller/zones", key)["layout"] == proposed
 
 
-def main():
-    check_a_floor_is_required()
+def log_in():
+    return expect(200, "/login", body={"name": "admin", "password": PASSWORD})["token"]
+
+
+@contextmanager
+def both_copies():
     servers = []
     try:
         for port in PORTS:
             settings = {**os.environ, **SETTINGS, "PORT": str(port)}
             servers.append(subprocess.Popen([os.environ["PROGRAM"]], env=settings))
             wait_until_up(servers[-1], port)
-        token = expect(200, "/login", body={"name": "admin", "password": PASSWORD})["token"]
+        yield
+    finally:
+        for server in servers:
+            server.terminate()
+            server.wait()
+
+
+def on_database(tool, *arguments):
+    subprocess.run([tool, "-d", os.environ["DATABASE_URL"], *arguments], check=True, timeout=120)
+
+
+def restore(backup):
+    """As README.md says. A script can't create a database, so it empties its own."""
+    on_database("psql", "-c", "drop schema public cascade; create schema public")
+    on_database("pg_restore", "--single-transaction", "--no-owner", backup)
+    on_database("psql", "-c", "update st_origin set is_copy = true")
+
+
+def check_restores():
+    with both_copies():
+        token = log_in()
+        welding, key = add_cell(token, "Welding", plain_layout())
+        assert welding == "/cells/1", welding
+        on_database("pg_dump", "-Fc", "-f", "registry.dump")
+        undone = [add_cell(token, "Paint", plain_layout())]
+
+    for name in ("Grind", "Press"):
+        restore("registry.dump")
+        with both_copies():
+            expect(401, "/cells", token)
+            token = log_in()
+            path, new_key = add_cell(token, name, plain_layout(400))
+            for lost, lost_key in undone:
+                expect(404, f"{lost}/revisions", token, {"based_on": 1, "layout": plain_layout(305)})
+                expect(401, "/controller/zones", lost_key)
+            pulled = expect(200, "/controller/zones", new_key)
+            assert (pulled["revision"], pulled["layout"]) == (1, plain_layout(400)), pulled
+            assert pulled["cell_id"] < 2**53, pulled
+            pulled = expect(200, "/controller/zones", key)
+            assert (pulled["cell_id"], pulled["layout"]) == (1, plain_layout()), pulled
+            undone.append((path, new_key))
+
+
+def main():
+    check_a_floor_is_required()
+    check_restores()
+    with both_copies():
+        token = log_in()
         for check in (
             check_against_the_model,
             check_the_hash_of_odd_names,
@@ -339,10 +392,6 @@ def main():
             check_the_largest_layout,
         ):
             check(token)
-    finally:
-        for server in servers:
-            server.terminate()
-            server.wait()
 
 
 main()
