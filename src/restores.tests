@@ -2,10 +2,13 @@
 import keys { FakeKeys }
 import sql
 import server/db
-import server/scenarios { kill, move_clock, start }
+import server/scenarios { Reply, TestClient, kill, move_clock, start }
 import server/test_db
 import ./samples { example_layout, with_reach }
-import ./site { add_cell, controller_of, edit_cell, log_in, receives, with_server }
+import ./site {
+  add_cell, commission, controller_of, edit_cell, log_in, propose, receives, revert,
+  stored_rows, verdict, with_server, with_team,
+}
 
 with scenarios
 
@@ -126,5 +129,51 @@ test "whichever backups are restored, and whatever the clock says, an id only ev
       cell = engineer.get("/cells/{id}")
       expect if present.has(id) { cell.text_at("name") == name } else { cell.status() == 404 }
     }
+  })
+}
+
+// ## The hash that a request is based on
+
+// Each kind of request that's based on a revision.
+table Kind      | if_accepted: Str {
+  revert        | "201"
+  direct        | "201"
+  proposal      | "201"
+  commissioning | "204"
+}
+
+// A revert goes back to revision 1, and an edit or a proposal has a reach of 210.
+fn Kind.send(self, engineer: TestClient, based_on: Int, hash: Str?) -> Reply {
+  match self {
+    :revert => revert(engineer, 1, 1, based_on, hash: hash)
+    :direct => edit_cell(engineer, 1, based_on, with_reach(210), hash: hash)
+    :proposal => propose(engineer, 1, based_on, with_reach(210), hash: hash)
+    :commissioning => commission(engineer, 1, based_on, hash)
+  }
+}
+
+fn current_hash(engineer: TestClient) -> Text { engineer.get("/cells/1").text_at("layout_hash") }
+
+fn says_to_read_again(refused: Reply) -> Bool {
+  verdict(refused) == "409 stale" and refused.text_at("error").contains("Read the cell again")
+}
+
+test "after a restore, nothing that's based on a lost revision's hash takes effect" {
+  with_team(team => {
+    backup = back_up()
+    expect edit_cell(team.bob, 1, 1, with_reach(205)).int_at("revision") == 2
+    seen = current_hash(team.bob)
+
+    restore(backup)
+    (ann, bob) = (log_in("ann"), log_in("bob"))
+    expect edit_cell(ann, 1, 1, with_reach(400)).int_at("revision") == 2
+
+    before = stored_rows()
+    for kind in Kind.all { expect says_to_read_again(kind.send(bob, 2, seen)) }
+    expect stored_rows() == before and receives(team.controller, 2, with_reach(400))
+
+    reverted = revert(bob, 1, 1, based_on: 2, hash: current_hash(bob))
+    expect reverted.status() == 201
+    expect reverted.body == `{"id":1,"revision":3,"margins":{"slowdown_mm":800,"stop_mm":275}}`
   })
 }

@@ -74,14 +74,21 @@ pub fn add_cell(engineer: TestClient, name: Str, layout: Layout, note: Str = "")
   engineer.post("/cells", body.finish())
 }
 
+// Starts the body of a request that's based on a revision.
+fn body_based_on(revision: Int, hash: Str?) -> json.Writer {
+  body = json.object().put("based_on", revision)
+  if hash is some(seen) { body.put("based_on_hash", seen) } else { body }
+}
+
 pub fn edit_cell(
   engineer: TestClient,
   id: Int,
   based_on: Int,
   layout: Layout,
   note: Str = "",
+  hash: Str? = none,
 ) -> Reply {
-  body = json.object().put("based_on", based_on).put("layout", layout).put("note", note)
+  body = body_based_on(based_on, hash).put("layout", layout).put("note", note)
   engineer.post("/cells/{id}/revisions", body.finish())
 }
 
@@ -91,14 +98,15 @@ pub fn revert(
   number: Int,
   based_on: Int,
   note: Str? = none,
+  hash: Str? = none,
 ) -> Reply {
-  var body = json.object().put("based_on", based_on)
+  var body = body_based_on(based_on, hash)
   if note is some(text) { body = body.put("note", text) }
   engineer.post("/cells/{id}/revisions/{number}/revert", body.finish())
 }
 
-pub fn commission(engineer: TestClient, id: Int, based_on: Int) -> Reply {
-  engineer.post("/cells/{id}/commission", json.object().put("based_on", based_on).finish())
+pub fn commission(engineer: TestClient, id: Int, based_on: Int, hash: Str? = none) -> Reply {
+  engineer.post("/cells/{id}/commission", body_based_on(based_on, hash).finish())
 }
 
 pub fn propose(
@@ -107,8 +115,9 @@ pub fn propose(
   based_on: Int,
   layout: Layout,
   note: Str = "",
+  hash: Str? = none,
 ) -> Reply {
-  body = json.object().put("based_on", based_on).put("layout", layout).put("note", note)
+  body = body_based_on(based_on, hash).put("layout", layout).put("note", note)
   engineer.post("/cells/{id}/proposals", body.finish())
 }
 
