@@ -461,11 +461,20 @@ test "an approval gets the first refusal that applies, and an admin is no except
 
 type Who = ann | bob
 
+// What a request says that it's based on.
+table Base              | is_stale: Bool {
+  current               | false
+  current_with_its_hash | false
+  older                 | true
+  older_with_new_hash   | true
+  other_hash            | true
+}
+
 type Step =
-  | commission(Who, is_stale: Bool)
-  | edit_directly(Who, is_stale: Bool)
-  | revert(Who, pick: u8, is_stale: Bool)
-  | propose(Who, is_stale: Bool)
+  | commission(Who, Base)
+  | edit_directly(Who, Base)
+  | revert(Who, pick: u8, Base)
+  | propose(Who, Base)
   | approve(Who, pick: u8, has_wrong_hash: Bool)
   | reject(Who, pick: u8)
   | toggle_ann
@@ -496,20 +505,21 @@ fn Model.add_revision(edit self, reach: Int, named: Int? = none) -> Text {
 fn Model.apply(edit self, step: Step, reach: Int) -> Text {
   match step {
     :edit_directly(_, _) if @is_commissioned => "409 needs_sign_off"
-    :commission(_, true) | :edit_directly(_, true) | :propose(_, true) => "409 stale"
-    :commission(_, false) => {
+    :commission(_, base) | :edit_directly(_, base) | :propose(_, base) if base.is_stale =>
+      "409 stale"
+    :commission(_, _) => {
       @is_commissioned = true
       "204"
     }
-    :edit_directly(_, false) => @add_revision(reach)
-    :revert(_, pick, is_stale) => {
+    :edit_directly(_, _) => @add_revision(reach)
+    :revert(_, pick, base) => {
       number = @number_of(pick)
       named = @revisions.get(number - 1) else return "404"
-      if is_stale { return "409 stale" }
+      if base.is_stale { return "409 stale" }
       if @is_commissioned { return "409 needs_sign_off" }
       @add_revision(named.reach, number)
     }
-    :propose(author, false) => {
+    :propose(author, _) => {
       @proposals.push(ModelProposal { author, reach })
       "201"
     }
@@ -543,17 +553,29 @@ fn Model.number_of(self, pick: u8) -> Int { 1 + Int(pick) % (@revisions.size + 1
 
 // Sends the step to a server that's in the model's state, and returns its verdict.
 fn Model.send(self, admin: TestClient, step: Step, reach: Int) -> Text {
-  is_stale = step is (:commission(_, true)
-    | :edit_directly(_, true)
-    | :revert(_, _, true)
-    | :propose(_, true))
-  based_on = if is_stale { @revisions.size - 1 } else { @revisions.size }
+  base = match step {
+    :commission(_, given) | :edit_directly(_, given) | :revert(_, _, given) | :propose(_, given) =>
+      given
+    else => Base.current
+  }
+
+  latest = @revisions.size
+  latest_hash = layout_hash.of(with_reach(@revisions[latest - 1].reach))
+  based_on = if base is (:older | :older_with_new_hash) { latest - 1 } else { latest }
+  hash: Str? = match base {
+    :current | :older => none
+    :current_with_its_hash | :older_with_new_hash => latest_hash
+    :other_hash => "0000000000000000000000000000000000000000000000000000000000000000"
+  }
 
   match step {
-    :commission(who, _) => verdict(commission(log_in(who.name), 1, based_on))
-    :edit_directly(who, _) => verdict(edit_cell(log_in(who.name), 1, based_on, with_reach(reach)))
-    :revert(who, pick, _) => verdict(revert(log_in(who.name), 1, @number_of(pick), based_on))
-    :propose(who, _) => verdict(propose(log_in(who.name), 1, based_on, with_reach(reach)))
+    :commission(who, _) => verdict(commission(log_in(who.name), 1, based_on, hash))
+    :edit_directly(who, _) =>
+      verdict(edit_cell(log_in(who.name), 1, based_on, with_reach(reach), hash: hash))
+    :revert(who, pick, _) =>
+      verdict(revert(log_in(who.name), 1, @number_of(pick), based_on, hash: hash))
+    :propose(who, _) =>
+      verdict(propose(log_in(who.name), 1, based_on, with_reach(reach), hash: hash))
     :approve(who, pick, has_wrong_hash) => {
       reviewed = if has_wrong_hash { 200 } else { @proposals[@place_of(pick)].reach }
       verdict(sign_off(log_in(who.name), who.name, @place_of(pick) + 1, with_reach(reviewed)))
@@ -567,7 +589,8 @@ test "whatever engineers do, the server agrees with a plain model" (steps: Steps
   set_time_limit(5m)
   with_team(team => {
     var model = Model {}
-    for reach, step in [Step.propose(:ann, false), :propose(:bob, false)] + steps {
+    for reach, step in [Step.propose(:ann, :current), :propose(:bob, :current_with_its_hash)]
+        + steps {
       is_by_ann = step is (:commission(:ann, _)
         | :edit_directly(:ann, _)
         | :revert(:ann, _, _)

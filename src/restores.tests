@@ -6,8 +6,8 @@ import server/scenarios { Reply, TestClient, kill, move_clock, start }
 import server/test_db
 import ./samples { example_layout, with_reach }
 import ./site {
-  add_cell, commission, controller_of, edit_cell, log_in, propose, receives, revert,
-  stored_rows, verdict, with_server, with_team,
+  add_cell, commission, controller_of, edit_cell, log_in, propose, receives, revert, stored_rows,
+  verdict, with_server, with_team,
 }
 
 with scenarios
@@ -175,5 +175,47 @@ test "after a restore, nothing that's based on a lost revision's hash takes effe
     reverted = revert(bob, 1, 1, based_on: 2, hash: current_hash(bob))
     expect reverted.status() == 201
     expect reverted.body == `{"id":1,"revision":3,"margins":{"slowdown_mm":800,"stop_mm":275}}`
+  })
+}
+
+// Ann saves one of two layouts, so that one often comes back, under its old number or another.
+type SightStep = ann_saves(is_long: Bool) | bob_reads | bob_sends(Kind) | restore
+type SightSteps = List<SightStep> where it.size <= 8
+
+test "whatever a restore undoes, a request with a hash only takes effect on what its sender saw" (
+  steps: SightSteps,
+  last: Kind,
+) {
+  set_time_limit(5m)
+  with_team(team => {
+    backup = back_up()
+    expect edit_cell(team.ann, 1, 1, with_reach(205)).status() == 201
+    var ann = log_in("ann"), bob = log_in("bob"), seen = team.bob.get("/cells/1")
+    for step in [SightStep.restore, :ann_saves(true)] + steps + [SightStep.bob_sends(last)] {
+      cell = ann.get("/cells/1")
+      is_commissioned = cell.json_at("is_commissioned") == "true"
+      match step {
+        :ann_saves(is_long) => if not is_commissioned {
+          layout = with_reach(if is_long { 400 } else { 205 })
+          expect edit_cell(ann, 1, cell.int_at("revision"), layout).status() == 201
+        }
+        :bob_reads => seen = bob.get("/cells/1")
+        :bob_sends(kind) => {
+          before = stored_rows()
+          reply = kind.send(bob, seen.int_at("revision"), seen.text_at("layout_hash"))
+          is_as_seen =
+            ["revision", "layout"].all(field => cell.json_at(field) == seen.json_at(field))
+          if is_as_seen and not (is_commissioned and kind is (:direct | :revert)) {
+            expect verdict(reply) == kind.if_accepted
+          } else {
+            expect reply.status() == 409 and stored_rows() == before
+          }
+        }
+        :restore => {
+          restore(backup)
+          (ann, bob) = (log_in("ann"), log_in("bob"))
+        }
+      }
+    }
   })
 }
