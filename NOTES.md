@@ -10,7 +10,7 @@ None.
 3. An edit is saved whole or not at all. A refusal names each box that falls short, and by how much.
 4. A controller only receives zones that passed those checks, and only its own cell's.
 5. A cell's revision numbers only go up, one at a time, and its current revision is its highest.
-   Nobody's edit overwrites one that they haven't seen.
+   Nobody's edit overwrites one that they haven't seen. Across a restore, that takes `based_on_hash`.
 6. Every accepted revision is kept as it was, with the engineer who made it, and holds at the floor
    that's stored with it.
 7. Only a signed-in engineer changes a cell. A controller's key changes nothing.
@@ -28,7 +28,9 @@ None.
     saved together or not at all.
 15. A revert's revision has exactly the layout of the revision that it names, from the same cell.
 16. Going back only adds to the history, and never replaces a revision that the engineer hasn't seen.
+    Across a restore, that takes `based_on_hash` too.
 17. After a restore by README.md's steps, a cell's id never comes to mean another cell.
+18. A request with `based_on_hash` only takes effect on a revision with that hash.
 
 ## Other rules
 - A margin is the distance that the robot covers while it stops, rounded up, plus the reach allowance,
@@ -65,6 +67,8 @@ None.
 - A direct edit to a commissioned cell gets `needs_sign_off` even if it's stale or falls short. A bad
   field, including swapped speeds, still gets 400. A repeat under the `Idempotency-Key` of an edit
   that was saved before the commissioning gets its first reply, and saves nothing.
+- A request whose `based_on_hash` is wrong is told to read the cell again, even if its `based_on` is
+  wrong too. No hash matches a revision that the server can't read.
 - Commissioning a cell again gets 409 `stale` unless it names the current revision, and never changes
   who is recorded. A cell that misses today's floor can be commissioned. Its open proposals stay open.
 - Each cell's proposals are numbered from 1, and a refused one uses no number. Several may be open,

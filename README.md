@@ -46,6 +46,20 @@ An edit that brings the arm's box too close to the fence is refused with 422:
   {"box": "arm", "nearest_box": "fence", "side": "max_x", "margin_mm": 275, "shortfall_mm": 25}]}}
 ```
 
+### Saying which revision you saw
+An edit, a revert, a proposal and a commissioning name the current revision as `based_on`. **Send the
+`layout_hash` that you read with it too, as `based_on_hash`:**
+
+    SEEN=$(api $TOKEN /cells/1 | field layout_hash)
+    api $TOKEN /cells/1/revisions '{"based_on": 1, "based_on_hash": "'$SEEN'", "layout": '"${LAYOUT/4000/4750}"'}'
+
+That's the edit above, so it gets the same 422. If the hash isn't the current revision's, a request
+gets 409 `stale`, just as for a wrong number, and you have to read the cell again. A right hash doesn't
+excuse a wrong number. Anything but 64 lowercase hex digits gets 400, even a null.
+
+The field is optional, but without it only the number is checked. After a restore, a number can stand
+for another layout, so such a request can replace or commission a revision that you never saw.
+
 ### Going back
 To undo a change, name the revision to go back to, with the current one as `based_on`. Here a second
 cell gets a longer reach as revision 2, and then goes back to revision 1:
@@ -67,7 +81,7 @@ if it had been sent as an edit:
 | Refusal | If |
 |-|-|
 | 404 | The cell or the revision is unknown |
-| 409 `stale` | `based_on` isn't the current revision |
+| 409 `stale` | `based_on` isn't the current revision, or `based_on_hash` isn't its hash |
 | 400 | The layout is from an older build, and its slowdown speed is above its warning speed |
 | 409 `needs_sign_off` | The cell is commissioned. Fetch the old revision, and propose its `layout` |
 | 422 `shortfall` | The layout misses today's floor |
@@ -167,10 +181,12 @@ Steps 1, 3, 4 and 5 also apply to any other kind of restore, such as from a snap
 time. If you missed step 3, stop every copy and go on from there, and check the cells that were added
 meanwhile, which keep their ids.
 
-Afterwards, engineers log in again, and unused invitations have ended. The backup's cells keep their
-ids and keys. New cells' ids go on from the database's clock, in microseconds since 1970, so they have
-16 digits and are under 2^53. A clock that's wrong does no harm, unless it repeats the time of an
-earlier restore to within a microsecond for each id given out after that one.
+Afterwards, engineers log in again, and unused invitations have ended. They should read each cell
+again too, since revisions' and proposals' numbers are used again, and only a hash tells those apart.
+
+The backup's cells keep their ids and keys. New cells' ids go on from the database's clock, in
+microseconds since 1970, so they have 16 digits and are under 2^53. A clock that's wrong does no harm,
+unless it repeats the time of an earlier restore to within a microsecond for each id given out then.
 
 ### Upgrading
 Stop every copy of an older build first, since one that's running keeps its old rules. One from
@@ -207,6 +223,8 @@ changed their password.
 | `POST /join` | anyone | Sets an invited engineer's `password`, given their `code` |
 | `POST /login` | anyone | Returns a `token` for a `name` and `password` |
 | `GET /healthz` | anyone | 200 while the server is ready, even if its database is down |
+
+Each route that takes `based_on` also takes an optional `based_on_hash`.
 
 The lists of cells, revisions and proposals come 100 at a time. Pass a page's `next` as `?after=`. A
 new cell, an edit, a revert or a proposal that's sent again within a day with the same
@@ -260,11 +278,14 @@ Proved, for every input:
   cell isn't commissioned, the edit is based on the current revision and its layout holds. The number
   then goes up by one, and the new revision has that number, the whole edit and its signed-in author.
   A refused edit changes no row, and its reason is true.
+- Here, a request is only based on the current revision, or names it, if it has its number, and any
+  `based_on_hash` equals the hash that was found for it. The routes that edit, revert and propose pass
+  on the one that they were sent. Finding the current revision's hash is only tested.
 - A revert is saved as a direct edit, or not at all. It has the layout that was read for the revision
   that it names, and that number as `reverted_to`. Its author is its caller, and its `based_on` and note
   are the ones sent. A new cell, an ordinary edit and an approval save no `reverted_to`.
-- Apart from an edit's refusals, a revert is only refused if its number or its `based_on` is wrong, or
-  if the cell or that revision can't be read.
+- Apart from an edit's refusals, a revert is only refused if its number, its `based_on` or its hash is
+  wrong, or if the cell or that revision can't be read.
 - Given the cell's rows, commissioning succeeds exactly if it names the current revision. The first
   records that revision and the engineer, and a later one changes nothing.
 - Given the cell's row, a proposal that passed the check of its speeds is accepted exactly if it's
@@ -326,8 +347,8 @@ The database's protection stops here:
   at the site's too. The database doesn't check the boxes' names, or that a zone has at most 1,000,
   and the server can't read a layout that breaks those rules. It answers 500 for that revision and
   for an edit based on the one before it. While it's current, the cell and its pull get 500 too. To
-  mend that, take its number from `GET /cells`, and base an edit on it. The new revision is shown
-  without `changes`. Nor does the database refuse swapped speeds, and those are delivered. A revert to
+  mend that, take its number from `GET /cells`, and base an edit on it, with no hash. The new revision
+  has no `changes`. Nor does the database refuse swapped speeds, and those are delivered. A revert to
   an unreadable revision gets 500, and so does one to a layout with a field that the server doesn't know.
 - If the cell is commissioned, they have to add a proposal and an approval too, but can do that under
   any two names. An unreadable revision there is mended by a proposal, which is shown without

@@ -7,7 +7,7 @@ import server/owned
 import server/verbs { Verbs }
 import ./access
 import ./layout { Layout, Margins, Shortfalls }
-import ./layout_hash
+import ./layout_hash { LayoutHash }
 import ./refusals
 import ./registry { Edit, Refusal, RevisionNumber }
 import ./site_floor
@@ -97,10 +97,17 @@ fn show_cell(engineer: SignedIn<Text>, id: Int) -> CellView {
   }
 }
 
-data Reviewed is Json { based_on: RevisionNumber }
+data Reviewed { based_on: RevisionNumber, based_on_hash: LayoutHash? }
+Reviewed is Json { null_is_none = false }
 
 fn commission(engineer: SignedIn<Text>, edit tx: Tx, id: Int, reviewed: Reviewed) {
-  registry.commission(edit tx, id, engineer, reviewed.based_on) catch Refusal(refusal) {
+  registry.commission(
+    edit tx,
+    id,
+    engineer,
+    reviewed.based_on,
+    reviewed.based_on_hash,
+  ) catch Refusal(refusal) {
     fail refusals.of_edit(refusal)
   }
 }
@@ -125,16 +132,31 @@ fn add_cell(engineer: SignedIn<Text>, edit tx: Tx, new: NewCell) -> Created<Save
 
   check_speeds(new.layout)
   id = registry.add_cell(edit tx, engineer, new.name)
-  save(edit tx, id, Edit { based_on: 0, author: engineer, note: new.note, layout: new.layout })
+  save(edit tx, id, Edit {
+    based_on: 0,
+    based_on_hash: none,
+    author: engineer,
+    note: new.note,
+    layout: new.layout,
+  })
 }
 
-pub data NewRevision is Json { based_on: RevisionNumber, layout: Layout, note: Note = "" }
+pub data NewRevision {
+  based_on: RevisionNumber,
+  based_on_hash: LayoutHash?,
+  layout: Layout,
+  note: Note = "",
+}
+
+// A null hash is refused, since a client that failed to find one would think that it was checked.
+pub NewRevision is Json { null_is_none = false }
 
 fn edit_cell(engineer: SignedIn<Text>, edit tx: Tx, id: Int, new: NewRevision) -> Created<Saved> {
   // It saves what was sent, to the cell that was named, and only says so if that worked.
   claim before registry.revise(_, cell_id, change, _) {
     cell_id == id
       and change.based_on == new.based_on
+      and change.based_on_hash == new.based_on_hash
       and change.layout == new.layout
       and change.note == new.note
       and change.reverted_to is none
@@ -148,6 +170,7 @@ fn edit_cell(engineer: SignedIn<Text>, edit tx: Tx, id: Int, new: NewRevision) -
   check_speeds(new.layout)
   save(edit tx, id, Edit {
     based_on: new.based_on,
+    based_on_hash: new.based_on_hash,
     author: engineer,
     note: new.note,
     layout: new.layout,

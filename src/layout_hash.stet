@@ -4,6 +4,10 @@ import json
 import sha256
 import ./layout { Layout }
 
+pub type LayoutHash = Text
+  where it.size == 64 and it.bytes.all(digit => digit is '0'..='9' | 'a'..='f'),
+    "must be 64 lowercase hex digits"
+
 // README.md says how to work it out. Controllers keep it, so it must never change for a layout.
 pub fn of(layout: Layout) -> Text { codec.hex(sha256.sha256(hashed_text(layout))) }
 

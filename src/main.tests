@@ -1244,6 +1244,9 @@ fn set_up_team(name: Str) -> Customer {
 
   undone = add_cell(engineer, "{name} sanding", snug_layout()).int_at("id")
   expect revert(engineer, undone, 1, 1, note: "{name} went back").status() == 201
+  seen = layout_hash.of(snug_layout())
+  expect propose(engineer, undone, 2, roomy_layout(1), hash: seen).status() == 201
+  expect edit_cell(engineer, undone, 2, roomy_layout(1), hash: seen).status() == 201
 
   live = add_cell(engineer, "{name} gluing", snug_layout()).int_at("id")
   expect commission(engineer, live, 1).status() == 204

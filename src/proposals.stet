@@ -52,6 +52,7 @@ fn add_proposal(
   claim before registry.propose(_, cell_id, change, _) {
     cell_id == id
       and change.based_on == new.based_on
+      and change.based_on_hash == new.based_on_hash
       and change.layout == new.layout
       and change.note == new.note
   }
@@ -62,7 +63,14 @@ fn add_proposal(
   }
 
   cells.check_speeds(new.layout)
-  change = Edit { based_on: new.based_on, author: engineer, note: new.note, layout: new.layout }
+  change = Edit {
+    based_on: new.based_on,
+    based_on_hash: new.based_on_hash,
+    author: engineer,
+    note: new.note,
+    layout: new.layout,
+  }
+
   floor = site_floor.mm(edit tx)
   number = registry.propose(edit tx, id, change, floor) catch Refusal(refusal) {
     fail refusals.of_edit(refusal)

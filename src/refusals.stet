@@ -14,6 +14,10 @@ pub fn of_edit(refusal: Refusal) -> error.Error {
     )
     :stale(current) =>
       error.conflict("The cell is at revision {current}. Base the edit on that.", code: "stale")
+    :stale_hash => error.conflict(
+      "The cell doesn't have the layout that this is based on. Read the cell again.",
+      code: "stale",
+    )
     :falls_short(shortfalls) => {
       listing(shortfalls, error.new(422, "A box falls short of its margin.", code: "shortfall"))
     }

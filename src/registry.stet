@@ -10,7 +10,7 @@ import server/http { SignedIn }
 import server/row
 import ./access
 import ./layout { Layout, Margins, Shortfalls }
-import ./layout_hash
+import ./layout_hash { LayoutHash }
 import ./margin { Length }
 
 // There's always room for the next one.
@@ -20,13 +20,47 @@ pub type RevisionNumber = Int where 0 <= it < Int.max_value()
 // signing in makes a `SignedIn`, so no route can name another `author` than its caller.
 pub data Edit {
   based_on: RevisionNumber,
+  based_on_hash: LayoutHash?,  // That revision's, if the engineer gave it.
   author: SignedIn<Text>,
   note: Text,
   layout: Layout,
   reverted_to: Int? = none,  // The revision that a revert took the layout from.
 }
 
-pub type Refusal = no_such_cell | needs_sign_off | stale(Int) | falls_short(Shortfalls)
+pub type Refusal = no_such_cell | needs_sign_off | stale(Int) | stale_hash | falls_short(Shortfalls)
+
+// A restore can give a used number to another layout, so a request may also name the hash.
+pub spec fn hash_matches(based_on_hash: LayoutHash?, latest_hash: Text?) -> Bool {
+  if based_on_hash is some(seen) { latest_hash is some(found) and found == seen } else { true }
+}
+
+// Refuses a request that isn't based on the cell's latest revision. A wrong hash comes first, since
+// its sender mustn't be told just to use another number.
+pub fn check_base(based_on: Int, based_on_hash: LayoutHash?, latest: Int, latest_hash: Text?) {
+  claim succeeds == (based_on == latest and hash_matches(based_on_hash, latest_hash))
+  claim (fails Refusal.stale_hash) == not hash_matches(based_on_hash, latest_hash)
+
+  if based_on_hash is some(seen) and latest_hash != seen { fail Refusal.stale_hash }
+  if latest != based_on { fail Refusal.stale(latest) }
+}
+
+// Returns the hash of the cell's latest revision, or none if that can't be read. It's also none if
+// the request has no hash to compare, so that one without doesn't pay for reading a layout. The
+// transaction is serializable, so this is the revision that it finds under the cell's lock.
+pub fn hash_to_compare(
+  edit tx: Tx,
+  engineer: SignedIn<Text>,
+  cell_id: Int,
+  based_on_hash: LayoutHash?,
+) -> Text? {
+  if based_on_hash is none { return none }
+  stored = try tx.one<Text>("""
+    select layout
+    from {access.cells(engineer)} join {access.revisions(engineer)} on cell_id = cell.id and number = cell.revision
+    where cell.id = {cell_id}
+    """)
+  layout_hash.of(try json.try_decode<Layout>(stored))
+}
 
 data Cell is Row { revision: Int }
 
@@ -48,12 +82,13 @@ type Revision is Row {
 data Rows { cell: Cell? = none, commissioning: Commissioning? = none, next: Revision? = none }
 
 // Returns the new revision's number.
-fn Rows.accept(edit self, change: Edit, floor: Length) -> Int {
+fn Rows.accept(edit self, change: Edit, latest_hash: Text?, floor: Length) -> Int {
   // An edit is accepted exactly if the cell isn't commissioned, the edit starts from the current
   // revision, and its layout holds.
   claim succeeds
     == ((old self).commissioning is none
       and (old self).cell?.revision == change.based_on
+      and hash_matches(change.based_on_hash, latest_hash)
       and layout.holds(change.layout, floor))
 
   claim if fails { identical(self, old self) }
@@ -63,6 +98,7 @@ fn Rows.accept(edit self, change: Edit, floor: Length) -> Int {
   claim if fails Refusal.no_such_cell { @cell is none }
   claim (fails Refusal.needs_sign_off) == (@cell is not none and @commissioning is not none)
   claim if fails Refusal.stale(latest) { @cell?.revision == latest and latest != change.based_on }
+  claim if fails Refusal.stale_hash { not hash_matches(change.based_on_hash, latest_hash) }
   claim if fails Refusal.falls_short(found) {
     not layout.holds(change.layout, floor) and layout.explains(found, change.layout, floor)
   }
@@ -81,7 +117,7 @@ fn Rows.accept(edit self, change: Edit, floor: Length) -> Int {
 
   latest = @cell?.revision else fail Refusal.no_such_cell
   if @commissioning is not none { fail Refusal.needs_sign_off }
-  if latest != change.based_on { fail Refusal.stale(latest) }
+  check_base(change.based_on, change.based_on_hash, latest, latest_hash)
   check_holds(change.layout, floor)
 
   number = latest + 1
@@ -127,10 +163,12 @@ pub fn revise(edit tx: Tx, cell_id: Int, change: Edit, floor: Length) -> Int {
     db_group.update_several returned _ and Rows.accept returned result
   }
 
-  claim if fails { db_group.update_several failed _ }
+  claim if fails { hash_to_compare failed _ or db_group.update_several failed _ }
 
-  claim before Rows.accept(_, checked, checked_at) {
-    identical(checked, change) and checked_at == floor
+  claim before Rows.accept(_, checked, found_hash, checked_at) {
+    identical(checked, change)
+      and hash_to_compare(_, _, cell_id, change.based_on_hash) returned found_hash
+      and checked_at == floor
   }
 
   // The only rows that it names are this cell's, and this cell's revision with that number.
@@ -138,6 +176,7 @@ pub fn revise(edit tx: Tx, cell_id: Int, change: Edit, floor: Length) -> Int {
     values == ["{cell_id}"] or values == ["{cell_id}", "{change.based_on + 1}"]
   }
 
+  latest_hash = hash_to_compare(edit tx, change.author, cell_id, change.based_on_hash)
   (number, _) = db_group.update_several(
     edit tx,
     Rows {},
@@ -148,7 +187,7 @@ pub fn revise(edit tx: Tx, cell_id: Int, change: Edit, floor: Length) -> Int {
       groups.add(cell_key, edit rows.commissioning, commissioning_table, _ => true)
       groups.add(next_key, edit rows.next, revision_table, _ => true)
     },
-    rows => rows.accept(change, floor),
+    rows => rows.accept(change, latest_hash, floor),
   )
 
   number

@@ -7,8 +7,9 @@ import server/verbs { Verbs }
 import ./access
 import ./cells { Note, Saved }
 import ./history
+import ./layout_hash { LayoutHash }
 import ./refusals
-import ./registry { Edit, RevisionNumber }
+import ./registry { Edit, Refusal, RevisionNumber }
 
 pub fn add_routes(edit router: http.Router<Text>) {
   router.with(http.Options { max_body: cells.max_edit_bytes }, group => {
@@ -16,7 +17,8 @@ pub fn add_routes(edit router: http.Router<Text>) {
   })
 }
 
-data Revert is Json { based_on: RevisionNumber, note: Note = "" }
+data Revert { based_on: RevisionNumber, based_on_hash: LayoutHash?, note: Note = "" }
+Revert is Json { null_is_none = false }
 
 // An old layout has to pass all of an edit's checks again. Since it was accepted, the cell may have
 // been commissioned, the floor raised, or swapped speeds ruled out.
@@ -31,6 +33,7 @@ fn revert_cell(
   claim before registry.revise(_, cell_id, change, _) {
     cell_id == id
       and change.based_on == form.based_on
+      and change.based_on_hash == form.based_on_hash
       and change.author.id == engineer.id
       and change.note == form.note
       and change.reverted_to == number
@@ -44,11 +47,16 @@ fn revert_cell(
     result.value.id == id and result.value.revision == form.based_on + 1
   }
 
-  // It's only refused for its numbers, for a layout that can't be read, or as an edit would be.
+  // It's only refused for its numbers or its hash, for a layout that can't be read, or as an edit
+  // would be.
   claim if fails {
     latest_revision failed _
       or any latest_revision returned current {
         number < 1 or number > current or form.based_on != current
+      }
+      or registry.hash_to_compare failed _
+      or any registry.hash_to_compare returned found {
+        not registry.hash_matches(form.based_on_hash, found)
       }
       or history.content failed _
       or history.content returned none
@@ -61,15 +69,21 @@ fn revert_cell(
     latest_revision(_, _, id) returned form.based_on and number < result.value.revision
   }
 
-  // These refusals come before an edit's. `save` checks `based_on` again, under the cell's lock.
+  // These refusals come before an edit's. `save` checks its base again, under the cell's lock.
   latest = latest_revision(edit tx, engineer, id)
   if not 1 <= number <= latest { fail error.not_found() }
-  if form.based_on != latest { fail refusals.of_edit(:stale(latest)) }
+  latest_hash = registry.hash_to_compare(edit tx, engineer, id, form.based_on_hash)
+  registry.check_base(
+    form.based_on, form.based_on_hash, latest, latest_hash,
+  ) catch Refusal(refusal) {
+    fail refusals.of_edit(refusal)
+  }
 
   layout = error.found(history.content(edit tx, engineer, id, number)).layout.value
   cells.check_speeds(layout)
   cells.save(edit tx, id, Edit {
     based_on: form.based_on,
+    based_on_hash: form.based_on_hash,
     author: engineer,
     note: form.note,
     layout,

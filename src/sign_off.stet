@@ -13,8 +13,15 @@ fn commissioning_table(edit commissioning: Commissioning?, edit tables: db_group
 
 data CommissioningRows { cell: Cell? = none, commissioning: Commissioning? = none }
 
-fn CommissioningRows.commission(edit self, engineer: SignedIn<Text>, based_on: Int) {
-  claim succeeds == ((old self).cell?.revision == based_on)
+fn CommissioningRows.commission(
+  edit self,
+  engineer: SignedIn<Text>,
+  based_on: Int,
+  based_on_hash: LayoutHash?,
+  latest_hash: Text?,
+) {
+  claim succeeds
+    == ((old self).cell?.revision == based_on and hash_matches(based_on_hash, latest_hash))
   claim @cell == old @cell
 
   // Only the first one that succeeds changes anything.
@@ -27,14 +34,21 @@ fn CommissioningRows.commission(edit self, engineer: SignedIn<Text>, based_on: I
   }
 
   latest = @cell?.revision else fail Refusal.no_such_cell
-  if latest != based_on { fail Refusal.stale(latest) }
+  check_base(based_on, based_on_hash, latest, latest_hash)
   if @commissioning is none {
     @commissioning = Commissioning { revision: latest, engineer_id: engineer.id }
   }
 }
 
 // From now on, the cell takes no direct edit.
-pub fn commission(edit tx: Tx, cell_id: Int, engineer: SignedIn<Text>, based_on: Int) {
+pub fn commission(
+  edit tx: Tx,
+  cell_id: Int,
+  engineer: SignedIn<Text>,
+  based_on: Int,
+  based_on_hash: LayoutHash?,
+) {
+  latest_hash = hash_to_compare(edit tx, engineer, cell_id, based_on_hash)
   _ = db_group.update_several(
     edit tx,
     CommissioningRows {},
@@ -43,7 +57,7 @@ pub fn commission(edit tx: Tx, cell_id: Int, engineer: SignedIn<Text>, based_on:
       groups.add(cell_key, edit rows.cell, cell_table, _ => true)
       groups.add(cell_key, edit rows.commissioning, commissioning_table, _ => true)
     },
-    rows => rows.commission(engineer, based_on),
+    rows => rows.commission(engineer, based_on, based_on_hash, latest_hash),
   )
 }
 
@@ -66,11 +80,13 @@ fn proposal_table(edit proposal: Proposal?, edit tables: db_group.Tables) {
 
 data ProposalRows { cell: Cell? = none, proposal: Proposal? = none }
 
-fn ProposalRows.propose(edit self, number: Int, change: Edit, floor: Length) {
+fn ProposalRows.propose(edit self, number: Int, change: Edit, latest_hash: Text?, floor: Length) {
   proved require not change.layout.parameters.has_swapped_speeds()
 
   claim succeeds
-    == ((old self).cell?.revision == change.based_on and layout.holds(change.layout, floor))
+    == ((old self).cell?.revision == change.based_on
+      and hash_matches(change.based_on_hash, latest_hash)
+      and layout.holds(change.layout, floor))
   claim if fails { identical(self, old self) }
 
   // It leaves the cell at its revision, and replaces no other proposal.
@@ -86,7 +102,7 @@ fn ProposalRows.propose(edit self, number: Int, change: Edit, floor: Length) {
   }
 
   latest = @cell?.revision else fail Refusal.no_such_cell
-  if latest != change.based_on { fail Refusal.stale(latest) }
+  check_base(change.based_on, change.based_on_hash, latest, latest_hash)
   check_holds(change.layout, floor)
 
   if @proposal is not none { panic("the same snapshot had no proposal with this number") }
@@ -104,8 +120,10 @@ pub fn propose(edit tx: Tx, cell_id: Int, change: Edit, floor: Length) -> Int {
   proved require not change.layout.parameters.has_swapped_speeds()
 
   claim if succeeds { ProposalRows.propose(number: result) returned _ }
-  claim before ProposalRows.propose(_, _, checked, checked_at) {
-    identical(checked, change) and checked_at == floor
+  claim before ProposalRows.propose(_, _, checked, found_hash, checked_at) {
+    identical(checked, change)
+      and hash_to_compare(_, _, cell_id, change.based_on_hash) returned found_hash
+      and checked_at == floor
   }
 
   // If another request takes this number first, the transaction is run again.
@@ -113,6 +131,7 @@ pub fn propose(edit tx: Tx, cell_id: Int, change: Edit, floor: Length) -> Int {
     select coalesce(max(number), 0) + 1 from {access.proposals(change.author)} where cell_id = {cell_id}
     """))
 
+  latest_hash = hash_to_compare(edit tx, change.author, cell_id, change.based_on_hash)
   _ = db_group.update_several(
     edit tx,
     ProposalRows {},
@@ -121,7 +140,7 @@ pub fn propose(edit tx: Tx, cell_id: Int, change: Edit, floor: Length) -> Int {
       groups.add(db_group.key(["{cell_id}"]), edit rows.cell, cell_table, _ => true)
       groups.add(proposal_key, edit rows.proposal, proposal_table, _ => true)
     },
-    rows => rows.propose(number, change, floor),
+    rows => rows.propose(number, change, latest_hash, floor),
   )
 
   number

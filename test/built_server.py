@@ -287,8 +287,11 @@ def check_the_largest_layout(token):
         ]
         return layout(zones, reach=reach)
 
+    def based_on(number, seen):
+        return {"based_on": number, "based_on_hash": model_hash(seen)}
+
     def edit(status, proposed):
-        body = {"based_on": 1, "layout": proposed, "note": "\U0001F916" * 2000}
+        body = {**based_on(1, largest("\U0001F9BE")), "layout": proposed, "note": "\U0001F916" * 2000}
         return expect(status, f"{path}/revisions", token, body)
 
     path, key = add_cell(token, "largest", largest("\U0001F9BE"))
@@ -304,14 +307,17 @@ def check_the_largest_layout(token):
     assert len(expect(200, f"{path}/revisions/2", token)["changes"]["boxes"]) == 6000
 
     text = "\U0001F916" * 2000
-    for number, restored in [(1, largest("\U0001F9BE")), (2, renamed)]:
-        expect(201, f"{path}/revisions/{number}/revert", token, {"based_on": number + 1, "note": text})
+    first = largest("\U0001F9BE")
+    for number, seen, restored in [(1, renamed, first), (2, first, renamed)]:
+        revert = f"{path}/revisions/{number}/revert"
+        expect(409, revert, token, based_on(number + 1, restored))
+        expect(201, revert, token, {**based_on(number + 1, seen), "note": text})
         assert expect(200, "/controller/zones", key)["layout"] == restored
         assert len(expect(200, f"{path}/revisions/{number + 2}", token)["changes"]["boxes"]) == 6000
 
-    expect(204, f"{path}/commission", token, {"based_on": 4})
+    expect(204, f"{path}/commission", token, based_on(4, renamed))
     proposed = largest("\U0001F9BE")
-    body = {"based_on": 4, "layout": proposed, "note": text}
+    body = {**based_on(4, renamed), "layout": proposed, "note": text}
     expect(409, f"{path}/revisions", token, body)
     for number in (1, 2):
         assert expect(201, f"{path}/proposals", token, body)["proposal"] == number
