@@ -4,8 +4,8 @@ import tasks
 import server/access_test { Customer }
 import server/request_search
 import server/scenarios {
-  HostProcess, Reply, TestClient, anonymous, becomes_true, checkpoint, kill, start, start_command,
-  wait,
+  HostProcess, Reply, TestClient, anonymous, becomes_true, checkpoint, kill, listen_at, run_command,
+  start, start_command, wait,
 }
 import server/test_db
 import server/two_worlds
@@ -14,7 +14,7 @@ import ./site {
   add_cell, add_engineer, approve, can_insert, can_insert_json, commission, controller_of,
   controller_with, disable, edit_cell, enable, id_of, invite, is_at, is_refused, issue_key, join,
   log_in, old_author, old_cell, password_of, propose, pulled_hash, receives, reject, revert,
-  stored_numbers, stored_rows, try_login, with_server, with_upgraded_server,
+  stored_numbers, stored_rows, try_login, with_server, with_stopped_server, with_upgraded_server,
 }
 import ./layout { Layout, Parameters, Zones }
 import ./layout_hash
@@ -1074,6 +1074,39 @@ test "of copies that start at once, the highest floor wins" {
     expect becomes_true(30s, () => others.all(other => other.stdout().contains("ready")))
     expect engineer.get("/cells/1").int_at("floor_mm") == 250
     for other in others { other.signal(:kill) }
+  })
+}
+
+// ## Starts that fail
+
+const taken_port = 8300
+
+test "a start that can't listen neither raises the floor nor lowers it" {
+  with_server(() => {
+    engineer = log_in("admin")
+    expect add_cell(engineer, "Welding", example_layout()).status() == 201
+    controller = controller_of(1)
+
+    listen_at("another program", taken_port)
+    for settings in ["MARGIN_FLOOR_MM=1500", "MARGIN_FLOOR_MM=80 LOWER_FLOOR_FROM_MM=100"] {
+      ended = run_command("PORT={taken_port} {settings}")
+      expect ended.exit_code == 1 and ended.stderr.contains("can't listen")
+      expect engineer.get("/cells/1").int_at("floor_mm") == 100
+      expect receives(controller, 1, example_layout())
+    }
+  })
+}
+
+test "a first start that can't listen leaves the floor to the next one" {
+  with_stopped_server(() => {
+    listen_at("another program", taken_port)
+    expect run_command("PORT={taken_port} MARGIN_FLOOR_MM=1500").exit_code == 1
+
+    start([])
+    expect becomes_true(30s, () => anonymous().get("/healthz").end is :status(200))
+    engineer = log_in("admin")
+    expect add_cell(engineer, "Welding", example_layout()).status() == 201
+    expect engineer.get("/cells/1").int_at("floor_mm") == 100
   })
 }
 

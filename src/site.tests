@@ -22,6 +22,11 @@ pub fn with_server(scene: fn()) {
   test_db.run(main.main, database.Migrations.steps, settings: settings, scene)
 }
 
+// The database is empty until the scene calls `start`.
+pub fn with_stopped_server(scene: fn()) {
+  test_db.run(main.main, [], autostart: false, settings: settings, scene)
+}
+
 // The server starts on the tables as they were before the floor was stored, which have these rows.
 pub fn with_upgraded_server(inserts: [Sql], scene: fn()) {
   test_db.run(
