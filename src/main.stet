@@ -52,6 +52,19 @@ fn add_routes(edit router: http.Router<Text>) {
 }
 
 fn main() {
+  // The floor is only touched by a start that holds its port, and whose settings were accepted. It
+  // serves there, and not before the floor is settled.
+  claim before site_floor.settle(_) {
+    config.reserve_port returned _
+      and http.Config.validate returned _
+      and config.core_count returned _
+      and engineers.add_admin_from_settings returned _
+  }
+
+  claim before http.serve(served_host, served_port) {
+    config.reserve_port(served_host, served_port) returned _ and site_floor.settle returned _
+  }
+
   system.private_file_modes()
   host = settings.host("HOST") else "127.0.0.1"
   port = settings.port("PORT") else 8080

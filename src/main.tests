@@ -5,7 +5,7 @@ import server/access_test { Customer }
 import server/request_search
 import server/scenarios {
   HostProcess, Reply, TestClient, anonymous, becomes_true, checkpoint, kill, listen_at, run_command,
-  start, start_command, wait,
+  set_peer, start, start_command, wait,
 }
 import server/test_db
 import server/two_worlds
@@ -1025,6 +1025,12 @@ table Floor | mm: Int {
 data Start { floor: Floor, lower_from: Floor? }
 type Starts = List<Start> where it.size <= 4
 
+fn Start.settings(self) -> Text {
+  var settings = "MARGIN_FLOOR_MM={@floor.mm}"
+  if @lower_from is some(from) { settings.add(" LOWER_FLOOR_FROM_MM={from.mm}") }
+  settings
+}
+
 // Whether this copy shows, accepts and delivers by exactly this floor.
 fn obeys(engineer: TestClient, controller: TestClient, floor: Int) -> Bool {
   cell = engineer.get("/cells/1")
@@ -1050,11 +1056,9 @@ test "however copies are started, all obey one floor, which only falls if a star
 
     var floor: Int = floor_mm
     for given in starts {
-      var settings = "MARGIN_FLOOR_MM={given.floor.mm}"
-      if given.lower_from is some(from) { settings.add(" LOWER_FLOOR_FROM_MM={from.mm}") }
       if given.floor.mm > floor or given.lower_from?.mm == floor { floor = given.floor.mm }
 
-      with_other_copy(settings, other => {
+      with_other_copy(given.settings(), other => {
         expect obeys(engineer, controller, floor)
         expect obeys(engineer.with_port(other_port), controller.with_port(other_port), floor)
         expect other.stderr().contains("under the site's floor") == (given.floor.mm < floor)
@@ -1107,6 +1111,58 @@ test "a first start that can't listen leaves the floor to the next one" {
     engineer = log_in("admin")
     expect add_cell(engineer, "Welding", example_layout()).status() == 201
     expect engineer.get("/cells/1").int_at("floor_mm") == 100
+  })
+}
+
+// test/built_server.py tries those that only a real machine refuses.
+table Mistake      | settings: Str {
+  taken_port       | "PORT={taken_port}"
+  first_copys_port | "PORT=8090"
+  bad_port         | "PORT=65536"
+  bad_host         | "PORT=8200 HOST=http://here"
+  bad_hosts        | "PORT=8200 HOSTS=a/b"
+  bad_proxy        | "PORT=8200 STET_BEHIND_PROXY=yes"
+  bad_linger       | "PORT=8200 STET_LINGER=soon"
+  bad_pool         | "PORT=8200 SQL_POOL=0"
+}
+
+test "whatever stops a start, and whatever it asked for, the floor and the accounts stay as they were" (
+  given: Start,
+) {
+  set_time_limit(5m)
+  with_server(() => {
+    listen_at("another program", taken_port)
+    admin = "ADMIN_NAME=bea ADMIN_PASSWORD='{password_of("bea")}'"
+    for mistake in Mistake.all {
+      expect run_command("{mistake.settings} {given.settings()} {admin}").exit_code != 0
+      expect test_db.rows("select floor_mm from site") == [["100"]]
+      expect test_db.rows("select name from st_member") == [["admin"]]
+    }
+  })
+}
+
+test "a copy that raises the floor accepts and delivers nothing under it while it starts" {
+  with_cell(engineer => {
+    controller = controller_of(1)
+    set_peer("sql", :slow(50ms))
+    other = start_command("PORT={other_port} MARGIN_FLOOR_MM=1500")
+
+    // Each asks until it's answered, so the answer is the first that the copy gives.
+    statuses = tasks.map_index(
+      2,
+      i => loop {
+        reply = match i {
+          0 => controller.with_port(other_port).get("/controller/zones")
+          else => add_cell(engineer.with_port(other_port), "Painting", example_layout())
+        }
+
+        if reply.end is :status(status) { return status }
+        wait(10ms)
+      },
+    )
+
+    expect statuses == [409, 422] and controller.get("/controller/zones").status() == 409
+    other.signal(:kill)
   })
 }
 

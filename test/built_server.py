@@ -9,6 +9,7 @@ import json
 import math
 import os
 import random
+import socket
 import subprocess
 import time
 import urllib.error
@@ -327,6 +328,29 @@ def check_the_largest_layout(token):
     assert expect(200, "/controller/zones", key)["layout"] == proposed
 
 
+def check_failed_starts(token):
+    path, key = add_cell(token, "failed starts", plain_layout())
+    with socket.create_server(("127.0.0.1", 0)) as held:
+        taken = str(held.getsockname()[1])
+        for mistake in [
+            {"PORT": taken},
+            {"PORT": taken, "STET_TAKE_OVER": "1"},
+            {"PORT": str(PORTS[0])},
+            {"HOST": "192.0.2.1"},  # It's kept for documentation, so no machine has it.
+            {"HOST": "192.0.2.1", "PORT": "0"},
+            {"STET_CORES": "many"},
+        ]:
+            for floor in [
+                {"MARGIN_FLOOR_MM": "1500"},
+                {"MARGIN_FLOOR_MM": "0", "LOWER_FLOOR_FROM_MM": str(FLOOR)},
+            ]:
+                given = {**os.environ, **SETTINGS, "PORT": str(PORTS[1] + 1), **mistake, **floor}
+                ended = subprocess.run([os.environ["PROGRAM"]], env=given, capture_output=True, timeout=30)
+                assert ended.returncode in (1, 2), ended
+                assert expect(200, path, token)["floor_mm"] == FLOOR, (mistake, floor)
+                expect(200, "/controller/zones", key)
+
+
 def log_in():
     return expect(200, "/login", body={"name": "admin", "password": PASSWORD})["token"]
 
@@ -388,6 +412,7 @@ def main():
     with both_copies():
         token = log_in()
         for check in (
+            check_failed_starts,
             check_against_the_model,
             check_the_hash_of_odd_names,
             check_racing_edits,
