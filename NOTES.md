@@ -31,6 +31,7 @@ None.
     Across a restore, that takes `based_on_hash` too.
 17. After a restore by README.md's steps, a cell's id never comes to mean another cell.
 18. A request with `based_on_hash` only takes effect on a revision with that hash.
+19. A start that can't listen never changes the floor.
 
 ## Other rules
 - A margin is the distance that the robot covers while it stops, rounded up, plus the reach allowance,
@@ -38,6 +39,7 @@ None.
   adds it to the speeds that it enters.
 - A gap uses the speed of the outer zone of its pair, so the stop zone has no speed.
 - The floor is the site's, and not a cell's. No request can change it.
+- A start that can't listen adds no admin, but may already have upgraded the tables.
 - A restore brings back the backup's floor, until a start raises it.
 - The history needn't stand up to whoever has DATABASE_URL.
 - Boxes are flat rectangles with an area, and may overlap. A gap of exactly the margin is enough.

@@ -144,6 +144,8 @@ The site has one floor, which is kept in the database. Every copy obeys it from 
 - A start with a lower value runs at the stored floor, and logs a warning with both numbers. It lowers
   the floor only if LOWER_FLOOR_FROM_MM equals the stored floor, as in
   `MARGIN_FLOOR_MM=80 LOWER_FLOOR_FROM_MM=100`.
+- A start that can't listen, or whose settings are refused, leaves the floor as it was, or unset. One
+  that succeeds answers no request until it has set the floor.
 
 After lowering it, give every copy the new value, or the next one to restart raises it again. Unset
 LOWER_FLOOR_FROM_MM too, or it would undo a later raise to the same number.
@@ -311,6 +313,9 @@ Proved, for every input:
   different JSON. That the hash covers all of that JSON is only tested, and approvals rely on it too.
 - Given the stored floor, a start chooses its own MARGIN_FLOOR_MM or the stored one, and never less
   than its own. It goes under the stored one exactly if its own is less and LOWER_FLOOR_FROM_MM names it.
+- A start only sets the floor after it has listened on the host and port that it goes on to serve, and
+  only serves after it has set the floor. That it keeps the port in between, and that no setting is
+  refused afterwards, is only tested.
 
 The proofs stop at the database and at HTTP. They don't say which rows a statement finds or changes,
 whose a key is, or how a request or a reply is spelled. They trust Stet's libraries.

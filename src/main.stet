@@ -1,5 +1,6 @@
 // A registry of robot cells' safety zones. Any number of copies can share the database.
 import cores
+import net
 import settings
 import system
 import server/config
@@ -51,18 +52,28 @@ fn add_routes(edit router: http.Router<Text>) {
   router.health("/healthz", () => true)
 }
 
+// Keeps the port for `http.serve`, and has clients wait until then. `config.reserve_port` does that
+// too, but checks nothing for port 0 or if STET_TAKE_OVER is set.
+fn hold_port(host: net.Host, port: net.Port) {
+  claim if succeeds { Net.listen_as(host, port, _) returned :ok(_) }
+
+  // Port 0 stands for any free port, so there's none to keep, and this only tries the host.
+  mode: net.ListenMode = if port == 0 { :for_requests } else { :keeps_port }
+  if Net.listen_as(host, port, mode) is :failed(reason) { fail reason.error(host, port) }
+}
+
 fn main() {
   // The floor is only touched by a start that holds its port, and whose settings were accepted. It
   // serves there, and not before the floor is settled.
   claim before site_floor.settle(_) {
-    config.reserve_port returned _
+    hold_port returned _
       and http.Config.validate returned _
       and config.core_count returned _
       and engineers.add_admin_from_settings returned _
   }
 
   claim before http.serve(served_host, served_port) {
-    config.reserve_port(served_host, served_port) returned _ and site_floor.settle returned _
+    hold_port(served_host, served_port) returned _ and site_floor.settle returned _
   }
 
   system.private_file_modes()
@@ -73,9 +84,11 @@ fn main() {
 
   // Check the settings first, since a migration can't be undone.
   http_config.validate(host)
+  core_count = config.core_count(port)
 
   var opened = db.open_from_settings(db.all_serializable())
   opened.migrate<database.Migrations>()
+  hold_port(host, port)
   with Db = opened {
     engineers.add_admin_from_settings()
     site_floor.settle(wanted_floor)
@@ -83,7 +96,7 @@ fn main() {
 
   session.bearer_only()
 
-  cores.each(config.core_count(port), _ => {
+  cores.each(core_count, _ => {
     with Db = opened, session.Sessions = session_sql.in_db() {
       http.serve(host, port, http_config, access.sign_in, refusals.respond, add_routes)
     }

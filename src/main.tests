@@ -1114,6 +1114,21 @@ test "a first start that can't listen leaves the floor to the next one" {
   })
 }
 
+test "a start that loses its port while it waits for the database leaves the floor alone" {
+  with_cell(engineer => {
+    set_peer("sql", :down)
+    other = start_command("PORT={taken_port} MARGIN_FLOOR_MM=1500")
+    wait(5s)
+    expect other.exit_code() is none
+    expect anonymous().with_port(taken_port).get("/healthz").end is :refused
+
+    listen_at("another program", taken_port)
+    set_peer("sql", :ok)
+    expect other.wait_for_exit(5m) == 1 and other.stderr().contains("can't listen")
+    expect engineer.get("/cells/1").int_at("floor_mm") == 100
+  })
+}
+
 // test/built_server.py tries those that only a real machine refuses.
 table Mistake      | settings: Str {
   taken_port       | "PORT={taken_port}"

@@ -334,7 +334,7 @@ def check_failed_starts(token):
         taken = str(held.getsockname()[1])
         for mistake in [
             {"PORT": taken},
-            {"PORT": taken, "STET_TAKE_OVER": "1"},
+            {"PORT": taken, "STET_TAKE_OVER": f"127.0.0.1:{taken}"},
             {"PORT": str(PORTS[0])},
             {"HOST": "192.0.2.1"},  # It's kept for documentation, so no machine has it.
             {"HOST": "192.0.2.1", "PORT": "0"},
@@ -349,6 +349,16 @@ def check_failed_starts(token):
                 assert ended.returncode in (1, 2), ended
                 assert expect(200, path, token)["floor_mm"] == FLOOR, (mistake, floor)
                 expect(200, "/controller/zones", key)
+
+
+def check_unusual_starts(_token):
+    """These hold their ports in other ways, and still have to succeed."""
+    for unusual in [{"PORT": "0"}, {"PORT": str(PORTS[1]), "STET_TAKE_OVER": f"127.0.0.1:{PORTS[1]}"}]:
+        given = {**os.environ, **SETTINGS, **unusual}
+        with subprocess.Popen([os.environ["PROGRAM"]], env=given, stdout=subprocess.PIPE) as server:
+            first_line = server.stdout.readline()
+            server.terminate()
+        assert first_line.startswith(b"ready"), unusual
 
 
 def log_in():
@@ -413,6 +423,7 @@ def main():
         token = log_in()
         for check in (
             check_failed_starts,
+            check_unusual_starts,
             check_against_the_model,
             check_the_hash_of_odd_names,
             check_racing_edits,
