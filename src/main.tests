@@ -14,7 +14,8 @@ import ./site {
   add_cell, add_engineer, approve, can_insert, can_insert_json, commission, controller_of,
   controller_with, disable, edit_cell, enable, id_of, invite, is_at, is_refused, issue_key, join,
   log_in, old_author, old_cell, password_of, propose, pulled_hash, receives, reject, revert,
-  stored_numbers, stored_rows, try_login, with_server, with_stopped_server, with_upgraded_server,
+  stored_numbers, stored_rows, try_login, verdict, with_server, with_stopped_server,
+  with_upgraded_server,
 }
 import ./layout { Layout, Parameters, Zones }
 import ./layout_hash
@@ -162,6 +163,41 @@ test "whatever admins came before, the newest can shut out everyone else, and ca
       expect newest.post("/engineers/{id_of(newest, name)}/disable", "").status() == 204
       expect try_login(name, password_of(name)).status() == 403
     }
+  })
+}
+
+fn admin_name(at: Int) -> Text {
+  if at == 0 { "admin" } else { "admin{at + 1}" }
+}
+
+// Adds admins in order, and restarts with the roles that older builds would have given them.
+fn upgrade_with_roles(roles: [Int]) {
+  for at in 1..roles.size { restart_with_admin(admin_name(at)) }
+  kill()
+  for at, role in roles {
+    expect not is_refused(
+      db.unchecked("update st_member set role = {role} where name = {admin_name(at)}")
+    )
+  }
+
+  start([])
+}
+
+test "of two admins from the earliest builds, the newer can shut out the older" {
+  with_server(() => {
+    upgrade_with_roles([1, 1])
+    admin = log_in("admin")
+    expect verdict(admin.post("/engineers/{id_of(admin, "admin2")}/disable", "")) == "403 outranked"
+    expect disable(log_in("admin2"), "admin") == 204
+  })
+}
+
+test "a site that had already upgraded ranks its two oldest admins, under the one that it added" {
+  with_server(() => {
+    upgrade_with_roles([1, 1, 2])
+    (second, third) = (log_in("admin2"), log_in("admin3"))
+    expect disable(second, "admin") == 204 and disable(second, "admin3") == 403
+    expect disable(third, "admin") == 204 and disable(third, "admin2") == 204
   })
 }
 
