@@ -201,6 +201,57 @@ test "a site that had already upgraded ranks its two oldest admins, under the on
   })
 }
 
+// Whether each of these admins can shut out exactly those before them.
+fn rank_in_order(names: [Text]) -> Bool {
+  for caller_at, caller in names {
+    client = log_in(caller)
+    for target_at, target in names {
+      if disable(client, target) != (if target_at < caller_at { 204 } else { 403 }) { return false }
+    }
+  }
+
+  true
+}
+
+type Build = earliest | later
+type Builds = List<Build> where it.size <= 2
+
+test "whichever build added each admin, they rank in the order that they were added" (
+  before: Builds,
+  after: Builds,
+) {
+  set_time_limit(5m)
+  var roles: List<Int> = [1]
+  for build in before + [Build.earliest] + after {
+    roles.push(if build == :earliest { 1 } else { (roles.max() else panic("it has one")) + 1 })
+  }
+
+  with_server(() => {
+    _ = add_engineer(log_in("admin"), "ann")
+    upgrade_with_roles(roles)
+    restart_with_admin(admin_name(roles.size))
+    expect rank_in_order(List.filled_by(roles.size + 1, admin_name))
+    expect log_in("ann").get("/engineers").status() == 403
+  })
+}
+
+test "admins whom copies add at once rank in the order that they're listed" {
+  set_time_limit(5m)
+  with_server(() => {
+    others = List.filled_by(3, i => {
+      name = admin_name(i + 1)
+      start_command(
+        "PORT={other_port + 100 * i} ADMIN_NAME={name} ADMIN_PASSWORD='{password_of(name)}'"
+      )
+    })
+
+    expect becomes_true(30s, () => others.all(other => other.stdout().contains("ready")))
+    listed = log_in("admin").get("/engineers")
+    expect rank_in_order(List.filled_by(4, at => listed.text_at("items.{at}.name")))
+    for other in others { other.signal(:kill) }
+  })
+}
+
 // ## Invitations that an admin has seen
 
 fn is_unknown(code: Str) -> Bool {
