@@ -15,6 +15,7 @@ None.
    that's stored with it.
 7. Only a signed-in engineer changes a cell. A controller's key changes nothing.
 8. The newest admin can shut out anyone else. No admin can shut out themselves or a later one.
+   Admins rank in the order that they were added, whichever build added them.
 9. No invitation code that existed when an admin was disabled ever lets anyone in afterwards.
 10. No copy of the server accepts or delivers zones that miss the site's floor, and the floor only
     falls when someone lowers it on purpose.
@@ -94,6 +95,8 @@ None.
   ordinary engineer ends nobody else's invitation.
 - An upgrade from a build that didn't record when an admin was disabled ends every unused invitation
   on a site where one may have been, even harmless ones.
+- If a start finds two admins with the same rank, it ranks all of them again, by what the clock said
+  when each was added. That's the order of `GET /engineers`.
 - Engineers are never removed or renamed, and nobody can reset another's password. One who forgets
   theirs is disabled, and invited under a new name.
 - A login lasts 30 days, and an engineer's 21st ends the one that they've used least recently.

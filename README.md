@@ -194,7 +194,8 @@ unless it repeats the time of an earlier restore to within a microsecond for eac
 Stop every copy of an older build first, since one that's running keeps its old rules. One from
 before commissioning won't start again afterwards. A later one will, but doesn't show `reverted_to`. If
 the site has no stored floor, the first start stores its MARGIN_FLOOR_MM, so check that value. Cells
-from before commissioning begin uncommissioned.
+from before commissioning begin uncommissioned. Admins whom an early build left with the same rank are
+put in the order that they were added, so the newer can disable the older.
 
 An upgrade from a build that kept no floor ends the unused invitations if an admin may have been
 disabled before it: that is, if one is disabled, or one who has been replaced was ever disabled or
@@ -376,7 +377,8 @@ Only tested:
 - That the database's rules refuse bad rows and accept good ones.
 - Who may call each route. A disabled engineer and a revoked key are refused by every route that
   isn't public, and so is a working key, apart from its pull.
-- That the newest admin can shut out everyone else, and can't be shut out.
+- That the newest admin can shut out everyone else, and can't be shut out, including after an upgrade
+  or when copies add admins at once.
 - That disabling an admin ends every unused invitation, including any that they're making just then.
 - That a key reaches only its own cell, and that no reply to it changes when another cell is added or
   edited.

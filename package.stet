@@ -7,6 +7,6 @@ limits src/main.stet
 
   // One file says which rows a statement can reach. Plain SQL could reach any.
   only src/access may use server/tables
-  only src/registry, src/invitations may use db.unchecked
+  only src/registry, src/invitations, src/admin_ranks may use db.unchecked
   only src/registry may use src/access.writable_cells
   only src/site_floor may use src/access.writable_site

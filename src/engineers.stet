@@ -12,6 +12,7 @@ import server/members_sql
 import server/password_reset
 import server/verbs { Verbs }
 import ./access
+import ./admin_ranks
 import ./database { accounts }
 import ./invitations
 
@@ -33,6 +34,7 @@ pub fn add_admin_from_settings() {
   is_taken = settings.text("ADMIN_NAME") is some(name) and members_sql.by_name(name) is not none
   role = if is_taken { access.admin_role } else { role_above_everyone() }
   members.add_admin_from_env("ADMIN_NAME", "ADMIN_PASSWORD", accounts, role)
+  admin_ranks.break_ties()
 }
 
 fn role_above_everyone() -> Int {

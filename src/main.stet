@@ -10,6 +10,7 @@ import server/session
 import server/session_sql
 import ./access
 import ./accounts
+import ./admin_ranks
 import ./cells
 import ./controller_keys
 import ./controllers
@@ -32,6 +33,7 @@ claim never uses Db.write except [
   registry.reject,
   registry.approve,
   invitations.end_if_admin,
+  admin_ranks.break_ties,
   site_floor.settle,
 ]
 

@@ -4,8 +4,8 @@ import tasks
 import server/access_test { Customer }
 import server/request_search
 import server/scenarios {
-  HostProcess, Reply, TestClient, anonymous, becomes_true, checkpoint, kill, listen_at, run_command,
-  set_peer, start, start_command, wait,
+  HostProcess, Reply, TestClient, anonymous, becomes_true, checkpoint, kill, listen_at, move_clock,
+  run_command, set_peer, start, start_command, wait,
 }
 import server/test_db
 import server/two_worlds
@@ -232,6 +232,14 @@ test "whichever build added each admin, they rank in the order that they were ad
     restart_with_admin(admin_name(roles.size))
     expect rank_in_order(List.filled_by(roles.size + 1, admin_name))
     expect log_in("ann").get("/engineers").status() == 403
+  })
+}
+
+test "a new admin outranks the old one even if the clock has gone back" {
+  with_server(() => {
+    move_clock(-24h)
+    restart_with_admin("bea")
+    expect rank_in_order(["admin", "bea"])
   })
 }
 
