@@ -3,7 +3,9 @@ import json
 import keys { FakeKeys }
 import server/scenarios { Reply }
 import ./samples { example_layout }
-import ./site { commission, edit_cell, propose, reject, revert, stored_rows, with_team }
+import ./site {
+  commission, edit_cell, password_of, propose, reject, revert, stored_rows, with_team,
+}
 
 with scenarios
 
@@ -32,6 +34,75 @@ test "a NUL gets 400 before any other refusal, and its field is named" {
     expect names_field(reject(ann, 1, 9, "a\0"), "reason")
     expect names_field(ann.post("/cells", new_cell("a\0", "arm")), "name")
     expect names_field(ann.post("/cells", new_cell("Paint", "a\0")), "layout.zones.stop[0].name")
+    expect stored_rows() == before
+  })
+}
+
+// A request to each route that stores text. Some would be saved, and some refused for other
+// reasons.
+fn requests() -> List<(Text, Text)> {
+  layout = example_layout()
+  var all: List<(Text, Text)> = [
+    (
+      "/cells",
+      json.object().put("name", "Paint").put("layout", layout).put("note", "new").finish(),
+    ),
+  ]
+
+  for id in [1, 9] {
+    change = json.object().put("based_on", 1).put("layout", layout).put("note", "again").finish()
+    all.push(("/cells/{id}/revisions", change))
+    all.push(("/cells/{id}/proposals", change))
+    all.push(("/cells/{id}/revisions/1/revert", `{"based_on":1,"note":"back"}`))
+    all.push(("/cells/{id}/proposals/1/reject", `{"reason":"no"}`))
+    all.push(
+      (
+        "/cells/{id}/keys",
+        json.object().put("label", "PLC").put("password", password_of("ann")).finish(),
+      )
+    )
+  }
+
+  all
+}
+
+// The path and the value of each text in the JSON, apart from a password, which is only hashed.
+fn texts_in(node: json.Node, path: Str) -> List<(Text, Text)> {
+  if node.as_text() is some(text) {
+    return if path == "password" { [] } else { [(path, text)] }
+  }
+
+  var found = List<(Text, Text)>()
+  if node.as_list() is some(items) {
+    for at, item in items { found += texts_in(item, "{path}[{at}]") }
+  } else if node.as_object() is some(members) {
+    for member in members {
+      found += texts_in(member.value, "{path}.{member.name}".trim_prefix("."))
+    }
+  }
+
+  found
+}
+
+type Scrap = Text where it.char_count() <= 20
+
+test "wherever a NUL is, in any text of any request, the reply is a 400 that names that field" (
+  start: Scrap,
+  end: Scrap,
+) {
+  set_time_limit(5m)
+  with_team(team => {
+    expect propose(team.bob, 1, 1, example_layout()).status() == 201
+    before = stored_rows()
+    for (path, body) in requests() {
+      texts = texts_in(json.parse(body).root(), "")
+      expect not texts.is_empty()
+      for (field, text) in texts {
+        refused = team.ann.post(path, body.replace(json.quote(text), json.quote("{start}\0{end}")))
+        expect (path, refused.status()) == (path, 400) and refused.text_at("field") == field
+      }
+    }
+
     expect stored_rows() == before
   })
 }
