@@ -46,8 +46,10 @@ None.
 - Boxes are flat rectangles with an area, and may overlap. A gap of exactly the margin is enough.
 - Two outer boxes that only cover an inner box together don't enclose it.
 - A zone has 1 to 1,000 boxes, whose names differ. Those are compared exactly, unlike cells' names.
-  Names have 1 to 100 characters, and a note has up to 2,000. Neither can have a NUL, and a whole
-  request has up to 4,000,000 bytes.
+  Names have 1 to 100 characters, and a note has up to 2,000. A whole request has up to 4,000,000
+  bytes.
+- A NUL in a cell's or a box's name, a note, a reason or a key's label is a bad field. It gets 400,
+  naming that field.
 - Numbers are whole, and a fraction gets 400. Coordinates are within 1,000,000,000 mm of the origin,
   and the reach and the floor go from 0 to that. Speeds and stopping times go from 0 to 1,000,000.
 - A new cell or an edit whose slowdown speed is above its warning speed gets 400, with the field
@@ -81,7 +83,7 @@ None.
 - A proposal's `margins_before` goes by today's floor, and not by the one that its revision was saved at.
 - An approval's password is checked before the cell or the proposal is looked for, as for a key.
 - A proposal whose author is disabled, or that misses today's floor, stays open and can be rejected.
-- A reason has 1 to 2,000 characters, and no NUL.
+- A reason has 1 to 2,000 characters.
 - In a revision's changes, a box is known by its zone and name, so a renamed one is removed and added.
 - Cells can't be renamed or deleted, and their ids may have gaps.
 - A registry serves one site. Every engineer may work on every cell. Any one of them may make or

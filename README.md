@@ -386,6 +386,7 @@ Only tested:
   the highest wins when copies start at once.
 - That after a restore by the steps above, no new cell gets an id that a cell has had.
 - Which names look alike, including in racing requests, and that older look-alikes keep working.
+- That a NUL in text that would be stored gets 400, naming its field.
 - That `layout_hash` is the one described above, in a pull, a cell and a revision.
 - Reading the settings, reading and writing JSON, how a refusal is put together from the shortfalls,
   which box and side it names in a tie, and what engineers are shown: a cell, the `margins` in a

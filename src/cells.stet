@@ -11,6 +11,7 @@ import ./layout_hash { LayoutHash }
 import ./refusals
 import ./registry { Edit, Refusal, RevisionNumber }
 import ./site_floor
+import ./stored_text { StoredText }
 import ./zone { Name }
 
 // This has room for three full zones.
@@ -112,9 +113,11 @@ fn commission(engineer: SignedIn<Text>, edit tx: Tx, id: Int, reviewed: Reviewed
   }
 }
 
-pub type Note = Text where it.char_count() <= 2000, "can't have over 2000 characters"
+pub type Note = StoredText where it.char_count() <= 2000, "can't have over 2000 characters"
 
-data NewCell is Json { name: Name, layout: Layout, note: Note = "" }
+type CellName = Name where not it.has('\0'), "can't have a NUL"
+
+data NewCell is Json { name: CellName, layout: Layout, note: Note = "" }
 pub data Saved is Json { id: Int, revision: Int, margins: Margins }
 
 fn add_cell(engineer: SignedIn<Text>, edit tx: Tx, new: NewCell) -> Created<Saved> {
@@ -130,6 +133,7 @@ fn add_cell(engineer: SignedIn<Text>, edit tx: Tx, new: NewCell) -> Created<Save
     registry.revise(_, result.value.id, _, _) returned 1 and result.value.revision == 1
   }
 
+  stored_text.check_box_names(new.layout.zones)
   check_speeds(new.layout)
   id = registry.add_cell(edit tx, engineer, new.name)
   save(edit tx, id, Edit {
@@ -167,6 +171,7 @@ fn edit_cell(engineer: SignedIn<Text>, edit tx: Tx, id: Int, new: NewRevision) -
     result.value.id == id and result.value.revision == new.based_on + 1
   }
 
+  stored_text.check_box_names(new.layout.zones)
   check_speeds(new.layout)
   save(edit tx, id, Edit {
     based_on: new.based_on,

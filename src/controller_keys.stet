@@ -12,6 +12,7 @@ import server/members
 import server/verbs { Verbs }
 import ./access
 import ./database { accounts }
+import ./stored_text { StoredText }
 
 pub fn add_routes(edit router: http.Router<Text>) {
   router.with(members.slow, group => group.write("POST /cells/:id/keys", issue))
@@ -19,7 +20,7 @@ pub fn add_routes(edit router: http.Router<Text>) {
   router.write("DELETE /cells/:id/keys/:key_id", revoke)
 }
 
-data NewKey is Json { label: Text, password: Password }
+data NewKey is Json { label: StoredText, password: Password }
 
 // A key outlasts a session, so a stolen session mustn't be enough to make one.
 fn issue(engineer: SignedIn<Text>, request: Request, id: Int, new: NewKey) -> Response {

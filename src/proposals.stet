@@ -22,6 +22,7 @@ import ./layout_hash
 import ./refusals
 import ./registry { Approval, DecisionRefusal, Edit, Refusal }
 import ./site_floor
+import ./stored_text { StoredText }
 
 pub fn add_routes(edit router: http.Router<Text>) {
   router.with(http.Options { max_body: cells.max_edit_bytes }, group => {
@@ -62,6 +63,7 @@ fn add_proposal(
       and layout_hash.of(new.layout) returned result.value.layout_hash
   }
 
+  stored_text.check_box_names(new.layout.zones)
   cells.check_speeds(new.layout)
   change = Edit {
     based_on: new.based_on,
@@ -176,7 +178,7 @@ fn show_proposal(engineer: SignedIn<Text>, edit tx: Tx, id: Int, number: Int) ->
 
 // ## Deciding
 
-type Reason = Text where 1 <= it.char_count() <= 2000, "must have 1 to 2000 characters"
+type Reason = StoredText where 1 <= it.char_count() <= 2000, "must have 1 to 2000 characters"
 
 data Rejection is Json { reason: Reason }
 

@@ -2,7 +2,7 @@
 import json
 import keys { FakeKeys }
 import server/scenarios { Reply }
-import ./samples { example_layout }
+import ./samples { example_layout, spanning }
 import ./site {
   commission, edit_cell, password_of, propose, reject, revert, stored_rows, with_team,
 }
@@ -35,6 +35,27 @@ test "a NUL gets 400 before any other refusal, and its field is named" {
     expect names_field(ann.post("/cells", new_cell("a\0", "arm")), "name")
     expect names_field(ann.post("/cells", new_cell("Paint", "a\0")), "layout.zones.stop[0].name")
     expect stored_rows() == before
+  })
+}
+
+test "of 3,000 boxes, the refusal names the one with a NUL, as it does one whose name is too long" {
+  with_team(team => {
+    var layout = example_layout()
+    layout.zones.warning = List.filled_by(1000, n => spanning("aisle {n}", 0, 6000))
+    layout.zones.slowdown = List.filled_by(1000, n => spanning("fence {n}", 1000, 5000))
+    layout.zones.stop = List.filled_by(1000, n => spanning("arm {n}", 2000, 4000))
+    body = json.object().put("based_on", 1).put("layout", layout).finish()
+
+    for (name, reason) in [
+      ("a\0", "can't have a NUL"),
+      ("a".repeat(101)[..], "must have 1 to 100 characters"),
+    ] {
+      refused = team.ann.post("/cells/1/revisions", body.replace(`"fence 731"`, json.quote(name)))
+      field = "layout.zones.slowdown[731].name"
+      expect refused.status() == 400
+      expect refused.body
+        == json.object().put("error", "{field}: {reason}").put("field", field).finish()
+    }
   })
 }
 
