@@ -172,12 +172,13 @@ To restore one, follow all of these steps in order, even if it's a backup that y
    Without the mark, a new cell gets the id of one that the restore undid, so an edit meant for that
    one changes the new cell's zones. Sessions that had ended and invitation codes that were used work
    again too. The server may log a warning, but it carries on.
-4. **Start this build or a later one,** with the new DATABASE_URL in every copy. An older build would
-   use up the mark, and still reuse ids. Give it the MARGIN_FLOOR_MM that the site needs today, or the
-   backup's floor may be all that it has.
-5. **Repeat what was done since the backup.** Revoke keys, disable engineers, change passwords and
-   commission cells again. Until then, a revoked key pulls zones, a disabled engineer or an old password
-   can log in, and such a cell takes direct edits. Keys that were made since have to be replaced.
+4. **Start this build or a later one,** since an older build would use up the mark and still reuse ids.
+   Give every copy the new DATABASE_URL, and the MARGIN_FLOOR_MM that the site needs today. With a lower
+   one, the site can be left at the backup's floor.
+5. **Repeat what was done since the backup.** Save later revisions, commission cells, revoke keys,
+   disable engineers and change passwords again. Until then, controllers get the backup's zones, such a
+   cell takes direct edits, a revoked key pulls zones, and a disabled engineer or an old password can
+   log in. Keys that were made since have to be replaced.
 
 Steps 1, 3, 4 and 5 also apply to any other kind of restore, such as from a snapshot or to a point in
 time. If you missed step 3, stop every copy and go on from there, and check the cells that were added
@@ -281,9 +282,9 @@ Proved, for every input:
   cell isn't commissioned, the edit is based on the current revision and its layout holds. The number
   then goes up by one, and the new revision has that number, the whole edit and its signed-in author.
   A refused edit changes no row, and its reason is true.
-- Here, a request is only based on the current revision, or names it, if it has its number, and any
-  `based_on_hash` equals the hash that was found for it. The routes that edit, revert and propose pass
-  on the one that they were sent. Finding the current revision's hash is only tested.
+- In these rules, a request is based on the current revision, or names it, only if any `based_on_hash`
+  also equals the hash that was found for that revision. The routes that edit, revert and propose pass
+  on the hash that they were sent. Finding the current revision's is only tested.
 - A revert is saved as a direct edit, or not at all. It has the layout that was read for the revision
   that it names, and that number as `reverted_to`. Its author is its caller, and its `based_on` and note
   are the ones sent. A new cell, an ordinary edit and an approval save no `reverted_to`.
