@@ -1430,6 +1430,11 @@ fn set_up_team(name: Str) -> Customer {
   leaver_id = add_engineer(admin, "{name}-leaver")
   (engineer, leaver) = (log_in(name), log_in("{name}-leaver"))
 
+  checked = add_cell(engineer, "{name} drilling", snug_layout()).int_at("id")
+  seen = layout_hash.of(snug_layout())
+  expect propose(engineer, checked, 1, roomy_layout(1), hash: seen).status() == 201
+  expect edit_cell(engineer, checked, 1, snug_layout(), hash: seen).status() == 201
+
   id = add_cell(engineer, "{name} welding", snug_layout()).int_at("id")
   _ = add_cell(leaver, "{name} painting", snug_layout(), note: "{name} laid it out")
   _ = edit_cell(engineer, id, 1, roomy_layout(1), note: "{name} widened the aisle")
@@ -1443,9 +1448,6 @@ fn set_up_team(name: Str) -> Customer {
 
   undone = add_cell(engineer, "{name} sanding", snug_layout()).int_at("id")
   expect revert(engineer, undone, 1, 1, note: "{name} went back").status() == 201
-  seen = layout_hash.of(snug_layout())
-  expect propose(engineer, undone, 2, roomy_layout(1), hash: seen).status() == 201
-  expect edit_cell(engineer, undone, 2, roomy_layout(1), hash: seen).status() == 201
 
   live = add_cell(engineer, "{name} gluing", snug_layout()).int_at("id")
   expect commission(engineer, live, 1).status() == 204
