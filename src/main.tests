@@ -11,11 +11,11 @@ import server/test_db
 import server/two_worlds
 import ./samples { example_layout, floor_mm, roomy_layout, snug_layout, spanning, square }
 import ./site {
-  add_cell, add_engineer, approve, can_insert, can_insert_json, commission, controller_of,
-  controller_with, disable, edit_cell, enable, id_of, invite, is_at, is_refused, issue_key, join,
-  log_in, old_author, old_cell, password_of, propose, pulled_hash, receives, reject, revert,
-  stored_numbers, stored_rows, try_login, verdict, with_server, with_stopped_server,
-  with_upgraded_server,
+  add_cell, add_engineer, admin_settings, restart, with_cell, approve, can_insert, can_insert_json,
+  commission, controller_of, controller_with, disable, edit_cell, enable, id_of, invite, is_at,
+  is_refused, issue_key, join, log_in, old_author, old_cell, password_of, propose, pulled_hash,
+  receives, reject, revert, stored_numbers, stored_rows, try_login, verdict, with_server,
+  with_stopped_server, with_upgraded_server,
 }
 import ./layout { Layout, Parameters, Zones }
 import ./layout_hash
@@ -99,16 +99,11 @@ test "disabling someone who hasn't joined yet ends their invitation" {
   })
 }
 
-fn restart_with_admin(name: Str) {
-  kill()
-  start(["ADMIN_NAME={name}", "ADMIN_PASSWORD={password_of(name)}"])
-}
-
 test "an admin who has left is shut out by the one who replaces them" {
   with_server(() => {
     leaver = log_in("admin")
     id = leaver.get("/engineers").text_at("items.0.id")
-    restart_with_admin("bea")
+    restart(admin_settings("bea"))
 
     expect log_in("bea").post("/engineers/{id}/disable", "").status() == 204
     expect add_cell(leaver, "Welding", snug_layout()).status() == 401
@@ -120,10 +115,10 @@ test "a restart only warns about ADMIN_NAME if that isn't an admin" {
   with_server(() => {
     _ = add_engineer(log_in("admin"), "ann")
     since = checkpoint()
-    for name in ["admin", "bea", "bea", "admin"] { restart_with_admin(name) }
+    for name in ["admin", "bea", "bea", "admin"] { restart(admin_settings(name)) }
     expect not since.was_logged("no working admin")
 
-    restart_with_admin("ann")
+    restart(admin_settings("ann"))
     expect since.was_logged("no working admin")
     expect log_in("ann").get("/engineers").status() == 403
   })
@@ -143,7 +138,7 @@ test "whatever admins came before, the newest can shut out everyone else, and ca
     for step in steps {
       match step {
         :restart(named) => {
-          restart_with_admin(named.name)
+          restart(admin_settings(named.name))
           admins.push_unique(named)
         }
         :disable(caller, target) => {
@@ -172,7 +167,7 @@ fn admin_name(at: Int) -> Text {
 
 // Adds admins in order, and restarts with the roles that older builds would have given them.
 fn upgrade_with_roles(roles: [Int]) {
-  for at in 1..roles.size { restart_with_admin(admin_name(at)) }
+  for at in 1..roles.size { restart(admin_settings(admin_name(at))) }
   kill()
   for at, role in roles {
     expect not is_refused(
@@ -229,7 +224,7 @@ test "whichever build added each admin, they rank in the order that they were ad
   with_server(() => {
     _ = add_engineer(log_in("admin"), "ann")
     upgrade_with_roles(roles)
-    restart_with_admin(admin_name(roles.size))
+    restart(admin_settings(admin_name(roles.size)))
     expect rank_in_order(List.filled_by(roles.size + 1, admin_name))
     expect log_in("ann").get("/engineers").status() == 403
   })
@@ -238,7 +233,7 @@ test "whichever build added each admin, they rank in the order that they were ad
 test "a new admin outranks the old one even if the clock has gone back" {
   with_server(() => {
     move_clock(-24h)
-    restart_with_admin("bea")
+    restart(admin_settings("bea"))
     expect rank_in_order(["admin", "bea"])
   })
 }
@@ -271,7 +266,7 @@ test "disabling an admin ends an unused invitation for good, and no controller's
   with_cell(admin => {
     code = invite(admin, "carol").text_at("code")
     controller = controller_of(1)
-    restart_with_admin("boss")
+    restart(admin_settings("boss"))
     boss = log_in("boss")
 
     expect disable(boss, "admin") == 204
@@ -306,7 +301,7 @@ test "a code works exactly until it's used or replaced, or its owner or any admi
   set_time_limit(5m)
   with_server(() => {
     _ = add_engineer(log_in("admin"), "erin")
-    for name in ["bea", "cy"] { restart_with_admin(name) }
+    for name in ["bea", "cy"] { restart(admin_settings(name)) }
     newest = log_in("cy")
 
     // Every code that was ever issued, and the one that should work for each name.
@@ -352,7 +347,7 @@ test "an admin who keeps inviting while they're being disabled is left with no c
   with_server(() => {
     leaver = log_in("admin")
     id = id_of(leaver, "admin")
-    restart_with_admin("boss")
+    restart(admin_settings("boss"))
     boss = log_in("boss")
 
     replies = simulate(only: [], () => tasks.map_index(4, i => {
@@ -380,7 +375,7 @@ test "an upgrade ends the invitations on a site where an admin has been disabled
     admin = log_in("admin")
     _ = add_engineer(admin, "erin")
     code = invite(admin, "carol").text_at("code")
-    restart_with_admin("boss")
+    restart(admin_settings("boss"))
 
     kill()
     expect not is_refused(db.unchecked("""
@@ -507,15 +502,6 @@ test "the site's floor holds even for a robot that is said to stand still" {
 
 // ## Editing a cell
 
-// Starts a scene with cell 1 at revision 1, and gives it an engineer.
-fn with_cell(scene: fn(TestClient)) {
-  with_server(() => {
-    admin = log_in("admin")
-    expect add_cell(admin, "Welding", snug_layout()).int_at("id") == 1
-    scene(admin)
-  })
-}
-
 test "zones and parameters that only hold together are accepted together, and outlast a restart" {
   with_cell(engineer => {
     var faster = roomy_layout(300)
@@ -525,8 +511,7 @@ test "zones and parameters that only hold together are accepted together, and ou
       == 422
     expect edit_cell(engineer, 1, 1, faster).int_at("revision") == 2
 
-    kill()
-    start([])
+    restart()
     expect is_at(engineer, 2, faster)
     expect engineer.get("/cells/1").int_at("margins.slowdown_mm") == 1100
   })
@@ -1007,8 +992,7 @@ test "a key outlasts the engineer who made it, and works until it's revoked" {
 test "once the floor is raised above a gap, the controller gets nothing until that is mended" {
   with_cell(engineer => {
     controller = controller_of(1)
-    kill()
-    start(["MARGIN_FLOOR_MM=300"])
+    restart(["MARGIN_FLOOR_MM=300"])
 
     refused = controller.get("/controller/zones")
     expect refused.status() == 409 and refused.text_at("code") == "needs_revision"
@@ -1088,8 +1072,7 @@ test "a copy that's started with a lower floor warns, and runs at the site's" {
 }
 
 test "a raised floor binds a copy that's already running, until it's lowered on purpose" {
-  with_server(() => {
-    expect add_cell(log_in("admin"), "Welding", example_layout()).status() == 201
+  with_cell(example_layout(), _ => {
     controller = controller_of(1)
     both = [controller, controller.with_port(other_port)]
     expect receives(controller, 1, example_layout())
@@ -1144,9 +1127,7 @@ test "however copies are started, all obey one floor, which only falls if a star
   starts: Starts,
 ) {
   set_time_limit(5m)
-  with_server(() => {
-    engineer = log_in("admin")
-    expect add_cell(engineer, "Welding", still_layout(floor_mm)).status() == 201
+  with_cell(still_layout(floor_mm), engineer => {
     controller = controller_of(1)
 
     var floor: Int = floor_mm
@@ -1181,9 +1162,7 @@ test "of copies that start at once, the highest floor wins" {
 const taken_port = 8300
 
 test "a start that can't listen neither raises the floor nor lowers it" {
-  with_server(() => {
-    engineer = log_in("admin")
-    expect add_cell(engineer, "Welding", example_layout()).status() == 201
+  with_cell(example_layout(), engineer => {
     controller = controller_of(1)
 
     listen_at("another program", taken_port)
@@ -1406,8 +1385,7 @@ test "an upgrade stores the first floor that it's given, and leaves each revisio
   with_upgraded_server(
     [old_author, old_cell("Welding", snug_layout()), old_cell("welding", snug_layout())],
     () => {
-      kill()
-      start(["MARGIN_FLOOR_MM=10"])
+      restart(["MARGIN_FLOOR_MM=10"])
       expect log_in("admin").get("/cells/1").int_at("floor_mm") == floor_mm
 
       // The rows were added an hour before the scene.

@@ -9,7 +9,7 @@ import ./layout_hash
 import ./site {
   Team, add_cell, approve, can_insert_json, commission, controller_of, disable, edit_cell, enable,
   id_of, is_at, is_refused, log_in, password_of, propose, pulled_hash, race, receives, reject,
-  restart_with, revert, reverted_to, sign_off, stored_rows, verdict, with_team,
+  restart, revert, reverted_to, sign_off, stored_rows, verdict, with_team,
 }
 
 with scenarios
@@ -34,8 +34,7 @@ test "a commissioned cell says who did that, and takes no direct edit from anyon
     expect verdict(commission(bob, 1, 1)) == "204"
     expect verdict(commission(bob, 1, 0)) == "409 stale"
 
-    kill()
-    start([])
+    restart()
     cell = bob.get("/cells/1")
     expect cell.json_at("is_commissioned") == "true" and cell.text_at("commissioned_by") == "ann"
     expect cell.text_at("commissioned_at").starts_with("2027-03-01T11:00")
@@ -259,7 +258,7 @@ test "a proposal is shown at today's floor" {
     _ = propose(team.ann, 1, 1, with_arm_to(4725))
     expect team.bob.get("/cells/1/proposals/1").json_at("shortfalls") == `{"slowdown":[],"stop":[]}`
 
-    restart_with(["MARGIN_FLOOR_MM=300"])
+    restart(["MARGIN_FLOOR_MM=300"])
     shown = team.bob.get("/cells/1/proposals/1")
     expect shown.json_at("shortfalls.stop")
       == `[{"box":"arm","nearest_box":"fence","side":"max_x","margin_mm":300,"shortfall_mm":25}]`
@@ -396,7 +395,7 @@ test "a proposal that misses a raised floor stays open, and is approved once tha
   with_team(team => {
     expect commission(team.ann, 1, 1).status() == 204
     expect propose(team.ann, 1, 1, with_arm_to(4725)).status() == 201
-    restart_with(["MARGIN_FLOOR_MM=300"])
+    restart(["MARGIN_FLOOR_MM=300"])
     expect receives(team.controller, 1, example_layout())
 
     refused = sign_off(team.bob, "bob", 1, with_arm_to(4725))
@@ -405,7 +404,7 @@ test "a proposal that misses a raised floor stays open, and is approved once tha
       == team.bob.get("/cells/1/proposals/1").json_at("shortfalls")
     expect refused.int_at("shortfalls.stop.0.shortfall_mm") == 25
 
-    restart_with(["MARGIN_FLOOR_MM=100", "LOWER_FLOOR_FROM_MM=300"])
+    restart(["MARGIN_FLOOR_MM=100", "LOWER_FLOOR_FROM_MM=300"])
     expect verdict(sign_off(team.bob, "bob", 1, with_arm_to(4725))) == "201"
   })
 }
@@ -415,7 +414,7 @@ test "a controller that a raised floor has refused waits for a sign-off too" {
     expect edit_cell(team.ann, 1, 1, with_arm_to(4725)).status() == 201
     expect commission(team.ann, 1, 2).status() == 204
     expect propose(team.ann, 1, 2, example_layout()).status() == 201
-    restart_with(["MARGIN_FLOOR_MM=300"])
+    restart(["MARGIN_FLOOR_MM=300"])
 
     expect verdict(edit_cell(team.admin, 1, 2, example_layout())) == "409 needs_sign_off"
     expect verdict(team.controller.get("/controller/zones")) == "409 needs_revision"
@@ -443,7 +442,7 @@ test "an approval gets the first refusal that applies, and an admin is no except
     (tight, other) = (with_arm_to(4725), example_layout())
     for author in [admin, admin, ann] { _ = propose(author, 1, 1, tight) }
     expect reject(bob, 1, 1, "no").status() == 204 and disable(admin, "ann") == 204
-    restart_with(["MARGIN_FLOOR_MM=300"])
+    restart(["MARGIN_FLOOR_MM=300"])
 
     before = stored_rows()
     expect verdict(sign_off(admin, "bob", 1, other)) == "403 bad_password"

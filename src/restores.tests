@@ -8,7 +8,7 @@ import server/test_db
 import ./samples { example_layout, with_reach }
 import ./site {
   add_cell, can_insert_json, commission, controller_of, edit_cell, is_at, log_in, propose, race,
-  receives, revert, stored_rows, verdict, with_server, with_team,
+  receives, revert, stored_rows, verdict, with_cell, with_server, with_team,
 }
 
 with scenarios
@@ -65,8 +65,7 @@ fn new_id(name: Str) -> Int {
 }
 
 test "an edit to a cell that a restore has undone gets 404, and changes no other cell" {
-  with_server(() => {
-    expect add_cell(log_in("admin"), "Welding", example_layout()).int_at("id") == 1
+  with_cell(example_layout(), _ => {
     (welding, backup) = (controller_of(1), back_up())
     paint = new_id("Paint")
 

@@ -6,9 +6,8 @@ import ./layout { Layout }
 import ./samples { example_layout, with_arm_to, with_reach }
 import ./site {
   Team, add_cell, add_engineer, can_insert_json, commission, controller_of, disable, edit_cell,
-  id_of, is_at, is_refused, log_in, old_author, old_cell, propose, race, receives, restart_with,
-  revert, reverted_to, sign_off, stored_numbers, stored_rows, verdict, with_server,
-  with_upgraded_server,
+  id_of, is_at, is_refused, log_in, old_author, old_cell, propose, race, receives, restart, revert,
+  reverted_to, sign_off, stored_numbers, stored_rows, verdict, with_team, with_upgraded_server,
 }
 
 with scenarios
@@ -16,15 +15,11 @@ with scenarios
 // The test database accepts any client, so its password is empty.
 with Keys, KeyChecks = FakeKeys.with_keys([("DATABASE_URL", "".bytes)])
 
-// Starts a scene where Ann has saved the example as revision 1 of cell 1, and then a reach of 205.
+// Like `with_team`, after Ann has saved a reach of 205 as revision 2.
 fn with_two_revisions(scene: fn(Team)) {
-  with_server(() => {
-    admin = log_in("admin")
-    for name in ["ann", "bob"] { _ = add_engineer(admin, name) }
-    ann = log_in("ann")
-    expect add_cell(ann, "Welding", example_layout(), note: "as built").int_at("id") == 1
-    expect edit_cell(ann, 1, 1, with_reach(205)).int_at("revision") == 2
-    scene(Team { admin, ann, bob: log_in("bob"), controller: controller_of(1) })
+  with_team(team => {
+    expect edit_cell(team.ann, 1, 1, with_reach(205)).int_at("revision") == 2
+    scene(team)
   })
 }
 
@@ -189,7 +184,7 @@ test "a revert is checked and stored at today's floor" {
   with_two_revisions(team => {
     Team { bob, controller, .. } = team
     expect edit_cell(bob, 1, 2, with_arm_to(4725)).int_at("revision") == 3
-    restart_with(["MARGIN_FLOOR_MM=300"])
+    restart(["MARGIN_FLOOR_MM=300"])
     expect verdict(controller.get("/controller/zones")) == "409 needs_revision"
 
     expect revert(bob, 1, 1, based_on: 3).json_at("margins") == `{"slowdown_mm":800,"stop_mm":300}`

@@ -12,14 +12,36 @@ import ./layout_hash
 import ./main
 import ./samples { example_layout, floor_mm, snug_layout }
 
-const settings: List<Text> = [
-  "ADMIN_NAME=admin",
-  "ADMIN_PASSWORD={password_of("admin")}",
-  "MARGIN_FLOOR_MM={floor_mm}",
-]
+// ## Starting the server
+
+const settings: List<Text> = admin_settings("admin") + ["MARGIN_FLOOR_MM={floor_mm}"]
+
+pub fn admin_settings(name: Str) -> List<Text> {
+  ["ADMIN_NAME={name}", "ADMIN_PASSWORD={password_of(name)}"]
+}
 
 pub fn with_server(scene: fn()) {
   test_db.run(main.main, database.Migrations.steps, settings: settings, scene)
+}
+
+// Starts a scene where the admin has saved `layout` as revision 1 of cell 1, and gives it the
+// admin.
+pub fn with_cell(layout: Layout = snug_layout(), scene: fn(TestClient)) {
+  with_server(() => {
+    admin = log_in("admin")
+    expect add_cell(admin, "Welding", layout, note: "as built").int_at("id") == 1
+    scene(admin)
+  })
+}
+
+pub data Team { admin: TestClient, ann: TestClient, bob: TestClient, controller: TestClient }
+
+// Like `with_cell` for README.md's example, with two more engineers and the cell's controller.
+pub fn with_team(scene: fn(Team)) {
+  with_cell(example_layout(), admin => {
+    for name in ["ann", "bob"] { _ = add_engineer(admin, name) }
+    scene(Team { admin, ann: log_in("ann"), bob: log_in("bob"), controller: controller_of(1) })
+  })
 }
 
 // The database is empty until the scene calls `start`.
@@ -27,15 +49,16 @@ pub fn with_stopped_server(scene: fn()) {
   test_db.run(main.main, [], autostart: false, settings: settings, scene)
 }
 
-// The server starts on the tables as they were before the floor was stored, which have these rows.
+// The server starts on the tables of a build from before the floor was stored, which have these
+// rows.
 pub fn with_upgraded_server(inserts: [Sql], scene: fn()) {
-  test_db.run(
-    main.main,
-    database.Migrations.steps[..17],
-    settings: settings,
-    inserts: inserts,
-    scene,
-  )
+  // That build's last migration was `check_revision_numbers`. A step doesn't show its name, so it's
+  // found by a constraint that it adds.
+  steps = database.Migrations.steps
+  last = steps.find_where(
+    step => step.statement().with_placeholders().contains("revision_has_time")
+  ) else panic("a migration is never edited")
+  test_db.run(main.main, steps[..last + 1], settings: settings, inserts: inserts, scene)
 }
 
 pub fn old_cell(name: Str, layout: Layout) -> Sql {
@@ -48,6 +71,14 @@ pub fn old_cell(name: Str, layout: Layout) -> Sql {
 
 pub const old_author: Sql =
   "insert into st_member (id, name, login_name, stamp) values ('old', 'old', 'old', '')"
+
+// Kills the server, and starts it again. The `changed` settings also apply to later starts.
+pub fn restart(changed: [Text] = []) {
+  kill()
+  start(changed)
+}
+
+// ## Requests
 
 pub fn password_of(name: Str) -> Text { "the password of {name}" }
 
@@ -183,6 +214,35 @@ pub fn pulled_hash(controller: TestClient) -> Text {
   controller.get("/controller/zones").text_at("layout_hash")
 }
 
+// The status, with the code if it's a refusal, as in "409 stale". A 404 has no code.
+pub fn verdict(reply: Reply) -> Text {
+  status = reply.status()
+  if status < 400 or status == 404 { "{status}" } else { "{status} {reply.text_at("code")}" }
+}
+
+// Approves one of cell 1's proposals with the right password, having reviewed `layout`.
+pub fn sign_off(engineer: TestClient, name: Str, number: Int, layout: Layout) -> Reply {
+  approve(engineer, 1, number, password_of(name), layout_hash.of(layout))
+}
+
+// The `reverted_to` of each of cell 1's revisions, from the oldest. Each has to show the same
+// singly.
+pub fn reverted_to(engineer: TestClient) -> List<Int?> {
+  listed = json.parse(engineer.get("/cells/1/revisions").body)
+  var found = List<Int?>()
+  for entry in listed.at("items").items() {
+    number = entry.at("reverted_to").opt_int()
+    shown = engineer.get("/cells/1/revisions/{entry.at("revision").int()}")
+    expect json.parse(shown.body).at("reverted_to").opt_int() == number
+    expect shown.contains("reverted_to") == (number is not none)
+    found.push(number)
+  }
+
+  found.reversed()
+}
+
+// ## Behind the server's back
+
 pub fn stored_numbers() -> List<Text?> {
   test_db.rows("select number from revision order by number").map(row => row[0])
 }
@@ -223,28 +283,7 @@ pub fn can_insert_json(numbers: [Int], current: Int, layout: Str, floor: Int = f
     """)
 }
 
-pub data Team { admin: TestClient, ann: TestClient, bob: TestClient, controller: TestClient }
-
-// Starts a scene with the example as revision 1 of cell 1.
-pub fn with_team(scene: fn(Team)) {
-  with_server(() => {
-    admin = log_in("admin")
-    for name in ["ann", "bob"] { _ = add_engineer(admin, name) }
-    expect add_cell(admin, "Welding", example_layout()).int_at("id") == 1
-    scene(Team { admin, ann: log_in("ann"), bob: log_in("bob"), controller: controller_of(1) })
-  })
-}
-
-// The status, with the code if it's a refusal, as in "409 stale". A 404 has no code.
-pub fn verdict(reply: Reply) -> Text {
-  status = reply.status()
-  if status < 400 or status == 404 { "{status}" } else { "{status} {reply.text_at("code")}" }
-}
-
-// Approves one of cell 1's proposals with the right password, having reviewed `layout`.
-pub fn sign_off(engineer: TestClient, name: Str, number: Int, layout: Layout) -> Reply {
-  approve(engineer, 1, number, password_of(name), layout_hash.of(layout))
-}
+// ## Races
 
 // Sends two requests at once. That seldom has them meet at the worst moment, so they're also sent
 // in each order while the cells' locks are held up, when both have read but neither can save yet.
@@ -270,25 +309,4 @@ fn hold_up_changes(time: Duration) {
       wait(time)
     })
   }
-}
-
-pub fn restart_with(changed: [Text]) {
-  kill()
-  start(changed)
-}
-
-// The `reverted_to` of each of cell 1's revisions, from the oldest. Each has to show the same
-// singly.
-pub fn reverted_to(engineer: TestClient) -> List<Int?> {
-  listed = json.parse(engineer.get("/cells/1/revisions").body)
-  var found = List<Int?>()
-  for entry in listed.at("items").items() {
-    number = entry.at("reverted_to").opt_int()
-    shown = engineer.get("/cells/1/revisions/{entry.at("revision").int()}")
-    expect json.parse(shown.body).at("reverted_to").opt_int() == number
-    expect shown.contains("reverted_to") == (number is not none)
-    found.push(number)
-  }
-
-  found.reversed()
 }
