@@ -9,7 +9,10 @@ import server/scenarios {
 }
 import server/test_db
 import server/two_worlds
-import ./samples { example_layout, floor_mm, roomy_layout, snug_layout, spanning, square }
+import ./samples {
+  example_layout, floor_mm, roomy_layout, snug_layout, spanning, square, swapped_layout,
+  unreadable_json, with_speeds,
+}
 import ./site {
   add_cell, add_engineer, admin_settings, restart, with_cell, approve, can_insert, can_insert_json,
   commission, controller_of, controller_with, disable, edit_cell, enable, id_of, invite, is_at,
@@ -19,7 +22,6 @@ import ./site {
 }
 import ./layout { Layout, Parameters, Zones }
 import ./layout_hash
-import ./margin { Speed }
 import ./zone { Rect }
 
 with scenarios
@@ -585,15 +587,6 @@ test "a malformed layout gets 400" {
   })
 }
 
-// The example with these speeds, and with only 275 mm around its slowdown zone.
-fn with_speeds(warning: Speed, slowdown: Speed) -> Layout {
-  var layout = example_layout()
-  layout.zones.warning = [spanning("aisle", 725, 5275)]
-  layout.parameters.warning_speed_mm_per_s = warning
-  layout.parameters.slowdown_speed_mm_per_s = slowdown
-  layout
-}
-
 test "a slowdown speed above the warning speed gets 400, and an equal one is fine" {
   with_cell(engineer => {
     before = stored_rows()
@@ -857,7 +850,7 @@ test "a cell's revisions are listed newest first, a page at a time, and apart fr
 
 test "the revision that replaces an unreadable one can be shown" {
   with_cell(engineer => {
-    expect can_insert_json([2], 2, json.encode(snug_layout()).replace(`"arm"`, `""`))
+    expect can_insert_json([2], 2, unreadable_json())
     expect edit_cell(engineer, 1, 2, roomy_layout(1)).status() == 201
 
     shown = engineer.get("/cells/1/revisions/3")

@@ -3,7 +3,9 @@ import json
 import keys { FakeKeys }
 import tasks
 import server/scenarios { Reply, TestClient, anonymous, kill, start, wait }
-import ./samples { example_layout, with_arm_to, with_reach }
+import ./samples {
+  example_layout, swapped_layout, unreadable_json, with_arm_to, with_reach, with_speeds,
+}
 import ./layout { Layout }
 import ./layout_hash
 import ./site {
@@ -46,9 +48,7 @@ test "a commissioned cell says who did that, and takes no direct edit from anyon
       }
     }
 
-    var swapped = example_layout()
-    swapped.parameters.slowdown_speed_mm_per_s = 2001
-    expect edit_cell(ann, 1, 1, swapped).status() == 400
+    expect edit_cell(ann, 1, 1, swapped_layout()).status() == 400
     expect stored_rows() == before and receives(controller, 1, example_layout())
 
     other = add_cell(ann, "Painting", example_layout()).int_at("id")
@@ -112,15 +112,11 @@ test "each cell's proposals are numbered from 1, and none reaches its controller
 
 test "a proposal is refused just as an edit is" {
   with_team(team => {
-    var swapped = example_layout()
-    swapped.parameters.warning_speed_mm_per_s = 250
-    swapped.parameters.slowdown_speed_mm_per_s = 2000
-
     before = stored_rows()
     for (id, based_on, layout, note, status) in [
       (1, 1, with_arm_to(4750), "", 422),
-      (1, 1, swapped, "", 400),
-      (1, 2, swapped, "", 400),
+      (1, 1, swapped_layout(), "", 400),
+      (1, 2, swapped_layout(), "", 400),
       (1, 2, example_layout(), "", 409),
       (1, 0, with_arm_to(4750), "", 409),
       (1, -1, example_layout(), "", 400),
@@ -270,7 +266,7 @@ test "a proposal is shown at today's floor" {
 
 test "a proposal to replace an unreadable revision can be shown and approved" {
   with_team(team => {
-    expect can_insert_json([2], 2, json.encode(example_layout()).replace(`"arm"`, `""`))
+    expect can_insert_json([2], 2, unreadable_json())
     expect commission(team.ann, 1, 2).status() == 204
     expect propose(team.ann, 1, 2, example_layout()).status() == 201
 
@@ -775,13 +771,11 @@ test "the database itself gives a commissioned cell only what one proposed and a
 
 test "another program's proposal isn't approved if it falls short or has swapped speeds" {
   with_team(team => {
-    var swapped = example_layout()
-    swapped.parameters.warning_speed_mm_per_s = 249
     expect can_insert_proposal(1, based_on: 1, layout: with_arm_to(4726))
-    expect can_insert_proposal(2, based_on: 1, layout: swapped)
+    expect can_insert_proposal(2, based_on: 1, layout: swapped_layout())
 
     expect verdict(sign_off(team.bob, "bob", 1, with_arm_to(4726))) == "422 shortfall"
-    expect sign_off(team.bob, "bob", 2, swapped).status() == 500
+    expect sign_off(team.bob, "bob", 2, swapped_layout()).status() == 500
     expect reject(team.bob, 1, 2, "swapped").status() == 500
     expect receives(team.controller, 1, example_layout())
 

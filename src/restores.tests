@@ -5,7 +5,7 @@ import sql
 import server/db
 import server/scenarios { Reply, TestClient, kill, move_clock, start }
 import server/test_db
-import ./samples { example_layout, with_reach }
+import ./samples { example_layout, swapped_layout, unreadable_json, with_reach, with_speeds }
 import ./site {
   add_cell, can_insert_json, commission, controller_of, edit_cell, is_at, log_in, propose, race,
   receives, revert, stored_rows, verdict, with_cell, with_server, with_team,
@@ -190,9 +190,7 @@ test "a wrong hash is refused just where a wrong number is, and doesn't excuse o
     }
 
     // It comes after a bad field, a missing cell or a missing revision, and before a shortfall.
-    var swapped = example_layout()
-    swapped.parameters.warning_speed_mm_per_s = 249
-    expect edit_cell(bob, 1, 1, swapped, hash: unknown_hash).status() == 400
+    expect edit_cell(bob, 1, 1, swapped_layout(), hash: unknown_hash).status() == 400
     expect edit_cell(bob, 2, 1, example_layout(), hash: unknown_hash).status() == 404
     expect propose(bob, 2, 1, example_layout(), hash: unknown_hash).status() == 404
     expect commission(bob, 2, 1, unknown_hash).status() == 404
@@ -250,7 +248,7 @@ test "anything but 64 lowercase hex digits gets 400, which names the field" {
 test "a revision that can't be read has no hash, so it's mended without one" {
   with_team(team => {
     seen = current_hash(team.bob)
-    expect can_insert_json([2], 2, json.encode(example_layout()).replace(`"arm"`, `""`))
+    expect can_insert_json([2], 2, unreadable_json())
     for kind in Kind.all { expect says_to_read_again(kind.send(team.bob, 2, seen)) }
     expect Kind.direct.send(team.bob, 2, none).status() == 201
   })

@@ -3,7 +3,9 @@ import json
 import keys { FakeKeys }
 import server/scenarios { TestClient, anonymous, wait }
 import ./layout { Layout }
-import ./samples { example_layout, with_arm_to, with_reach }
+import ./samples {
+  example_layout, swapped_layout, unreadable_json, with_arm_to, with_reach, with_speeds,
+}
 import ./site {
   Team, add_cell, add_engineer, can_insert_json, commission, controller_of, disable, edit_cell,
   id_of, is_at, is_refused, log_in, old_author, old_cell, propose, race, receives, restart, revert,
@@ -201,10 +203,7 @@ test "a revert is checked and stored at today's floor" {
 }
 
 test "a revision from an older build can be gone back to, unless its speeds are swapped" {
-  var swapped = example_layout()
-  swapped.parameters.warning_speed_mm_per_s = 250
-  swapped.parameters.slowdown_speed_mm_per_s = 2000
-  rows = [old_author, old_cell("Welding", example_layout()), old_cell("Swapped", swapped)]
+  rows = [old_author, old_cell("Welding", example_layout()), old_cell("Swapped", swapped_layout())]
   with_upgraded_server(rows, () => {
     engineer = log_in("admin")
     for id in 1..=2 {
@@ -216,7 +215,8 @@ test "a revision from an older build can be gone back to, unless its speeds are 
 
     before = stored_rows()
     refused = revert(engineer, 2, 1, based_on: 2)
-    expect refused.status() == 400 and refused.body == edit_cell(engineer, 2, 2, swapped).body
+    expect refused.status() == 400
+      and refused.body == edit_cell(engineer, 2, 2, swapped_layout()).body
     expect verdict(revert(engineer, 2, 1, based_on: 1)) == "409 stale"
     expect stored_rows() == before
   })
@@ -224,7 +224,7 @@ test "a revision from an older build can be gone back to, unless its speeds are 
 
 test "a revert can mend an unreadable revision, and never brings one back" {
   with_two_revisions(team => {
-    expect can_insert_json([3], 3, json.encode(example_layout()).replace(`"arm"`, `""`))
+    expect can_insert_json([3], 3, unreadable_json())
     expect verdict(revert(team.bob, 1, 1, based_on: 2)) == "409 stale"
     expect revert(team.bob, 1, 1, based_on: 3).status() == 201
 

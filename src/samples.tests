@@ -1,6 +1,7 @@
 // Layouts for the other tests to start from.
+import json
 import ./layout { Layout, Parameters, Zones }
-import ./margin { Length }
+import ./margin { Length, Speed }
 import ./zone { Coordinate, Name, Rect }
 
 pub const floor_mm = 100
@@ -65,3 +66,23 @@ pub fn with_arm_to(max_x: Coordinate) -> Layout {
   layout.zones.stop = [Rect { ..layout.zones.stop[0], max_x }]
   layout
 }
+
+// The example with these speeds, and with only 275 mm around its slowdown zone.
+pub fn with_speeds(warning: Speed, slowdown: Speed) -> Layout {
+  var layout = example_layout()
+  layout.zones.warning = [spanning("aisle", 725, 5275)]
+  layout.parameters.warning_speed_mm_per_s = warning
+  layout.parameters.slowdown_speed_mm_per_s = slowdown
+  layout
+}
+
+// The example with a slowdown speed that's just above its warning speed. Its boxes still hold.
+pub fn swapped_layout() -> Layout {
+  var layout = example_layout()
+  layout.parameters.slowdown_speed_mm_per_s = 2001
+  layout
+}
+
+// The example's JSON with an empty name for a box. The database takes it, and the server can't read
+// it.
+pub fn unreadable_json() -> Text { json.encode(example_layout()).replace(`"arm"`, `""`) }
