@@ -1,7 +1,7 @@
 import json
-import keys { FakeKeys }
 import tasks
 import server/access_test { Customer }
+import server/db
 import server/request_search
 import server/scenarios {
   HostProcess, Reply, TestClient, anonymous, becomes_true, checkpoint, kill, listen_at, move_clock,
@@ -9,25 +9,22 @@ import server/scenarios {
 }
 import server/test_db
 import server/two_worlds
-import ./samples {
-  example_layout, floor_mm, roomy_layout, snug_layout, spanning, square, swapped_layout,
-  unreadable_json, with_speeds,
-}
-import ./site {
-  add_cell, add_engineer, admin_settings, restart, with_cell, approve, can_insert, can_insert_json,
-  commission, controller_of, controller_with, disable, edit_cell, enable, id_of, invite, is_at,
-  is_refused, issue_key, join, log_in, old_author, old_cell, password_of, propose, pulled_hash,
-  receives, reject, revert, stored_numbers, stored_rows, try_login, verdict, with_server,
-  with_stopped_server, with_upgraded_server,
-}
 import ./layout { Layout, Parameters, Zones }
 import ./layout_hash
+import ./samples {
+  example_layout, floor_mm, roomy_layout, snug_layout, spanning, square, unreadable_json,
+  with_speeds,
+}
+import ./site {
+  add_cell, add_engineer, admin_settings, approve, can_insert, can_insert_json, commission,
+  controller_of, controller_with, disable, edit_cell, enable, id_of, invite, is_at, is_refused,
+  issue_key, join, log_in, old_author, old_cell, password_of, propose, pulled_hash, receives,
+  reject, restart, revert, stored_numbers, stored_rows, try_login, verdict, with_cell, with_server,
+  with_stopped_server, with_upgraded_server,
+}
 import ./zone { Rect }
 
-with scenarios
-
-// The test database accepts any client, so its password is empty.
-with Keys, KeyChecks = FakeKeys.with_keys([("DATABASE_URL", "".bytes)])
+with site
 
 // ## Accounts
 

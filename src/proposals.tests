@@ -1,23 +1,17 @@
 // Scenes of commissioning a cell, and of signing off its changes.
 import json
-import keys { FakeKeys }
 import tasks
-import server/scenarios { Reply, TestClient, anonymous, kill, start, wait }
-import ./samples {
-  example_layout, swapped_layout, unreadable_json, with_arm_to, with_reach, with_speeds,
-}
+import server/scenarios { TestClient, anonymous, wait }
 import ./layout { Layout }
 import ./layout_hash
+import ./samples { example_layout, swapped_layout, unreadable_json, with_arm_to, with_reach }
 import ./site {
-  Team, add_cell, approve, can_insert_json, commission, controller_of, disable, edit_cell, enable,
-  id_of, is_at, is_refused, log_in, password_of, propose, pulled_hash, race, receives, reject,
-  restart, revert, reverted_to, sign_off, stored_rows, verdict, with_team,
+  Team, add_cell, approve, can_insert_json, commission, disable, edit_cell, enable, id_of, is_at,
+  is_refused, log_in, password_of, propose, pulled_hash, race, receives, reject, restart, revert,
+  reverted_to, sign_off, stored_rows, verdict, with_team,
 }
 
-with scenarios
-
-// The test database accepts any client, so its password is empty.
-with Keys, KeyChecks = FakeKeys.with_keys([("DATABASE_URL", "".bytes)])
+with site
 
 // ## Commissioning
 

@@ -1,20 +1,16 @@
 // Scenes of restoring a backup. test/built_server.py does it with Postgres's own tools.
 import json
-import keys { FakeKeys }
 import sql
 import server/db
 import server/scenarios { Reply, TestClient, kill, move_clock, start }
 import server/test_db
-import ./samples { example_layout, swapped_layout, unreadable_json, with_reach, with_speeds }
+import ./samples { example_layout, swapped_layout, unreadable_json, with_reach }
 import ./site {
   add_cell, can_insert_json, commission, controller_of, edit_cell, is_at, log_in, propose, race,
   receives, revert, stored_rows, verdict, with_cell, with_server, with_team,
 }
 
-with scenarios
-
-// The test database accepts any client, so its password is empty.
-with Keys, KeyChecks = FakeKeys.with_keys([("DATABASE_URL", "".bytes)])
+with site
 
 // Each comes after those that it refers to.
 const tables: List<Sql> = ["cell", "revision", "commissioning", "proposal", "decision"]

@@ -1,21 +1,15 @@
 // Scenes of going back to an earlier revision.
 import json
-import keys { FakeKeys }
-import server/scenarios { TestClient, anonymous, wait }
+import server/scenarios { anonymous, wait }
 import ./layout { Layout }
-import ./samples {
-  example_layout, swapped_layout, unreadable_json, with_arm_to, with_reach, with_speeds,
-}
+import ./samples { example_layout, swapped_layout, unreadable_json, with_arm_to, with_reach }
 import ./site {
-  Team, add_cell, add_engineer, can_insert_json, commission, controller_of, disable, edit_cell,
-  id_of, is_at, is_refused, log_in, old_author, old_cell, propose, race, receives, restart, revert,
-  reverted_to, sign_off, stored_numbers, stored_rows, verdict, with_team, with_upgraded_server,
+  Team, add_cell, can_insert_json, commission, controller_of, disable, edit_cell, id_of, is_at,
+  is_refused, log_in, old_author, old_cell, propose, race, receives, restart, revert, reverted_to,
+  sign_off, stored_numbers, stored_rows, verdict, with_team, with_upgraded_server,
 }
 
-with scenarios
-
-// The test database accepts any client, so its password is empty.
-with Keys, KeyChecks = FakeKeys.with_keys([("DATABASE_URL", "".bytes)])
+with site
 
 // Like `with_team`, after Ann has saved a reach of 205 as revision 2.
 fn with_two_revisions(scene: fn(Team)) {

@@ -1,16 +1,12 @@
 // Scenes of text that can't be stored.
 import json
-import keys { FakeKeys }
 import server/scenarios { Reply }
 import ./samples { example_layout, spanning }
 import ./site {
   commission, edit_cell, password_of, propose, reject, revert, stored_rows, with_team,
 }
 
-with scenarios
-
-// The test database accepts any client, so its password is empty.
-with Keys, KeyChecks = FakeKeys.with_keys([("DATABASE_URL", "".bytes)])
+with site
 
 fn names_field(refused: Reply, field: Str) -> Bool {
   refused.status() == 400 and refused.text_at("field") == field
