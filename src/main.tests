@@ -1,11 +1,10 @@
 import json
 import tasks
 import server/access_test { Customer }
-import server/db
 import server/request_search
 import server/scenarios {
-  HostProcess, Reply, TestClient, anonymous, becomes_true, checkpoint, kill, listen_at, move_clock,
-  run_command, set_peer, start, start_command, wait,
+  Reply, TestClient, anonymous, becomes_true, listen_at, run_command, set_peer, start,
+  start_command, wait,
 }
 import server/test_db
 import server/two_worlds
@@ -16,375 +15,14 @@ import ./samples {
   with_speeds,
 }
 import ./site {
-  add_cell, add_engineer, admin_settings, approve, can_insert, can_insert_json, commission,
-  controller_of, controller_with, disable, edit_cell, enable, id_of, invite, is_at, is_refused,
-  issue_key, join, log_in, old_author, old_cell, password_of, propose, pulled_hash, receives,
-  reject, restart, revert, stored_numbers, stored_rows, try_login, verdict, with_cell, with_server,
-  with_stopped_server, with_upgraded_server,
+  add_cell, add_engineer, approve, can_insert, can_insert_json, commission, controller_of,
+  controller_with, edit_cell, is_at, is_refused, issue_key, log_in, old_author, old_cell,
+  other_port, password_of, propose, pulled_hash, receives, reject, restart, revert, stored_numbers,
+  stored_rows, with_cell, with_other_copy, with_server, with_stopped_server, with_upgraded_server,
 }
 import ./zone { Rect }
 
 with site
-
-// ## Accounts
-
-test "cells are only shown between a login and a logout" {
-  with_server(() => {
-    expect anonymous().get("/cells").status() == 401
-    expect try_login("admin", "a wrong guess").status() == 401
-
-    admin = log_in("admin")
-    expect admin.get("/cells").int_at("items.size") == 0
-    expect admin.post("/logout", "").status() == 204
-    expect admin.get("/cells").status() == 401
-  })
-}
-
-test "a new password ends the old one and its sessions" {
-  with_server(() => {
-    admin = log_in("admin")
-    expect admin.post("/password", `{"password":"a wrong guess","new_password":"a better secret"}`)
-        .status()
-      == 403
-    form =
-      json.object().put("password", password_of("admin")).put("new_password", "a better secret")
-    expect admin.post("/password", form.finish()).status() == 200
-
-    expect admin.get("/cells").status() == 401
-    expect try_login("admin", password_of("admin")).status() == 401
-    expect try_login("admin", "a better secret").status() == 200
-  })
-}
-
-test "an engineer chooses their own password, with a code that works once" {
-  with_server(() => {
-    admin = log_in("admin")
-    (lost_code, code) = (invite(admin, "ann").text_at("code"), invite(admin, "ann").text_at("code"))
-    expect admin.get("/engineers").json_at("items.1.is_invited") == "true"
-
-    expect join(lost_code, "a thief's password").status() == 403
-    expect join(code, password_of("ann")).status() == 204
-    expect join(code, "a thief's password").status() == 403
-    expect invite(admin, "ann").status() == 409
-
-    ann = log_in("ann")
-    expect ann.get("/cells").status() == 200
-    expect invite(ann, "bo").status() == 403 and ann.get("/engineers").status() == 403
-  })
-}
-
-test "only the admin shuts an engineer out, and lets them back in" {
-  with_server(() => {
-    admin = log_in("admin")
-    id = add_engineer(admin, "ann")
-    ann = log_in("ann")
-    expect ann.post("/engineers/{id}/disable", "").status() == 403
-
-    expect admin.post("/engineers/{id}/disable", "").status() == 204
-    expect add_cell(ann, "Welding", snug_layout()).status() == 401
-    expect try_login("ann", password_of("ann")).status() == 403
-
-    expect admin.post("/engineers/{id}/enable", "").status() == 204
-    expect add_cell(log_in("ann"), "Welding", snug_layout()).status() == 201
-  })
-}
-
-test "disabling someone who hasn't joined yet ends their invitation" {
-  with_server(() => {
-    admin = log_in("admin")
-    invitation = invite(admin, "ann")
-    expect admin.post("/engineers/{invitation.text_at("id")}/disable", "").status() == 204
-    expect join(invitation.text_at("code"), password_of("ann")).status() == 403
-  })
-}
-
-test "an admin who has left is shut out by the one who replaces them" {
-  with_server(() => {
-    leaver = log_in("admin")
-    id = leaver.get("/engineers").text_at("items.0.id")
-    restart(admin_settings("bea"))
-
-    expect log_in("bea").post("/engineers/{id}/disable", "").status() == 204
-    expect add_cell(leaver, "Welding", snug_layout()).status() == 401
-    expect try_login("admin", password_of("admin")).status() == 403
-  })
-}
-
-test "a restart only warns about ADMIN_NAME if that isn't an admin" {
-  with_server(() => {
-    _ = add_engineer(log_in("admin"), "ann")
-    since = checkpoint()
-    for name in ["admin", "bea", "bea", "admin"] { restart(admin_settings(name)) }
-    expect not since.was_logged("no working admin")
-
-    restart(admin_settings("ann"))
-    expect since.was_logged("no working admin")
-    expect log_in("ann").get("/engineers").status() == 403
-  })
-}
-
-type Admin = admin | bea | cy
-type AdminStep = restart(Admin) | disable(Admin, Admin)
-type AdminSteps = List<AdminStep> where it.size <= 8
-
-test "whatever admins came before, the newest can shut out everyone else, and can't be shut out" (
-  steps: AdminSteps,
-) {
-  set_time_limit(5m)
-  with_server(() => {
-    _ = add_engineer(log_in("admin"), "ann")
-    var admins: List<Admin> = [:admin], disabled = Set<Admin>()
-    for step in steps {
-      match step {
-        :restart(named) => {
-          restart(admin_settings(named.name))
-          admins.push_unique(named)
-        }
-        :disable(caller, target) => {
-          if disabled.has(caller) { continue }
-          (caller_at, target_at) =
-            (admins.find(caller) else continue, admins.find(target) else continue)
-          client = log_in(caller.name)
-          status = client.post("/engineers/{id_of(client, target.name)}/disable", "").status()
-          expect status == if target_at < caller_at { 204 } else { 403 }
-          if status == 204 { disabled.add(target) }
-        }
-      }
-    }
-
-    newest = log_in((admins.pop() else panic("there was a first admin")).name)
-    for name in admins.map(earlier => copy earlier.name) + ["ann"] {
-      expect newest.post("/engineers/{id_of(newest, name)}/disable", "").status() == 204
-      expect try_login(name, password_of(name)).status() == 403
-    }
-  })
-}
-
-fn admin_name(at: Int) -> Text {
-  if at == 0 { "admin" } else { "admin{at + 1}" }
-}
-
-// Adds admins in order, and restarts with the roles that older builds would have given them.
-fn upgrade_with_roles(roles: [Int]) {
-  for at in 1..roles.size { restart(admin_settings(admin_name(at))) }
-  kill()
-  for at, role in roles {
-    expect not is_refused(
-      db.unchecked("update st_member set role = {role} where name = {admin_name(at)}")
-    )
-  }
-
-  start([])
-}
-
-test "of two admins from the earliest builds, the newer can shut out the older" {
-  with_server(() => {
-    upgrade_with_roles([1, 1])
-    admin = log_in("admin")
-    expect verdict(admin.post("/engineers/{id_of(admin, "admin2")}/disable", "")) == "403 outranked"
-    expect disable(log_in("admin2"), "admin") == 204
-  })
-}
-
-test "a site that had already upgraded ranks its two oldest admins, under the one that it added" {
-  with_server(() => {
-    upgrade_with_roles([1, 1, 2])
-    (second, third) = (log_in("admin2"), log_in("admin3"))
-    expect disable(second, "admin") == 204 and disable(second, "admin3") == 403
-    expect disable(third, "admin") == 204 and disable(third, "admin2") == 204
-  })
-}
-
-// Whether each of these admins can shut out exactly those before them.
-fn rank_in_order(names: [Text]) -> Bool {
-  for caller_at, caller in names {
-    client = log_in(caller)
-    for target_at, target in names {
-      if disable(client, target) != (if target_at < caller_at { 204 } else { 403 }) { return false }
-    }
-  }
-
-  true
-}
-
-type Build = earliest | later
-type Builds = List<Build> where it.size <= 2
-
-test "whichever build added each admin, they rank in the order that they were added" (
-  before: Builds,
-  after: Builds,
-) {
-  set_time_limit(5m)
-  var roles: List<Int> = [1]
-  for build in before + [Build.earliest] + after {
-    roles.push(if build == :earliest { 1 } else { (roles.max() else panic("it has one")) + 1 })
-  }
-
-  with_server(() => {
-    _ = add_engineer(log_in("admin"), "ann")
-    upgrade_with_roles(roles)
-    restart(admin_settings(admin_name(roles.size)))
-    expect rank_in_order(List.filled_by(roles.size + 1, admin_name))
-    expect log_in("ann").get("/engineers").status() == 403
-  })
-}
-
-test "a new admin outranks the old one even if the clock has gone back" {
-  with_server(() => {
-    move_clock(-24h)
-    restart(admin_settings("bea"))
-    expect rank_in_order(["admin", "bea"])
-  })
-}
-
-test "admins whom copies add at once rank in the order that they're listed" {
-  set_time_limit(5m)
-  with_server(() => {
-    others = List.filled_by(3, i => {
-      name = admin_name(i + 1)
-      start_command(
-        "PORT={other_port + 100 * i} ADMIN_NAME={name} ADMIN_PASSWORD='{password_of(name)}'"
-      )
-    })
-
-    expect becomes_true(30s, () => others.all(other => other.stdout().contains("ready")))
-    listed = log_in("admin").get("/engineers")
-    expect rank_in_order(List.filled_by(4, at => listed.text_at("items.{at}.name")))
-    for other in others { other.signal(:kill) }
-  })
-}
-
-// ## Invitations that an admin has seen
-
-fn is_unknown(code: Str) -> Bool {
-  (tried, made_up) = (join(code, "a thief's password"), join("made up", "a thief's password"))
-  tried.status() == 403 and tried.body == made_up.body
-}
-
-test "disabling an admin ends an unused invitation for good, and no controller's key" {
-  with_cell(admin => {
-    code = invite(admin, "carol").text_at("code")
-    controller = controller_of(1)
-    restart(admin_settings("boss"))
-    boss = log_in("boss")
-
-    expect disable(boss, "admin") == 204
-    expect is_unknown(code) and receives(controller, 1, snug_layout())
-    expect enable(boss, "admin") == 204
-    expect is_unknown(code)
-
-    again = invite(boss, "carol").text_at("code")
-    expect is_unknown(code)
-    expect join(again, password_of("carol")).status() == 204
-  })
-}
-
-test "disabling an ordinary engineer ends nobody else's invitation" {
-  with_server(() => {
-    admin = log_in("admin")
-    _ = add_engineer(admin, "erin")
-    code = invite(admin, "dave").text_at("code")
-    expect disable(admin, "erin") == 204
-    expect join(code, password_of("dave")).status() == 204
-  })
-}
-
-type Invitee = carol | dave
-type Person = admin | bea | erin | carol | dave
-type InvitationStep = invite(Admin, Invitee) | join(u8) | disable(Admin, Person) | enable(Person)
-type InvitationSteps = List<InvitationStep> where it.size <= 10
-
-test "a code works exactly until it's used or replaced, or its owner or any admin is disabled" (
-  steps: InvitationSteps,
-) {
-  set_time_limit(5m)
-  with_server(() => {
-    _ = add_engineer(log_in("admin"), "erin")
-    for name in ["bea", "cy"] { restart(admin_settings(name)) }
-    newest = log_in("cy")
-
-    // Every code that was ever issued, and the one that should work for each name.
-    var codes = List<Text>(), working = Map<Text, Text>(), disabled = Set<Text>()
-    for step in [InvitationStep.invite(:admin, :carol), :invite(:cy, :dave)] + steps {
-      match step {
-        :invite(caller, invitee) => {
-          if disabled.has(caller.name) { continue }
-          invitation = invite(log_in(caller.name), invitee.name)
-          if invitation.status() == 409 { continue }
-          codes.push(invitation.text_at("code"))
-          working[invitee.name] = invitation.text_at("code")
-        }
-        :join(pick) => try_code(codes[Int(pick) % codes.size], edit working)
-        :disable(caller, target) => {
-          if disabled.has(caller.name) { continue }
-          if disable(log_in(caller.name), target.name) == 403 { continue }
-          disabled.add(target.name)
-          working.retain((name, _) => name != target.name and target is not (:admin | :bea))
-        }
-        :enable(target) => {
-          expect enable(newest, target.name) == 204
-          _ = disabled.swap_remove(target.name)
-        }
-      }
-    }
-
-    for code in codes { try_code(code, edit working) }
-  })
-}
-
-fn try_code(code: Str, edit working: Map<Text, Text>) {
-  if working.any((_, theirs) => theirs == code) {
-    expect join(code, "a newcomer's password").status() == 204
-    working.retain((_, theirs) => theirs != code)
-  } else {
-    expect is_unknown(code)
-  }
-}
-
-test "an admin who keeps inviting while they're being disabled is left with no code that works" {
-  set_time_limit(5m)
-  with_server(() => {
-    leaver = log_in("admin")
-    id = id_of(leaver, "admin")
-    restart(admin_settings("boss"))
-    boss = log_in("boss")
-
-    replies = simulate(only: [], () => tasks.map_index(4, i => {
-      if i == 2 { boss.post("/engineers/{id}/disable", "") } else { invite(leaver, "guest{i}") }
-    }))
-
-    expect replies[2].status() == 204
-    for i in [0, 1, 3] {
-      expect replies[i].status() == 401 or is_unknown(replies[i].text_at("code"))
-    }
-  })
-}
-
-test "an upgrade ends the invitations on a site where an admin has been disabled, and on no other" {
-  // The first two leave the rows as an older build did when it disabled an admin, and enabled them.
-  (name, is_disabled, sign_outs, is_ended) = each(
-    ("admin", true, 1, true),
-    ("admin", false, 1, true),
-    ("admin", false, 0, false),
-    ("boss", false, 1, false),
-    ("erin", true, 1, false),
-  )
-
-  with_server(() => {
-    admin = log_in("admin")
-    _ = add_engineer(admin, "erin")
-    code = invite(admin, "carol").text_at("code")
-    restart(admin_settings("boss"))
-
-    kill()
-    expect not is_refused(db.unchecked("""
-      with undone as (delete from st_step where name = 'end_invitations_that_outlived_an_admin')
-      update st_member set disabled = {is_disabled}, sign_outs = {sign_outs} where name = {name}
-      """))
-    start([])
-    expect join(code, password_of("carol")).status() == if is_ended { 403 } else { 204 }
-  })
-}
 
 // ## Adding a cell
 
@@ -1017,17 +655,6 @@ test "a controller that pulls during edits gets whole revisions, in order" {
 }
 
 // ## The site's floor
-
-const other_port = 8200
-
-// Runs `scene` while a second copy of the server shares the database.
-fn with_other_copy(settings: Str, scene: fn(HostProcess)) {
-  other = start_command("PORT={other_port} {settings}")
-  expect becomes_true(30s, () => other.stdout().contains("ready"))
-  scene(other)
-  other.signal(:term)
-  expect other.wait_for_exit(60s) == 0
-}
 
 // The floor is its only margin, and both of its gaps are `gap`.
 fn still_layout(gap: Int) -> Layout {

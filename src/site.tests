@@ -4,7 +4,10 @@ import json
 import sql
 import tasks
 import server/db { Schema }
-import server/scenarios { Reply, TestClient, anonymous, as_user, kill, start, wait }
+import server/scenarios {
+  HostProcess, Reply, TestClient, anonymous, as_user, becomes_true, kill, start, start_command,
+  wait,
+}
 import server/test_db
 import ./database
 import ./layout { Layout }
@@ -76,6 +79,17 @@ pub const old_author: Sql =
 pub fn restart(changed: [Text] = []) {
   kill()
   start(changed)
+}
+
+pub const other_port = 8200
+
+// Runs `scene` while a second copy of the server shares the database.
+pub fn with_other_copy(changed: Str, scene: fn(HostProcess)) {
+  other = start_command("PORT={other_port} {changed}")
+  expect becomes_true(30s, () => other.stdout().contains("ready"))
+  scene(other)
+  other.signal(:term)
+  expect other.wait_for_exit(60s) == 0
 }
 
 // ## Requests
