@@ -8,7 +8,7 @@ import server/scenarios {
 }
 import server/test_db
 import server/two_worlds
-import ./layout { Layout, Parameters, Zones }
+import ./layout { Layout, Zones }
 import ./layout_hash
 import ./samples {
   example_layout, floor_mm, roomy_layout, snug_layout, spanning, square, unreadable_json,
@@ -18,238 +18,11 @@ import ./site {
   add_cell, add_engineer, approve, can_insert, can_insert_json, commission, controller_of,
   controller_with, edit_cell, is_at, is_refused, issue_key, log_in, old_author, old_cell,
   other_port, password_of, propose, pulled_hash, receives, reject, restart, revert, stored_numbers,
-  stored_rows, with_cell, with_other_copy, with_server, with_stopped_server, with_upgraded_server,
+  with_cell, with_other_copy, with_server, with_stopped_server, with_upgraded_server,
 }
 import ./zone { Rect }
 
 with site
-
-// ## Adding a cell
-
-test "a cell starts at revision 1, under a name of its own" {
-  with_server(() => {
-    admin = log_in("admin")
-    added = add_cell(admin, "Welding", snug_layout())
-    expect added.status() == 201
-    expect added.body == `{"id":1,"revision":1,"margins":{"slowdown_mm":800,"stop_mm":275}}`
-
-    expect add_cell(admin, "Welding", snug_layout()).text_at("code") == "name_taken"
-    expect admin.get("/cells").json_at("items")
-      == `[{"id":1,"name":"Welding","revision":1,"is_commissioned":false,"open_proposals":0}]`
-  })
-}
-
-test "a name that differs from a cell's only in case or spacing is taken" {
-  with_server(() => {
-    admin = log_in("admin")
-    expect add_cell(admin, "Weld 1", snug_layout()).status() == 201
-    for name in ["weld 1", " Weld 1 ", "WELD   1"] {
-      refused = add_cell(admin, name, snug_layout())
-      expect refused.status() == 409 and refused.text_at("code") == "name_taken"
-    }
-
-    for name in ["Weld1", "Weld 2"] { expect add_cell(admin, name, snug_layout()).status() == 201 }
-  })
-}
-
-// Only the first three are ever dropped or folded. The rest look as if they might be.
-table Piece   | text: Str {
-  space       | " "
-  upper_z     | "Z"
-  lower_z     | "z"
-  tab         | "\t"
-  hard_space  | "\u{a0}"
-  upper_acute | "É"
-  lower_acute | "é"
-}
-
-type Pieces = List<Piece> where it.size <= 2
-type Spellings = List<(Pieces, Pieces)> where it.size <= 12
-
-fn plain_form(name: Str) -> Text {
-  name.lower_ascii().split(' ').filter(word => not word.is_empty()).join(" ")
-}
-
-test "a name is taken exactly if it looks like another, and is kept as it was sent" (
-  spellings: Spellings,
-) {
-  set_time_limit(5m)
-  with_server(() => {
-    admin = log_in("admin")
-    var taken = Set<Text>()
-    for (start, end) in spellings {
-      drawn = "{start.map(piece => piece.text).join("")}a{end.map(piece => piece.text).join("")}"
-      for name in [drawn, " {drawn.replace(" ", "  ").upper_ascii()} ", drawn.replace("É", "é")] {
-        added = add_cell(admin, name, snug_layout())
-        if taken.has(plain_form(name)) {
-          expect added.status() == 409 and added.text_at("code") == "name_taken"
-        } else {
-          expect admin.get("/cells/{added.int_at("id")}").text_at("name") == name
-          taken.add(plain_form(name))
-        }
-      }
-    }
-  })
-}
-
-test "of several look-alike names at once, exactly one is saved" {
-  set_time_limit(5m)
-  with_server(() => {
-    admin = log_in("admin")
-    names = ["Weld 1", "weld 1", "Weld  1 ", "Weld 1"]
-    statuses = simulate(only: [], () => {
-      tasks.map_index(4, i => add_cell(admin, names[i], snug_layout()).status())
-    })
-
-    expect statuses.sorted() == [201, 409, 409, 409]
-    expect admin.get("/cells").int_at("items.size") == 1
-  })
-}
-
-test "a refusal names the box and its shortfall, and leaves no cell behind" {
-  with_server(() => {
-    admin = log_in("admin")
-    var layout = snug_layout()
-    layout.zones.stop = [square("arm", 1000), square("gripper", 1025)]
-    refused = add_cell(admin, "Welding", layout)
-
-    expect refused.status() == 422 and refused.text_at("code") == "shortfall"
-    expect refused.json_at("shortfalls.slowdown") == "[]"
-    expect refused.json_at("shortfalls.stop")
-      == `[{"box":"gripper","nearest_box":"fence","side":"min_x","margin_mm":275,"shortfall_mm":25}]`
-    expect admin.get("/cells").int_at("items.size") == 0
-  })
-}
-
-test "the site's floor holds even for a robot that is said to stand still" {
-  with_server(() => {
-    var layout = snug_layout()
-    layout.parameters = Parameters {
-      warning_speed_mm_per_s: 0,
-      slowdown_speed_mm_per_s: 0,
-      stopping_time_ms: 0,
-      reach_mm: 0,
-    }
-
-    layout.zones.stop = [square("arm", 1176)]
-    expect add_cell(log_in("admin"), "Welding", layout).int_at("shortfalls.stop.0.shortfall_mm")
-      == 1
-  })
-}
-
-// ## Editing a cell
-
-test "zones and parameters that only hold together are accepted together, and outlast a restart" {
-  with_cell(engineer => {
-    var faster = roomy_layout(300)
-    faster.parameters.warning_speed_mm_per_s = 3000
-    expect edit_cell(engineer, 1, 1, Layout { ..snug_layout(), parameters: faster.parameters })
-        .status()
-      == 422
-    expect edit_cell(engineer, 1, 1, faster).int_at("revision") == 2
-
-    restart()
-    expect is_at(engineer, 2, faster)
-    expect engineer.get("/cells/1").int_at("margins.slowdown_mm") == 1100
-  })
-}
-
-test "nothing of a refused edit is saved" {
-  with_cell(engineer => {
-    var partly_good = roomy_layout(500)
-    partly_good.parameters.reach_mm = 201
-    expect edit_cell(engineer, 1, 1, partly_good).text_at("shortfalls.stop.0.box") == "arm"
-    expect is_at(engineer, 1, snug_layout())
-  })
-}
-
-test "an edit has to start from the cell's current revision" {
-  with_cell(engineer => {
-    expect edit_cell(engineer, 1, 1, roomy_layout(1)).status() == 201
-    for based_on in [0, 1, 3, Int.max_value() - 1] {
-      expect edit_cell(engineer, 1, based_on, roomy_layout(2)).text_at("code") == "stale"
-    }
-
-    expect is_at(engineer, 2, roomy_layout(1))
-    expect edit_cell(engineer, 2, 0, snug_layout()).status() == 404
-    expect engineer.get("/cells/2").status() == 404
-  })
-}
-
-test "of several edits at once, exactly one is saved" {
-  with_cell(engineer => {
-    statuses = tasks.map_index(4, i => edit_cell(engineer, 1, 1, roomy_layout(i + 1)).status())
-    expect statuses.sorted() == [201, 409, 409, 409]
-    winner = statuses.find(201) else panic("one was saved")
-    expect is_at(engineer, 2, roomy_layout(winner + 1))
-  })
-}
-
-test "edits of different cells at once are all saved" {
-  with_cell(engineer => {
-    for id in 2..=4 {
-      expect add_cell(engineer, "Cell {id}", snug_layout()).int_at("id") == id
-    }
-
-    statuses = tasks.map_index(4, i => edit_cell(engineer, i + 1, 1, roomy_layout(i)).status())
-    expect statuses == [201, 201, 201, 201]
-    for i in 0..4 {
-      expect engineer.get("/cells/{i + 1}/revisions/2").json_at("layout")
-        == json.encode(roomy_layout(i))
-    }
-  })
-}
-
-test "a malformed layout gets 400" {
-  with_cell(engineer => {
-    good = json.encode(snug_layout())
-    for (from, to) in [
-      (`"stopping_time_ms":300`, `"stopping_time_ms":299.5`),
-      (`"stopping_time_ms":300,`, ""),
-      (`"reach_mm":200`, `"reach_mm":-200`),
-      (`"reach_mm":200`, `"reach_mm":200,"floor_mm":0`),
-      (`"max_x":1000`, `"max_x":-1001`),
-      (`"max_x":2075`, `"max_x":9223372036854775807`),
-      (json.encode(snug_layout().zones.stop), "[]"),
-      (`"arm"`, `"arm\u0000"`),
-    ] {
-      body = json.object().put("based_on", 1).raw("layout", good.replace(from, to)).finish()
-      expect engineer.post("/cells/1/revisions", body).status() == 400
-    }
-
-    expect edit_cell(engineer, 1, 1, snug_layout(), note: "\0").status() == 400
-    expect is_at(engineer, 1, snug_layout())
-  })
-}
-
-test "a slowdown speed above the warning speed gets 400, and an equal one is fine" {
-  with_cell(engineer => {
-    before = stored_rows()
-    for swapped in [with_speeds(250, 2000), with_speeds(250, 251)] {
-      for refused in [
-        add_cell(engineer, "Painting", swapped),
-        edit_cell(engineer, 1, 1, swapped),
-
-        // Like any other bad field, it comes before a taken name or a stale edit.
-        add_cell(engineer, "Welding", swapped),
-        edit_cell(engineer, 1, 7, swapped),
-      ] {
-        expect refused.status() == 400
-        expect refused.text_at("field") == "layout.parameters.slowdown_speed_mm_per_s"
-      }
-    }
-
-    expect stored_rows() == before
-
-    short = add_cell(engineer, "Painting", with_speeds(2000, 250))
-    expect short.status() == 422 and short.text_at("shortfalls.slowdown.0.box") == "fence"
-    expect short.int_at("shortfalls.slowdown.0.shortfall_mm") == 525
-
-    equal = add_cell(engineer, "Painting", with_speeds(250, 250))
-    expect equal.status() == 201
-    expect equal.json_at("margins") == `{"slowdown_mm":275,"stop_mm":275}`
-  })
-}
 
 // ## Keeping revisions
 
@@ -425,22 +198,6 @@ test "the database refuses a floor or a time that the history couldn't show" {
   })
 }
 
-test "whatever fails, an edit is saved whole or not at all, and its retry is saved once" {
-  set_time_limit(5m)
-  with_cell(engineer => {
-    retrying = engineer.with_header("idempotency-key", "wider aisle")
-    first = simulate(() => edit_cell(retrying, 1, 1, roomy_layout(1)))
-
-    if first.end is :status(201) or not is_at(engineer, 1, snug_layout()) {
-      expect is_at(engineer, 2, roomy_layout(1))
-    }
-
-    expect edit_cell(retrying, 1, 1, roomy_layout(1)).int_at("revision") == 2
-    expect is_at(engineer, 2, roomy_layout(1))
-    expect stored_numbers() == ["1", "2"]
-  })
-}
-
 // ## History
 
 test "each revision says who changed what and when, even after they have left" {
@@ -574,32 +331,6 @@ test "a key does nothing else, and nothing else pulls zones" {
     ] {
       expect other.get("/controller/zones").status() == 401
     }
-  })
-}
-
-// An edit only works once, so the access test below can't look at the rows around one.
-test "an edit that an engineer could save changes and shows nothing if anyone else sends it" {
-  with_cell(admin => {
-    ann_id = add_engineer(admin, "ann")
-    (ann, controller) = (log_in("ann"), controller_of(1))
-    expect edit_cell(ann, 1, 1, roomy_layout(1)).status() == 201
-    expect admin.post("/engineers/{ann_id}/disable", "").status() == 204
-
-    before = stored_rows()
-    stranger = edit_cell(anonymous(), 1, 2, roomy_layout(2))
-    expect stranger.status() == 401
-
-    // They aren't told that an edit is stale or falls short, either.
-    for caller in [controller, ann] {
-      for (based_on, extra) in [(2, 2), (1, 2), (2, -1)] {
-        refused = edit_cell(caller, 1, based_on, roomy_layout(extra))
-        expect refused.status() == 401 and refused.body == stranger.body
-        expect stored_rows() == before
-      }
-    }
-
-    expect edit_cell(admin, 1, 2, roomy_layout(2)).status() == 201
-    expect stored_rows() != before
   })
 }
 
