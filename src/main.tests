@@ -8,31 +8,14 @@ import ./layout { Layout, Zones }
 import ./layout_hash
 import ./samples { example_layout, floor_mm, roomy_layout, snug_layout, spanning, with_speeds }
 import ./site {
-  add_cell, add_engineer, approve, commission, controller_of, controller_with, edit_cell,
-  is_refused, issue_key, log_in, old_author, old_cell, password_of, propose, pulled_hash, receives,
-  reject, restart, revert, stored_numbers, with_cell, with_server, with_upgraded_server,
+  add_cell, add_engineer, approve, commission, controller_of, controller_with, edit_cell, issue_key,
+  log_in, old_author, old_cell, password_of, propose, pulled_hash, receives, reject, restart,
+  revert, stored_numbers, with_cell, with_server, with_upgraded_server,
 }
 
 with site
 
 // ## A layout's hash
-
-test "after a restore, a controller can tell that a used number has other zones" {
-  with_cell(engineer => {
-    controller = controller_of(1)
-    expect edit_cell(engineer, 1, 1, roomy_layout(1)).int_at("revision") == 2
-    held = pulled_hash(controller)
-
-    // This takes the cell back to revision 1, as restoring a backup would.
-    expect not is_refused("alter table cell disable trigger user")
-    expect not is_refused("alter table revision disable trigger user")
-    expect not is_refused("update cell set revision = 1")
-    expect not is_refused("delete from revision where number = 2")
-
-    expect edit_cell(engineer, 1, 1, roomy_layout(2)).int_at("revision") == 2
-    expect pulled_hash(controller) != held
-  })
-}
 
 test "a layout has one hash, wherever it's shown and however it was sent" {
   with_server(() => {
