@@ -446,7 +446,8 @@ test "an approval gets the first refusal that applies, and an admin is no except
 }
 
 // ## A plain model
-// It follows the ticket's words, and stores each status where the server works it out.
+// It follows the rules in README.md and NOTES.md, and stores each status where the server works it
+// out.
 
 type Who = ann | bob
 

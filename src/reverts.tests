@@ -230,8 +230,8 @@ test "a revert can mend an unreadable revision, and never brings one back" {
 
 // ## Races and failures
 
-// What's sent during Bob's revert, reverted_to, with its verdict if it comes first, and if it comes
-// second. If it comes first, Bob gets `bob_gets`.
+// What's sent during Bob's revert, with its verdict if it comes first, and if it comes second.
+// If it comes first, Bob gets `bob_gets`.
 table Rival     | if_first: Str | if_second: Str | bob_gets: Str {
   direct        | "201"         | "409 stale"    | "409 stale"
   revert        | "201"         | "409 stale"    | "409 stale"
