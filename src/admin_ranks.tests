@@ -1,10 +1,10 @@
 // Scenes of adding and replacing admins, and of who can shut out whom.
 import server/db
 import server/scenarios { becomes_true, checkpoint, kill, move_clock, start, start_command }
-import ./samples { snug_layout }
+import ./samples { example_layout, snug_layout }
 import ./site {
   add_cell, add_engineer, admin_settings, disable, id_of, is_refused, log_in, other_port,
-  password_of, restart, try_login, verdict, with_server,
+  password_of, restart, try_login, verdict, with_cell, with_other_copy, with_server,
 }
 
 with site
@@ -31,6 +31,21 @@ test "a restart only warns about ADMIN_NAME if that isn't an admin" {
     restart(admin_settings("ann"))
     expect since.was_logged("no working admin")
     expect log_in("ann").get("/engineers").status() == 403
+  })
+}
+
+test "a start whose new admin's password is too short warns, and carries on without them" {
+  with_cell(example_layout(), admin => {
+    with_other_copy("ADMIN_NAME=new ADMIN_PASSWORD=x MARGIN_FLOOR_MM=150", other => {
+      expect other.stderr()
+        .lines()
+        .any(line => line.contains("WARNING") and line.contains("ADMIN_PASSWORD"))
+      expect admin.get("/cells/1").int_at("floor_mm") == 150
+
+      listed = admin.get("/engineers")
+      expect listed.int_at("items.size") == 1 and listed.text_at("items.0.name") == "admin"
+      expect try_login("new", "x").status() == 401
+    })
   })
 }
 

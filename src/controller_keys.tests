@@ -1,8 +1,8 @@
 // Scenes of making and revoking a controller's key.
 import ./samples { snug_layout }
 import ./site {
-  add_cell, add_engineer, controller_of, controller_with, issue_key, log_in, password_of, receives,
-  with_cell,
+  Team, add_cell, add_engineer, commission, controller_of, controller_with, issue_key, log_in,
+  password_of, receives, with_cell, with_team,
 }
 
 with site
@@ -37,5 +37,19 @@ test "a key outlasts the engineer who made it, and works until it's revoked" {
     expect admin.delete("/cells/1/keys/{issued.text_at("id")}").status() == 204
     expect first.get("/controller/zones").status() == 401
     expect receives(second, 1, snug_layout())
+  })
+}
+
+test "one engineer alone can replace a commissioned cell's key" {
+  with_team(team => {
+    Team { admin, bob, controller, .. } = team
+    expect commission(admin, 1, 1).status() == 204
+    old_id = bob.get("/cells/1/keys").text_at("items.0.id")
+
+    issued = issue_key(bob, 1, password_of("bob"))
+    expect issued.status() == 201
+    expect bob.delete("/cells/1/keys/{old_id}").status() == 204
+    expect controller.get("/controller/zones").status() == 401
+    expect controller_with(issued).get("/controller/zones").status() == 200
   })
 }

@@ -3,10 +3,10 @@ import json
 import tasks
 import server/scenarios { anonymous }
 import ./layout { Layout }
-import ./samples { roomy_layout, snug_layout, with_speeds }
+import ./samples { example_layout, roomy_layout, snug_layout, with_reach, with_speeds }
 import ./site {
   add_cell, add_engineer, controller_of, edit_cell, is_at, log_in, restart, stored_numbers,
-  stored_rows, with_cell,
+  stored_rows, verdict, with_cell,
 }
 
 with site
@@ -135,6 +135,23 @@ test "whatever fails, an edit is saved whole or not at all, and its retry is sav
 
     expect edit_cell(retrying, 1, 1, roomy_layout(1)).int_at("revision") == 2
     expect is_at(engineer, 2, roomy_layout(1))
+    expect stored_numbers() == ["1", "2"]
+  })
+}
+
+test "a refused edit is run again under its idempotency key, and a saved one isn't" {
+  with_cell(example_layout(), engineer => {
+    retrying = engineer.with_header("idempotency-key", "longer tool")
+    restart(["MARGIN_FLOOR_MM=1500"])
+    expect verdict(edit_cell(retrying, 1, 1, with_reach(205))) == "422 shortfall"
+
+    restart(["MARGIN_FLOOR_MM=100", "LOWER_FLOOR_FROM_MM=1500"])
+    for _ in 0..2 {
+      saved = edit_cell(retrying, 1, 1, with_reach(205))
+      expect saved.status() == 201
+      expect saved.body == `{"id":1,"revision":2,"margins":{"slowdown_mm":805,"stop_mm":280}}`
+    }
+
     expect stored_numbers() == ["1", "2"]
   })
 }

@@ -7,8 +7,8 @@ import ./layout_hash
 import ./samples { example_layout, swapped_layout, unreadable_json, with_arm_to, with_reach }
 import ./site {
   Team, add_cell, approve, can_insert_json, commission, disable, edit_cell, enable, id_of, is_at,
-  is_refused, log_in, password_of, propose, pulled_hash, race, receives, reject, restart, revert,
-  reverted_to, sign_off, stored_rows, verdict, with_team,
+  is_refused, issue_key, log_in, password_of, propose, pulled_hash, race, receives, reject, restart,
+  revert, reverted_to, sign_off, stored_rows, verdict, with_team,
 }
 
 with site
@@ -50,6 +50,20 @@ test "a commissioned cell says who did that, and takes no direct edit from anyon
     listed = ann.get("/cells")
     expect listed.json_at("items.0.is_commissioned") == "true"
     expect listed.json_at("items.1.is_commissioned") == "false"
+  })
+}
+
+test "a cell that misses today's floor can be commissioned, and its pull is still refused" {
+  with_team(team => {
+    restart(["MARGIN_FLOOR_MM=1001"])
+    expect verdict(commission(team.admin, 1, 1)) == "204"
+
+    refused = team.controller.get("/controller/zones")
+    expect verdict(refused) == "409 needs_revision"
+    expect refused.json_at("shortfalls.slowdown")
+      == `[{"box":"fence","nearest_box":"aisle","side":"min_x","margin_mm":1001,"shortfall_mm":1}]`
+    expect refused.json_at("shortfalls.stop")
+      == `[{"box":"arm","nearest_box":"fence","side":"min_x","margin_mm":1001,"shortfall_mm":1}]`
   })
 }
 
@@ -317,6 +331,20 @@ test "an author can reject their own proposal, and nobody a superseded one" {
   })
 }
 
+test "a proposal can be rejected though its author is disabled and it misses today's floor" {
+  with_team(team => {
+    expect propose(team.ann, 1, 1, with_reach(205)).status() == 201
+    expect disable(team.admin, "ann") == 204
+    restart(["MARGIN_FLOOR_MM=1001"])
+    expect verdict(reject(team.admin, 1, 1, "no")) == "204"
+
+    listed = team.admin.get("/cells/1/proposals")
+    expect listed.text_at("items.0.status") == "rejected"
+    expect listed.text_at("items.0.author") == "ann"
+    expect listed.text_at("items.0.decided_by") == "admin"
+  })
+}
+
 // ## Approving
 
 test "one engineer's proposal reaches the controller once another has approved it" {
@@ -442,6 +470,32 @@ test "an approval gets the first refusal that applies, and an admin is no except
     expect verdict(sign_off(admin, "admin", 3, tight)) == "409 author_disabled"
     expect verdict(sign_off(bob, "bob", 2, tight)) == "422 shortfall"
     expect stored_rows() == before
+  })
+}
+
+test "the password for an approval or a key is checked before the cell is looked for" {
+  with_team(team => {
+    hash = layout_hash.of(example_layout())
+    for (password, expected) in [
+      ("a wrong guess", "403 bad_password"),
+      (password_of("bob")[..], "404"),
+    ] {
+      expect verdict(approve(team.bob, 9, 1, password, hash)) == expected
+      expect verdict(issue_key(team.bob, 9, password)) == expected
+    }
+  })
+}
+
+test "an approval's malformed hash is a mismatch, and only a null is a bad field" {
+  with_team(team => {
+    hash = propose(team.admin, 1, 1, with_reach(205)).text_at("layout_hash")
+    for malformed in ["abc", "", hash.upper_ascii()] {
+      expect verdict(approve(team.bob, 1, 1, password_of("bob"), malformed)) == "409 hash_mismatch"
+    }
+
+    body = json.object().put("password", password_of("bob")).raw("layout_hash", "null")
+    refused = team.bob.post("/cells/1/proposals/1/approve", body.finish())
+    expect refused.status() == 400 and refused.text_at("field") == "layout_hash"
   })
 }
 

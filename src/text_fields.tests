@@ -1,9 +1,10 @@
 // Scenes of text that can't be stored.
 import json
 import server/scenarios { Reply }
-import ./samples { example_layout, spanning }
+import ./samples { example_layout, spanning, swapped_layout }
 import ./site {
-  commission, edit_cell, password_of, propose, reject, revert, stored_rows, with_team,
+  add_cell, commission, edit_cell, password_of, propose, reject, revert, stored_rows, with_cell,
+  with_team,
 }
 
 with site
@@ -31,6 +32,20 @@ test "a NUL gets 400 before any other refusal, and its field is named" {
     expect names_field(ann.post("/cells", new_cell("a\0", "arm")), "name")
     expect names_field(ann.post("/cells", new_cell("Paint", "a\0")), "layout.zones.stop[0].name")
     expect stored_rows() == before
+  })
+}
+
+test "a NUL in a box's name is refused before swapped speeds, a taken name or a stale base" {
+  with_cell(example_layout(), engineer => {
+    var layout = swapped_layout()
+    layout.zones.stop = [spanning("a\0", 2000, 4000)]
+    for refused in [
+      add_cell(engineer, "Welding", layout),
+      edit_cell(engineer, 1, 7, layout),
+      propose(engineer, 1, 7, layout),
+    ] {
+      expect names_field(refused, "layout.zones.stop[0].name")
+    }
   })
 }
 
