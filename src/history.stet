@@ -11,7 +11,7 @@ import ./access
 import ./changes { Changes }
 import ./layout { Layout, Margins }
 import ./layout_hash
-import ./margin { Length }
+import ./stored_layouts
 
 pub fn add_routes(edit router: http.Router<Text>) {
   router.query("GET /cells/:id/revisions", list_revisions)
@@ -53,14 +53,6 @@ fn list_revisions(
   tx.page<Entry>(entries(engineer, id), "revision desc", paging.page())
 }
 
-pub data Content is Row { floor_mm: Length, layout: json.AsText<Layout> }
-
-pub fn content(edit tx: Tx, engineer: SignedIn<Text>, cell_id: Int, number: Int) -> Content? {
-  tx.one<Content>("""
-    select floor_mm, layout from {access.revisions(engineer)} where cell_id = {cell_id} and number = {number}
-    """)
-}
-
 // Returns none if the revision before can't be read. Another program may have stored that one, and
 // it can never be mended, so it mustn't hide this one.
 fn changes_in(
@@ -70,12 +62,11 @@ fn changes_in(
   number: Int,
   layout: Layout,
 ) -> Changes? {
-  stored = tx.one<Text>("""
-    select layout from {access.revisions(engineer)} where cell_id = {cell_id} and number = {number - 1}
-    """)
-    else return changes.between(none, layout)
-  previous = try json.try_decode<Layout>(stored)
-  changes.between(previous, layout)
+  match stored_layouts.of_revision(edit tx, engineer, cell_id, number - 1) {
+    none => changes.between(none, layout)
+    some(:readable(previous)) => changes.between(previous, layout)
+    some(:unreadable) => none
+  }
 }
 
 // `floor_mm` and `margins` are those that it was checked against when it was accepted.
@@ -92,7 +83,7 @@ fn show_revision(engineer: SignedIn<Text>, edit tx: Tx, id: Int, number: Int) ->
   entry = error.found(
     tx.one<Entry>("select * from {entries(engineer, id)} entry where revision = {number}")
   )
-  saved = error.found(content(edit tx, engineer, id, number))
+  saved = error.found(stored_layouts.read_or_fail(edit tx, engineer, id, number))
   layout = saved.layout.value
   RevisionView {
     entry: format.Flat(entry),

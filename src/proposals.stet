@@ -22,6 +22,7 @@ import ./layout_hash
 import ./refusals
 import ./registry { Approval, DecisionRefusal, Edit, Refusal }
 import ./site_floor
+import ./stored_layouts
 import ./stored_text { StoredText }
 
 pub fn add_routes(edit router: http.Router<Text>) {
@@ -160,11 +161,13 @@ fn show_proposal(engineer: SignedIn<Text>, edit tx: Tx, id: Int, number: Int) ->
   proposed = row.required(tx.one<json.AsText<Layout>>("""
     select layout from {access.proposals(engineer)} where cell_id = {id} and number = {number}
     """))
-  base = row.required(tx.one<Text>("""
-    select layout from {access.revisions(engineer)} where cell_id = {id} and number = {entry.based_on}
-    """))
+  stored = row.required(stored_layouts.of_revision(edit tx, engineer, id, entry.based_on))
+  before: Layout? = match take stored {
+    :readable(previous) => previous
+    :unreadable => none
+  }
 
-  (layout, before, floor) = (proposed.value, json.try_decode<Layout>(base), site_floor.mm(edit tx))
+  (layout, floor) = (proposed.value, site_floor.mm(edit tx))
   ProposalView {
     entry: format.Flat(entry),
     layout,

@@ -12,6 +12,7 @@ import ./access
 import ./layout { Layout, Margins, Shortfalls }
 import ./layout_hash { LayoutHash }
 import ./margin { Length }
+import ./stored_layouts
 
 // There's always room for the next one.
 pub type RevisionNumber = Int where 0 <= it < Int.max_value()
@@ -54,12 +55,9 @@ pub fn hash_to_compare(
   based_on_hash: LayoutHash?,
 ) -> Text? {
   if based_on_hash is none { return none }
-  stored = try tx.one<Text>("""
-    select layout
-    from {access.cells(engineer)} join {access.revisions(engineer)} on cell_id = cell.id and number = cell.revision
-    where cell.id = {cell_id}
-    """)
-  layout_hash.of(try json.try_decode<Layout>(stored))
+  stored = try stored_layouts.of_latest(edit tx, engineer, cell_id)
+  :readable(layout) = stored else return none
+  layout_hash.of(layout)
 }
 
 data Cell is Row { revision: Int }

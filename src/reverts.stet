@@ -6,10 +6,10 @@ import server/http { Created, SignedIn }
 import server/verbs { Verbs }
 import ./access
 import ./cells { Note, Saved }
-import ./history
 import ./layout_hash { LayoutHash }
 import ./refusals
 import ./registry { Edit, Refusal, RevisionNumber }
+import ./stored_layouts
 
 pub fn add_routes(edit router: http.Router<Text>) {
   router.with(http.Options { max_body: cells.max_edit_bytes }, group => {
@@ -37,7 +37,7 @@ fn revert_cell(
       and change.author.id == engineer.id
       and change.note == form.note
       and change.reverted_to == number
-      and any history.content(_, _, read_cell, read_number) returned found {
+      and any stored_layouts.read_or_fail(_, _, read_cell, read_number) returned found {
         read_cell == id and read_number == number and found?.layout.value == change.layout
       }
   }
@@ -58,8 +58,8 @@ fn revert_cell(
       or any registry.hash_to_compare returned found {
         not registry.hash_matches(form.based_on_hash, found)
       }
-      or history.content failed _
-      or history.content returned none
+      or stored_layouts.read_or_fail failed _
+      or stored_layouts.read_or_fail returned none
       or cells.check_speeds failed _
       or cells.save failed _
   }
@@ -79,7 +79,7 @@ fn revert_cell(
     fail refusals.of_edit(refusal)
   }
 
-  layout = error.found(history.content(edit tx, engineer, id, number)).layout.value
+  layout = error.found(stored_layouts.read_or_fail(edit tx, engineer, id, number)).layout.value
   cells.check_speeds(layout)
   cells.save(edit tx, id, Edit {
     based_on: form.based_on,
