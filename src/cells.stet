@@ -8,8 +8,8 @@ import server/verbs { Verbs }
 import ./access
 import ./layout { Layout, Margins, Shortfalls }
 import ./layout_hash { LayoutHash }
-import ./refusals
-import ./registry { Edit, Refusal, RevisionNumber }
+import ./refusals { ChangeRefusal }
+import ./registry { Edit, RevisionNumber }
 import ./site_floor
 import ./stored_text { StoredText }
 import ./zone { Name }
@@ -98,18 +98,18 @@ fn show_cell(engineer: SignedIn<Text>, id: Int) -> CellView {
   }
 }
 
-data Reviewed { based_on: RevisionNumber, based_on_hash: LayoutHash? }
-Reviewed is Json { null_is_none = false }
+data CommissioningBody { based_on: RevisionNumber, based_on_hash: LayoutHash? }
+CommissioningBody is Json { null_is_none = false }
 
-fn commission(engineer: SignedIn<Text>, edit tx: Tx, id: Int, reviewed: Reviewed) {
+fn commission(engineer: SignedIn<Text>, edit tx: Tx, id: Int, body: CommissioningBody) {
   registry.commission(
     edit tx,
     id,
     engineer,
-    reviewed.based_on,
-    reviewed.based_on_hash,
-  ) catch Refusal(refusal) {
-    fail refusals.of_edit(refusal)
+    body.based_on,
+    body.based_on_hash,
+  ) catch ChangeRefusal(refusal) {
+    fail refusals.of_change(refusal)
   }
 }
 
@@ -117,15 +117,15 @@ pub type Note = StoredText where it.char_count() <= 2000, "can't have over 2000 
 
 type CellName = Name where not it.has('\0'), "can't have a NUL"
 
-data NewCell is Json { name: CellName, layout: Layout, note: Note = "" }
+data NewCellBody is Json { name: CellName, layout: Layout, note: Note = "" }
 pub data Saved is Json { id: Int, revision: Int, margins: Margins }
 
-fn add_cell(engineer: SignedIn<Text>, edit tx: Tx, new: NewCell) -> Created<Saved> {
+fn add_cell(engineer: SignedIn<Text>, edit tx: Tx, body: NewCellBody) -> Created<Saved> {
   claim before registry.revise(_, cell_id, change, _) {
-    registry.add_cell(_, _, new.name) returned cell_id
+    registry.add_cell(_, _, body.name) returned cell_id
       and change.based_on == 0
-      and change.layout == new.layout
-      and change.note == new.note
+      and change.layout == body.layout
+      and change.note == body.note
       and change.reverted_to is none
   }
 
@@ -133,19 +133,19 @@ fn add_cell(engineer: SignedIn<Text>, edit tx: Tx, new: NewCell) -> Created<Save
     registry.revise(_, result.value.id, _, _) returned 1 and result.value.revision == 1
   }
 
-  stored_text.check_box_names(new.layout.zones)
-  check_speeds(new.layout)
-  id = registry.add_cell(edit tx, engineer, new.name)
+  stored_text.check_box_names(body.layout.zones)
+  check_speeds(body.layout)
+  id = registry.add_cell(edit tx, engineer, body.name)
   save(edit tx, id, Edit {
     based_on: 0,
     based_on_hash: none,
     author: engineer,
-    note: new.note,
-    layout: new.layout,
+    note: body.note,
+    layout: body.layout,
   })
 }
 
-pub data NewRevision {
+pub data EditBody {
   based_on: RevisionNumber,
   based_on_hash: LayoutHash?,
   layout: Layout,
@@ -153,32 +153,32 @@ pub data NewRevision {
 }
 
 // A null hash is refused, since a client that failed to find one would think that it was checked.
-pub NewRevision is Json { null_is_none = false }
+pub EditBody is Json { null_is_none = false }
 
-fn edit_cell(engineer: SignedIn<Text>, edit tx: Tx, id: Int, new: NewRevision) -> Created<Saved> {
+fn edit_cell(engineer: SignedIn<Text>, edit tx: Tx, id: Int, body: EditBody) -> Created<Saved> {
   // It saves what was sent, to the cell that was named, and only says so if that worked.
   claim before registry.revise(_, cell_id, change, _) {
     cell_id == id
-      and change.based_on == new.based_on
-      and change.based_on_hash == new.based_on_hash
-      and change.layout == new.layout
-      and change.note == new.note
+      and change.based_on == body.based_on
+      and change.based_on_hash == body.based_on_hash
+      and change.layout == body.layout
+      and change.note == body.note
       and change.reverted_to is none
   }
 
   claim succeeds == (registry.revise returned _)
   claim if succeeds {
-    result.value.id == id and result.value.revision == new.based_on + 1
+    result.value.id == id and result.value.revision == body.based_on + 1
   }
 
-  stored_text.check_box_names(new.layout.zones)
-  check_speeds(new.layout)
+  stored_text.check_box_names(body.layout.zones)
+  check_speeds(body.layout)
   save(edit tx, id, Edit {
-    based_on: new.based_on,
-    based_on_hash: new.based_on_hash,
+    based_on: body.based_on,
+    based_on_hash: body.based_on_hash,
     author: engineer,
-    note: new.note,
-    layout: new.layout,
+    note: body.note,
+    layout: body.layout,
   })
 }
 
@@ -193,8 +193,8 @@ pub fn save(edit tx: Tx, id: Int, change: Edit) -> Created<Saved> {
   proved require not change.layout.parameters.has_swapped_speeds()
 
   floor = site_floor.mm(edit tx)
-  revision = registry.revise(edit tx, id, change, floor) catch Refusal(refusal) {
-    fail refusals.of_edit(refusal)
+  revision = registry.revise(edit tx, id, change, floor) catch ChangeRefusal(refusal) {
+    fail refusals.of_change(refusal)
   }
 
   Created(Saved { id, revision, margins: change.layout.parameters.margins(floor) })

@@ -14,13 +14,13 @@ import server/row
 import server/row_ids
 import server/verbs { Verbs }
 import ./access
-import ./cells { NewRevision, Saved }
+import ./cells { EditBody, Saved }
 import ./changes { Changes }
 import ./database { accounts }
 import ./layout { Layout, Margins, Shortfalls }
 import ./layout_hash
-import ./refusals
-import ./registry { Approval, DecisionRefusal, Edit, Refusal }
+import ./refusals { ChangeRefusal, DecisionRefusal }
+import ./registry { Approval, Edit }
 import ./site_floor
 import ./stored_layouts
 import ./stored_text { StoredText }
@@ -49,40 +49,40 @@ fn add_proposal(
   engineer: SignedIn<Text>,
   edit tx: Tx,
   id: Int,
-  new: NewRevision,
+  body: EditBody,
 ) -> Created<Proposed> {
   claim before registry.propose(_, cell_id, change, _) {
     cell_id == id
-      and change.based_on == new.based_on
-      and change.based_on_hash == new.based_on_hash
-      and change.layout == new.layout
-      and change.note == new.note
+      and change.based_on == body.based_on
+      and change.based_on_hash == body.based_on_hash
+      and change.layout == body.layout
+      and change.note == body.note
   }
 
   claim if succeeds {
     registry.propose returned result.value.proposal
-      and layout_hash.of(new.layout) returned result.value.layout_hash
+      and layout_hash.of(body.layout) returned result.value.layout_hash
   }
 
-  stored_text.check_box_names(new.layout.zones)
-  cells.check_speeds(new.layout)
+  stored_text.check_box_names(body.layout.zones)
+  cells.check_speeds(body.layout)
   change = Edit {
-    based_on: new.based_on,
-    based_on_hash: new.based_on_hash,
+    based_on: body.based_on,
+    based_on_hash: body.based_on_hash,
     author: engineer,
-    note: new.note,
-    layout: new.layout,
+    note: body.note,
+    layout: body.layout,
   }
 
   floor = site_floor.mm(edit tx)
-  number = registry.propose(edit tx, id, change, floor) catch Refusal(refusal) {
-    fail refusals.of_edit(refusal)
+  number = registry.propose(edit tx, id, change, floor) catch ChangeRefusal(refusal) {
+    fail refusals.of_change(refusal)
   }
 
   Created(Proposed {
     proposal: number,
-    layout_hash: layout_hash.of(new.layout),
-    margins: new.layout.parameters.margins(floor),
+    layout_hash: layout_hash.of(body.layout),
+    margins: body.layout.parameters.margins(floor),
   })
 }
 
@@ -183,15 +183,21 @@ fn show_proposal(engineer: SignedIn<Text>, edit tx: Tx, id: Int, number: Int) ->
 
 type Reason = StoredText where 1 <= it.char_count() <= 2000, "must have 1 to 2000 characters"
 
-data Rejection is Json { reason: Reason }
+data RejectionBody is Json { reason: Reason }
 
-fn reject_proposal(engineer: SignedIn<Text>, edit tx: Tx, id: Int, number: Int, form: Rejection) {
-  registry.reject(edit tx, id, number, engineer, form.reason) catch DecisionRefusal(refusal) {
+fn reject_proposal(
+  engineer: SignedIn<Text>,
+  edit tx: Tx,
+  id: Int,
+  number: Int,
+  body: RejectionBody,
+) {
+  registry.reject(edit tx, id, number, engineer, body.reason) catch DecisionRefusal(refusal) {
     fail refusals.of_decision(refusal)
   }
 }
 
-data SignOff is Json { password: Password, layout_hash: Text }
+data ApprovalBody is Json { password: Password, layout_hash: Text }
 
 // The password keeps someone else's stolen or unattended session from being the second engineer.
 fn approve_proposal(
@@ -199,21 +205,21 @@ fn approve_proposal(
   request: Request,
   id: Int,
   number: Int,
-  form: SignOff,
+  body: ApprovalBody,
 ) -> Response {
   // The approver is the caller, who has given their password.
   claim before registry.approve(_, cell_id, proposal, approval, _) {
     cell_id == id
       and proposal == number
-      and approval.layout_hash == form.layout_hash
+      and approval.layout_hash == body.layout_hash
       and approval.approver.id == engineer.id
       and any members.confirm_caller<members_sql.Accounts>(_, confirmed, _, _, _) returned _ {
         confirmed.id == engineer.id
       }
   }
 
-  members.confirm_caller(request, engineer, form.password, accounts)
-  approval = Approval { approver: engineer, layout_hash: form.layout_hash }
+  members.confirm_caller(request, engineer, body.password, accounts)
+  approval = Approval { approver: engineer, layout_hash: body.layout_hash }
   idempotency_sql.write(request, engineer, tx => {
     http.json(201, json.encode(save_approval(edit tx, id, number, approval)))
   })
@@ -224,7 +230,7 @@ fn save_approval(edit tx: Tx, id: Int, number: Int, approval: Approval) -> Saved
   approved = registry.approve(edit tx, id, number, approval, floor) catch e {
     match e {
       DecisionRefusal(refusal) => fail refusals.of_decision(refusal)
-      Refusal(refusal) => fail refusals.of_edit(refusal)
+      ChangeRefusal(refusal) => fail refusals.of_change(refusal)
       error.Error(other) => fail other
     }
   }

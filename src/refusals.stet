@@ -1,11 +1,27 @@
-// Words a refused edit, decision or pull for the client.
+// Why a request is refused, and how that's worded for the client.
 import error
 import json
 import server/http
 import ./layout { Shortfalls }
-import ./registry { DecisionRefusal, Refusal }
 
-pub fn of_edit(refusal: Refusal) -> error.Error {
+// Why an edit, a revert, a proposal or a commissioning is refused. An approval can fall short too.
+// `stale` has the cell's latest revision.
+pub type ChangeRefusal =
+  | no_such_cell
+  | needs_sign_off
+  | stale(Int)
+  | stale_hash
+  | falls_short(Shortfalls)
+
+// Why an approval or a rejection is refused.
+pub type DecisionRefusal =
+  | no_such_proposal
+  | not_open
+  | own_proposal
+  | hash_mismatch
+  | author_disabled
+
+pub fn of_change(refusal: ChangeRefusal) -> error.Error {
   match refusal {
     :no_such_cell => error.not_found()
     :needs_sign_off => error.conflict(

@@ -12,6 +12,7 @@ import ./access
 import ./layout { Layout, Margins, Shortfalls }
 import ./layout_hash { LayoutHash }
 import ./margin { Length }
+import ./refusals { ChangeRefusal, DecisionRefusal }
 import ./stored_layouts
 
 // There's always room for the next one.
@@ -28,8 +29,6 @@ pub data Edit {
   reverted_to: Int? = none,  // The revision that a revert took the layout from.
 }
 
-pub type Refusal = no_such_cell | needs_sign_off | stale(Int) | stale_hash | falls_short(Shortfalls)
-
 // A restore can give a used number to another layout, so a request may also name the hash.
 pub spec fn hash_matches(based_on_hash: LayoutHash?, latest_hash: Text?) -> Bool {
   if based_on_hash is some(seen) { latest_hash is some(found) and found == seen } else { true }
@@ -39,10 +38,10 @@ pub spec fn hash_matches(based_on_hash: LayoutHash?, latest_hash: Text?) -> Bool
 // its sender mustn't be told just to use another number.
 pub fn check_base(based_on: Int, based_on_hash: LayoutHash?, latest: Int, latest_hash: Text?) {
   claim succeeds == (based_on == latest and hash_matches(based_on_hash, latest_hash))
-  claim (fails Refusal.stale_hash) == not hash_matches(based_on_hash, latest_hash)
+  claim (fails ChangeRefusal.stale_hash) == not hash_matches(based_on_hash, latest_hash)
 
-  if based_on_hash is some(seen) and latest_hash != seen { fail Refusal.stale_hash }
-  if latest != based_on { fail Refusal.stale(latest) }
+  if based_on_hash is some(seen) and latest_hash != seen { fail ChangeRefusal.stale_hash }
+  if latest != based_on { fail ChangeRefusal.stale(latest) }
 }
 
 // Returns the hash of the cell's latest revision, or none if that can't be read. It's also none if
@@ -77,10 +76,10 @@ type Revision is Row {
 
 // The rows that an edit locks and saves together: the cell's own, its commissioning, and that of
 // the revision after `based_on`. The earlier revisions aren't loaded, so an edit can't touch them.
-data Rows { cell: Cell? = none, commissioning: Commissioning? = none, next: Revision? = none }
+data EditRows { cell: Cell? = none, commissioning: Commissioning? = none, next: Revision? = none }
 
 // Returns the new revision's number.
-fn Rows.accept(edit self, change: Edit, latest_hash: Text?, floor: Length) -> Int {
+fn EditRows.accept(edit self, change: Edit, latest_hash: Text?, floor: Length) -> Int {
   // An edit is accepted exactly if the cell isn't commissioned, the edit starts from the current
   // revision, and its layout holds.
   claim succeeds
@@ -93,11 +92,14 @@ fn Rows.accept(edit self, change: Edit, latest_hash: Text?, floor: Length) -> In
   claim @commissioning == old @commissioning
 
   // A refusal gives the true reason.
-  claim if fails Refusal.no_such_cell { @cell is none }
-  claim (fails Refusal.needs_sign_off) == (@cell is not none and @commissioning is not none)
-  claim if fails Refusal.stale(latest) { @cell?.revision == latest and latest != change.based_on }
-  claim if fails Refusal.stale_hash { not hash_matches(change.based_on_hash, latest_hash) }
-  claim if fails Refusal.falls_short(found) {
+  claim if fails ChangeRefusal.no_such_cell { @cell is none }
+  claim (fails ChangeRefusal.needs_sign_off) == (@cell is not none and @commissioning is not none)
+  claim if fails ChangeRefusal.stale(latest) {
+    @cell?.revision == latest and latest != change.based_on
+  }
+
+  claim if fails ChangeRefusal.stale_hash { not hash_matches(change.based_on_hash, latest_hash) }
+  claim if fails ChangeRefusal.falls_short(found) {
     not layout.holds(change.layout, floor) and layout.explains(found, change.layout, floor)
   }
 
@@ -113,8 +115,8 @@ fn Rows.accept(edit self, change: Edit, latest_hash: Text?, floor: Length) -> In
       and saved.reverted_to == change.reverted_to
   }
 
-  latest = @cell?.revision else fail Refusal.no_such_cell
-  if @commissioning is not none { fail Refusal.needs_sign_off }
+  latest = @cell?.revision else fail ChangeRefusal.no_such_cell
+  if @commissioning is not none { fail ChangeRefusal.needs_sign_off }
   check_base(change.based_on, change.based_on_hash, latest, latest_hash)
   check_holds(change.layout, floor)
 
@@ -134,7 +136,7 @@ fn Rows.accept(edit self, change: Edit, latest_hash: Text?, floor: Length) -> In
 
 fn check_holds(layout: Layout, floor: Length) {
   shortfalls = layout.shortfalls(floor)
-  if not shortfalls.is_empty() { fail Refusal.falls_short(shortfalls) }
+  if not shortfalls.is_empty() { fail ChangeRefusal.falls_short(shortfalls) }
 }
 
 fn cell_table(edit cell: Cell?, edit tables: db_group.Tables) { tables.row("cell (id)", edit cell) }
@@ -158,12 +160,12 @@ pub fn revise(edit tx: Tx, cell_id: Int, change: Edit, floor: Length) -> Int {
 
   // It has no shortcut: it only reports what came of the locked update.
   claim if succeeds {
-    db_group.update_several returned _ and Rows.accept returned result
+    db_group.update_several returned _ and EditRows.accept returned result
   }
 
   claim if fails { hash_to_compare failed _ or db_group.update_several failed _ }
 
-  claim before Rows.accept(_, checked, found_hash, checked_at) {
+  claim before EditRows.accept(_, checked, found_hash, checked_at) {
     identical(checked, change)
       and hash_to_compare(_, _, cell_id, change.based_on_hash) returned found_hash
       and checked_at == floor
@@ -177,7 +179,7 @@ pub fn revise(edit tx: Tx, cell_id: Int, change: Edit, floor: Length) -> Int {
   latest_hash = hash_to_compare(edit tx, change.author, cell_id, change.based_on_hash)
   (number, _) = db_group.update_several(
     edit tx,
-    Rows {},
+    EditRows {},
     (rows, groups) => {
       cell_key = db_group.key(["{cell_id}"])
       next_key = db_group.key(["{cell_id}", "{change.based_on + 1}"])

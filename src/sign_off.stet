@@ -33,7 +33,7 @@ fn CommissioningRows.commission(
     identical(self, old self)
   }
 
-  latest = @cell?.revision else fail Refusal.no_such_cell
+  latest = @cell?.revision else fail ChangeRefusal.no_such_cell
   check_base(based_on, based_on_hash, latest, latest_hash)
   if @commissioning is none {
     @commissioning = Commissioning { revision: latest, engineer_id: engineer.id }
@@ -101,7 +101,7 @@ fn ProposalRows.propose(edit self, number: Int, change: Edit, latest_hash: Text?
       and saved.note == change.note
   }
 
-  latest = @cell?.revision else fail Refusal.no_such_cell
+  latest = @cell?.revision else fail ChangeRefusal.no_such_cell
   check_base(change.based_on, change.based_on_hash, latest, latest_hash)
   check_holds(change.layout, floor)
 
@@ -147,13 +147,6 @@ pub fn propose(edit tx: Tx, cell_id: Int, change: Edit, floor: Length) -> Int {
 }
 
 // ## Deciding
-
-pub type DecisionRefusal =
-  | no_such_proposal
-  | not_open
-  | own_proposal
-  | hash_mismatch
-  | author_disabled
 
 // An approval has the revision that it made, and a rejection has a reason.
 data Decision is Row { engineer_id: Text, revision: Int? = none, reason: Text? = none }
@@ -213,17 +206,19 @@ pub fn reject(edit tx: Tx, cell_id: Int, number: Int, engineer: SignedIn<Text>, 
   )
 }
 
-// `layout_hash` is that of the layout which the approver reviewed.
+// An engineer's request to approve a proposal. `layout_hash` is that of the layout that they
+// reviewed.
 pub data Approval { approver: SignedIn<Text>, layout_hash: Text }
 
-pub data Approved { revision: Int, margins: Margins }
+// The revision that an approval made.
+pub data ApprovedRevision { revision: Int, margins: Margins }
 
 fn DecisionRows.approve(
   edit self,
   approval: Approval,
   is_author_disabled: Bool,
   floor: Length,
-) -> Approved {
+) -> ApprovedRevision {
   claim if fails { identical(self, old self) }
   claim @proposal == old @proposal
 
@@ -238,7 +233,7 @@ fn DecisionRows.approve(
     } else if is_author_disabled {
       fails DecisionRefusal.author_disabled
     } else if not layout.holds(asked.layout.value, floor) {
-      fails Refusal.falls_short(found) and layout.explains(found, asked.layout.value, floor)
+      fails ChangeRefusal.falls_short(found) and layout.explains(found, asked.layout.value, floor)
     } else {
       succeeds
     }
@@ -292,7 +287,7 @@ fn DecisionRows.approve(
     layout: proposal.layout,
   }
 
-  Approved { revision: number, margins: proposed.parameters.margins(floor) }
+  ApprovedRevision { revision: number, margins: proposed.parameters.margins(floor) }
 }
 
 data Origin is Row { author_id: Text, based_on: RevisionNumber }
@@ -304,7 +299,7 @@ pub fn approve(
   number: Int,
   approval: Approval,
   floor: Length,
-) -> Approved {
+) -> ApprovedRevision {
   // It has no shortcut: it only reports what came of the locked update.
   claim if succeeds {
     db_group.update_several returned _ and DecisionRows.approve returned result
