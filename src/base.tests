@@ -4,7 +4,7 @@ import server/scenarios { Reply, TestClient }
 import ./samples { example_layout, swapped_layout, unreadable_json, with_reach }
 import ./site {
   add_cell, can_insert_json, commission, edit_cell, is_at, propose, race, revert, stored_rows,
-  verdict, with_team,
+  verdict, with_cell, with_team,
 }
 
 with site
@@ -99,6 +99,21 @@ test "anything but 64 lowercase hex digits gets 400, which names the field" {
     }
 
     expect stored_rows() == before
+  })
+}
+
+test "of a bad base and another bad field, the 400 names whichever was sent first" {
+  with_cell(engineer => {
+    for path in ["revisions", "proposals", "revisions/1/revert"] {
+      for (body, field) in [
+        (`{"based_on":-1,"note":7}`, "based_on"),
+        (`{"based_on":1,"based_on_hash":null,"note":7}`, "based_on_hash"),
+        (`{"note":7,"based_on":-1}`, "note"),
+      ] {
+        refused = engineer.post("/cells/1/{path}", body)
+        expect refused.status() == 400 and refused.text_at("field") == field
+      }
+    }
   })
 }
 

@@ -6,23 +6,22 @@ import server/http { Created, SignedIn }
 import server/owned
 import server/verbs { Verbs }
 import ./access
+import ./base { Base }
+import ./bodies { CommissioningBody, EditBody }
 import ./layout { Layout, Margins, Shortfalls }
-import ./layout_hash { LayoutHash }
+import ./layout_hash
 import ./refusals { ChangeRefusal }
-import ./registry { Edit, RevisionNumber }
+import ./registry { Edit }
 import ./site_floor
-import ./stored_text { StoredText }
+import ./stored_text { Note }
 import ./zone { Name }
-
-// This has room for three full zones.
-pub const max_edit_bytes = 4_000_000
 
 pub fn add_routes(edit router: http.Router<Text>) {
   router.read("GET /cells", list_cells)
   router.read("GET /cells/:id", show_cell)
   router.change("POST /cells/:id/commission", commission)
 
-  router.with(http.Options { max_body: max_edit_bytes }, group => {
+  router.with(http.Options { max_body: bodies.max_bytes }, group => {
     group.change("POST /cells", add_cell)
     group.change("POST /cells/:id/revisions", edit_cell)
   })
@@ -98,22 +97,11 @@ fn show_cell(engineer: SignedIn<Text>, id: Int) -> CellView {
   }
 }
 
-data CommissioningBody { based_on: RevisionNumber, based_on_hash: LayoutHash? }
-CommissioningBody is Json { null_is_none = false }
-
 fn commission(engineer: SignedIn<Text>, edit tx: Tx, id: Int, body: CommissioningBody) {
-  registry.commission(
-    edit tx,
-    id,
-    engineer,
-    body.based_on,
-    body.based_on_hash,
-  ) catch ChangeRefusal(refusal) {
+  registry.commission(edit tx, id, body.base(), engineer) catch ChangeRefusal(refusal) {
     fail refusals.of_change(refusal)
   }
 }
-
-pub type Note = StoredText where it.char_count() <= 2000, "can't have over 2000 characters"
 
 type CellName = Name where not it.has('\0'), "can't have a NUL"
 
@@ -121,9 +109,9 @@ data NewCellBody is Json { name: CellName, layout: Layout, note: Note = "" }
 pub data Saved is Json { id: Int, revision: Int, margins: Margins }
 
 fn add_cell(engineer: SignedIn<Text>, edit tx: Tx, body: NewCellBody) -> Created<Saved> {
-  claim before registry.revise(_, cell_id, change, _) {
+  claim before registry.revise(_, cell_id, base, change, _) {
     registry.add_cell(_, _, body.name) returned cell_id
-      and change.based_on == 0
+      and base.revision == 0
       and change.layout == body.layout
       and change.note == body.note
       and change.reverted_to is none
@@ -136,31 +124,19 @@ fn add_cell(engineer: SignedIn<Text>, edit tx: Tx, body: NewCellBody) -> Created
   stored_text.check_box_names(body.layout.zones)
   check_speeds(body.layout)
   id = registry.add_cell(edit tx, engineer, body.name)
-  save(edit tx, id, Edit {
-    based_on: 0,
-    based_on_hash: none,
+  save(edit tx, id, base.of_new_cell, Edit {
     author: engineer,
     note: body.note,
     layout: body.layout,
   })
 }
 
-pub data EditBody {
-  based_on: RevisionNumber,
-  based_on_hash: LayoutHash?,
-  layout: Layout,
-  note: Note = "",
-}
-
-// A null hash is refused, since a client that failed to find one would think that it was checked.
-pub EditBody is Json { null_is_none = false }
-
 fn edit_cell(engineer: SignedIn<Text>, edit tx: Tx, id: Int, body: EditBody) -> Created<Saved> {
   // It saves what was sent, to the cell that was named, and only says so if that worked.
-  claim before registry.revise(_, cell_id, change, _) {
+  claim before registry.revise(_, cell_id, base, change, _) {
     cell_id == id
-      and change.based_on == body.based_on
-      and change.based_on_hash == body.based_on_hash
+      and base.revision == body.based_on
+      and base.hash == body.based_on_hash
       and change.layout == body.layout
       and change.note == body.note
       and change.reverted_to is none
@@ -173,13 +149,7 @@ fn edit_cell(engineer: SignedIn<Text>, edit tx: Tx, id: Int, body: EditBody) -> 
 
   stored_text.check_box_names(body.layout.zones)
   check_speeds(body.layout)
-  save(edit tx, id, Edit {
-    based_on: body.based_on,
-    based_on_hash: body.based_on_hash,
-    author: engineer,
-    note: body.note,
-    layout: body.layout,
-  })
+  save(edit tx, id, body.base(), Edit { author: engineer, note: body.note, layout: body.layout })
 }
 
 pub fn check_speeds(layout: Layout) {
@@ -189,11 +159,11 @@ pub fn check_speeds(layout: Layout) {
   if layout.parameters.has_swapped_speeds() { fail refusals.of_swapped_speeds() }
 }
 
-pub fn save(edit tx: Tx, id: Int, change: Edit) -> Created<Saved> {
+pub fn save(edit tx: Tx, id: Int, base: Base, change: Edit) -> Created<Saved> {
   proved require not change.layout.parameters.has_swapped_speeds()
 
   floor = site_floor.mm(edit tx)
-  revision = registry.revise(edit tx, id, change, floor) catch ChangeRefusal(refusal) {
+  revision = registry.revise(edit tx, id, base, change, floor) catch ChangeRefusal(refusal) {
     fail refusals.of_change(refusal)
   }
 

@@ -38,8 +38,8 @@ claim never uses Db.write except [
 ]
 
 // Whichever route saves a layout, it's checked against the floor that its own transaction read.
-claim before registry.revise(_, _, _, floor) inside db.change { site_floor.mm returned floor }
-claim before registry.propose(_, _, _, floor) inside db.change { site_floor.mm returned floor }
+claim before registry.revise(_, _, _, _, floor) inside db.change { site_floor.mm returned floor }
+claim before registry.propose(_, _, _, _, floor) inside db.change { site_floor.mm returned floor }
 claim before registry.approve(_, _, _, _, floor) inside db.change { site_floor.mm returned floor }
 
 fn add_routes(edit router: http.Router<Text>) {

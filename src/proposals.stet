@@ -14,7 +14,8 @@ import server/row
 import server/row_ids
 import server/verbs { Verbs }
 import ./access
-import ./cells { EditBody, Saved }
+import ./bodies { EditBody }
+import ./cells { Saved }
 import ./changes { Changes }
 import ./database { accounts }
 import ./layout { Layout, Margins, Shortfalls }
@@ -26,7 +27,7 @@ import ./stored_layouts
 import ./stored_text { StoredText }
 
 pub fn add_routes(edit router: http.Router<Text>) {
-  router.with(http.Options { max_body: cells.max_edit_bytes }, group => {
+  router.with(http.Options { max_body: bodies.max_bytes }, group => {
     group.change("POST /cells/:id/proposals", add_proposal)
   })
 
@@ -51,10 +52,10 @@ fn add_proposal(
   id: Int,
   body: EditBody,
 ) -> Created<Proposed> {
-  claim before registry.propose(_, cell_id, change, _) {
+  claim before registry.propose(_, cell_id, base, change, _) {
     cell_id == id
-      and change.based_on == body.based_on
-      and change.based_on_hash == body.based_on_hash
+      and base.revision == body.based_on
+      and base.hash == body.based_on_hash
       and change.layout == body.layout
       and change.note == body.note
   }
@@ -66,16 +67,10 @@ fn add_proposal(
 
   stored_text.check_box_names(body.layout.zones)
   cells.check_speeds(body.layout)
-  change = Edit {
-    based_on: body.based_on,
-    based_on_hash: body.based_on_hash,
-    author: engineer,
-    note: body.note,
-    layout: body.layout,
-  }
+  change = Edit { author: engineer, note: body.note, layout: body.layout }
 
   floor = site_floor.mm(edit tx)
-  number = registry.propose(edit tx, id, change, floor) catch ChangeRefusal(refusal) {
+  number = registry.propose(edit tx, id, body.base(), change, floor) catch ChangeRefusal(refusal) {
     fail refusals.of_change(refusal)
   }
 

@@ -9,54 +9,18 @@ import server/db_group
 import server/http { SignedIn }
 import server/row
 import ./access
+import ./base { Base, BaseCheck, RevisionNumber }
 import ./layout { Layout, Margins, Shortfalls }
-import ./layout_hash { LayoutHash }
+import ./layout_hash
 import ./margin { Length }
 import ./refusals { ChangeRefusal, DecisionRefusal }
-import ./stored_layouts
 
-// There's always room for the next one.
-pub type RevisionNumber = Int where 0 <= it < Int.max_value()
-
-// `based_on` is the revision that the engineer started from, or 0 for a cell's first. Only
-// signing in makes a `SignedIn`, so no route can name another `author` than its caller.
+// Only signing in makes a `SignedIn`, so no route can name another `author` than its caller.
 pub data Edit {
-  based_on: RevisionNumber,
-  based_on_hash: LayoutHash?,  // That revision's, if the engineer gave it.
   author: SignedIn<Text>,
   note: Text,
   layout: Layout,
   reverted_to: Int? = none,  // The revision that a revert took the layout from.
-}
-
-// A restore can give a used number to another layout, so a request may also name the hash.
-pub spec fn hash_matches(based_on_hash: LayoutHash?, latest_hash: Text?) -> Bool {
-  if based_on_hash is some(seen) { latest_hash is some(found) and found == seen } else { true }
-}
-
-// Refuses a request that isn't based on the cell's latest revision. A wrong hash comes first, since
-// its sender mustn't be told just to use another number.
-pub fn check_base(based_on: Int, based_on_hash: LayoutHash?, latest: Int, latest_hash: Text?) {
-  claim succeeds == (based_on == latest and hash_matches(based_on_hash, latest_hash))
-  claim (fails ChangeRefusal.stale_hash) == not hash_matches(based_on_hash, latest_hash)
-
-  if based_on_hash is some(seen) and latest_hash != seen { fail ChangeRefusal.stale_hash }
-  if latest != based_on { fail ChangeRefusal.stale(latest) }
-}
-
-// Returns the hash of the cell's latest revision, or none if that can't be read. It's also none if
-// the request has no hash to compare, so that one without doesn't pay for reading a layout. The
-// transaction is serializable, so this is the revision that it finds under the cell's lock.
-pub fn hash_to_compare(
-  edit tx: Tx,
-  engineer: SignedIn<Text>,
-  cell_id: Int,
-  based_on_hash: LayoutHash?,
-) -> Text? {
-  if based_on_hash is none { return none }
-  stored = try stored_layouts.of_latest(edit tx, engineer, cell_id)
-  :readable(layout) = stored else return none
-  layout_hash.of(layout)
 }
 
 data Cell is Row { revision: Int }
@@ -79,13 +43,13 @@ type Revision is Row {
 data EditRows { cell: Cell? = none, commissioning: Commissioning? = none, next: Revision? = none }
 
 // Returns the new revision's number.
-fn EditRows.accept(edit self, change: Edit, latest_hash: Text?, floor: Length) -> Int {
+fn EditRows.accept(edit self, seen: BaseCheck, change: Edit, floor: Length) -> Int {
   // An edit is accepted exactly if the cell isn't commissioned, the edit starts from the current
   // revision, and its layout holds.
   claim succeeds
     == ((old self).commissioning is none
-      and (old self).cell?.revision == change.based_on
-      and hash_matches(change.based_on_hash, latest_hash)
+      and (old self).cell?.revision == seen.base.revision
+      and seen.hash_matches()
       and layout.holds(change.layout, floor))
 
   claim if fails { identical(self, old self) }
@@ -95,16 +59,19 @@ fn EditRows.accept(edit self, change: Edit, latest_hash: Text?, floor: Length) -
   claim if fails ChangeRefusal.no_such_cell { @cell is none }
   claim (fails ChangeRefusal.needs_sign_off) == (@cell is not none and @commissioning is not none)
   claim if fails ChangeRefusal.stale(latest) {
-    @cell?.revision == latest and latest != change.based_on
+    @cell?.revision == latest and latest != seen.base.revision
   }
 
-  claim if fails ChangeRefusal.stale_hash { not hash_matches(change.based_on_hash, latest_hash) }
+  claim if fails ChangeRefusal.stale_hash { not seen.hash_matches() }
   claim if fails ChangeRefusal.falls_short(found) {
     not layout.holds(change.layout, floor) and layout.explains(found, change.layout, floor)
   }
 
   // The number goes up by one, and the new revision has that number and the whole edit.
-  claim if succeeds { result == change.based_on + 1 and @cell?.revision == result }
+  claim if succeeds {
+    result == seen.base.revision + 1 and @cell?.revision == result
+  }
+
   claim if succeeds {
     @next is some(saved)
       and saved.number == result
@@ -117,7 +84,7 @@ fn EditRows.accept(edit self, change: Edit, latest_hash: Text?, floor: Length) -
 
   latest = @cell?.revision else fail ChangeRefusal.no_such_cell
   if @commissioning is not none { fail ChangeRefusal.needs_sign_off }
-  check_base(change.based_on, change.based_on_hash, latest, latest_hash)
+  seen.refuse_if_stale(latest)
   check_holds(change.layout, floor)
 
   number = latest + 1
@@ -147,11 +114,11 @@ fn revision_table(edit revision: Revision?, edit tables: db_group.Tables) {
 }
 
 // Saves the edit as the cell's next revision, and returns that revision's number.
-pub fn revise(edit tx: Tx, cell_id: Int, change: Edit, floor: Length) -> Int {
+pub fn revise(edit tx: Tx, cell_id: Int, base: Base, change: Edit, floor: Length) -> Int {
   proved require not change.layout.parameters.has_swapped_speeds()
 
   claim if succeeds {
-    result == change.based_on + 1 and layout.holds(change.layout, floor)
+    result == base.revision + 1 and layout.holds(change.layout, floor)
   }
 
   // Swapping the speeds can't have shrunk the outer gap. This isn't a claim of `Revision`, which
@@ -163,31 +130,31 @@ pub fn revise(edit tx: Tx, cell_id: Int, change: Edit, floor: Length) -> Int {
     db_group.update_several returned _ and EditRows.accept returned result
   }
 
-  claim if fails { hash_to_compare failed _ or db_group.update_several failed _ }
+  claim if fails { Base.look_up failed _ or db_group.update_several failed _ }
 
-  claim before EditRows.accept(_, checked, found_hash, checked_at) {
+  claim before EditRows.accept(_, found, checked, checked_at) {
     identical(checked, change)
-      and hash_to_compare(_, _, cell_id, change.based_on_hash) returned found_hash
+      and Base.look_up(base, _, _, cell_id) returned found
       and checked_at == floor
   }
 
   // The only rows that it names are this cell's, and this cell's revision with that number.
   claim before db_group.key(values) {
-    values == ["{cell_id}"] or values == ["{cell_id}", "{change.based_on + 1}"]
+    values == ["{cell_id}"] or values == ["{cell_id}", "{base.revision + 1}"]
   }
 
-  latest_hash = hash_to_compare(edit tx, change.author, cell_id, change.based_on_hash)
+  seen = base.look_up(edit tx, change.author, cell_id)
   (number, _) = db_group.update_several(
     edit tx,
     EditRows {},
     (rows, groups) => {
       cell_key = db_group.key(["{cell_id}"])
-      next_key = db_group.key(["{cell_id}", "{change.based_on + 1}"])
+      next_key = db_group.key(["{cell_id}", "{base.revision + 1}"])
       groups.add(cell_key, edit rows.cell, cell_table, _ => true)
       groups.add(cell_key, edit rows.commissioning, commissioning_table, _ => true)
       groups.add(next_key, edit rows.next, revision_table, _ => true)
     },
-    rows => rows.accept(change, latest_hash, floor),
+    rows => rows.accept(seen, change, floor),
   )
 
   number

@@ -1,24 +1,21 @@
 // The route that takes a cell back to an earlier layout, by saving that as its next revision.
 import error
-import json { Json }
 import server/db { Tx }
 import server/http { Created, SignedIn }
 import server/verbs { Verbs }
 import ./access
-import ./cells { Note, Saved }
-import ./layout_hash { LayoutHash }
+import ./base { Base }
+import ./bodies { RevertBody }
+import ./cells { Saved }
 import ./refusals { ChangeRefusal }
-import ./registry { Edit, RevisionNumber }
+import ./registry { Edit }
 import ./stored_layouts
 
 pub fn add_routes(edit router: http.Router<Text>) {
-  router.with(http.Options { max_body: cells.max_edit_bytes }, group => {
+  router.with(http.Options { max_body: bodies.max_bytes }, group => {
     group.change("POST /cells/:id/revisions/:number/revert", revert_cell)
   })
 }
-
-data RevertBody { based_on: RevisionNumber, based_on_hash: LayoutHash?, note: Note = "" }
-RevertBody is Json { null_is_none = false }
 
 // An old layout has to pass all of an edit's checks again. Since it was accepted, the cell may have
 // been commissioned, the floor raised, or swapped speeds ruled out.
@@ -30,10 +27,10 @@ fn revert_cell(
   body: RevertBody,
 ) -> Created<Saved> {
   // It saves the layout that it read for this cell and number, with its caller and their note.
-  claim before registry.revise(_, cell_id, change, _) {
+  claim before registry.revise(_, cell_id, base, change, _) {
     cell_id == id
-      and change.based_on == body.based_on
-      and change.based_on_hash == body.based_on_hash
+      and base.revision == body.based_on
+      and base.hash == body.based_on_hash
       and change.author.id == engineer.id
       and change.note == body.note
       and change.reverted_to == number
@@ -54,9 +51,9 @@ fn revert_cell(
       or any latest_revision returned current {
         number < 1 or number > current or body.based_on != current
       }
-      or registry.hash_to_compare failed _
-      or any registry.hash_to_compare returned found {
-        not registry.hash_matches(body.based_on_hash, found)
+      or Base.look_up failed _
+      or any Base.look_up returned found {
+        found.base.hash == body.based_on_hash and not found.hash_matches()
       }
       or stored_layouts.read_or_fail failed _
       or stored_layouts.read_or_fail returned none
@@ -72,18 +69,14 @@ fn revert_cell(
   // These refusals come before an edit's. `save` checks its base again, under the cell's lock.
   latest = latest_revision(edit tx, engineer, id)
   if not 1 <= number <= latest { fail error.not_found() }
-  latest_hash = registry.hash_to_compare(edit tx, engineer, id, body.based_on_hash)
-  registry.check_base(
-    body.based_on, body.based_on_hash, latest, latest_hash,
-  ) catch ChangeRefusal(refusal) {
+  base = body.base()
+  base.look_up(edit tx, engineer, id).refuse_if_stale(latest) catch ChangeRefusal(refusal) {
     fail refusals.of_change(refusal)
   }
 
   layout = error.found(stored_layouts.read_or_fail(edit tx, engineer, id, number)).layout.value
   cells.check_speeds(layout)
-  cells.save(edit tx, id, Edit {
-    based_on: body.based_on,
-    based_on_hash: body.based_on_hash,
+  cells.save(edit tx, id, base, Edit {
     author: engineer,
     note: body.note,
     layout,

@@ -13,42 +13,29 @@ fn commissioning_table(edit commissioning: Commissioning?, edit tables: db_group
 
 data CommissioningRows { cell: Cell? = none, commissioning: Commissioning? = none }
 
-fn CommissioningRows.commission(
-  edit self,
-  engineer: SignedIn<Text>,
-  based_on: Int,
-  based_on_hash: LayoutHash?,
-  latest_hash: Text?,
-) {
-  claim succeeds
-    == ((old self).cell?.revision == based_on and hash_matches(based_on_hash, latest_hash))
+fn CommissioningRows.commission(edit self, seen: BaseCheck, engineer: SignedIn<Text>) {
+  claim succeeds == ((old self).cell?.revision == seen.base.revision and seen.hash_matches())
   claim @cell == old @cell
 
   // Only the first one that succeeds changes anything.
   claim if succeeds and (old self).commissioning is none {
     @commissioning is some(saved)
-      and saved.revision == based_on
+      and saved.revision == seen.base.revision
       and saved.engineer_id == engineer.id
   } else {
     identical(self, old self)
   }
 
   latest = @cell?.revision else fail ChangeRefusal.no_such_cell
-  check_base(based_on, based_on_hash, latest, latest_hash)
+  seen.refuse_if_stale(latest)
   if @commissioning is none {
     @commissioning = Commissioning { revision: latest, engineer_id: engineer.id }
   }
 }
 
 // From now on, the cell takes no direct edit.
-pub fn commission(
-  edit tx: Tx,
-  cell_id: Int,
-  engineer: SignedIn<Text>,
-  based_on: Int,
-  based_on_hash: LayoutHash?,
-) {
-  latest_hash = hash_to_compare(edit tx, engineer, cell_id, based_on_hash)
+pub fn commission(edit tx: Tx, cell_id: Int, base: Base, engineer: SignedIn<Text>) {
+  seen = base.look_up(edit tx, engineer, cell_id)
   _ = db_group.update_several(
     edit tx,
     CommissioningRows {},
@@ -57,7 +44,7 @@ pub fn commission(
       groups.add(cell_key, edit rows.cell, cell_table, _ => true)
       groups.add(cell_key, edit rows.commissioning, commissioning_table, _ => true)
     },
-    rows => rows.commission(engineer, based_on, based_on_hash, latest_hash),
+    rows => rows.commission(seen, engineer),
   )
 }
 
@@ -80,12 +67,12 @@ fn proposal_table(edit proposal: Proposal?, edit tables: db_group.Tables) {
 
 data ProposalRows { cell: Cell? = none, proposal: Proposal? = none }
 
-fn ProposalRows.propose(edit self, number: Int, change: Edit, latest_hash: Text?, floor: Length) {
+fn ProposalRows.propose(edit self, number: Int, seen: BaseCheck, change: Edit, floor: Length) {
   proved require not change.layout.parameters.has_swapped_speeds()
 
   claim succeeds
-    == ((old self).cell?.revision == change.based_on
-      and hash_matches(change.based_on_hash, latest_hash)
+    == ((old self).cell?.revision == seen.base.revision
+      and seen.hash_matches()
       and layout.holds(change.layout, floor))
   claim if fails { identical(self, old self) }
 
@@ -95,20 +82,20 @@ fn ProposalRows.propose(edit self, number: Int, change: Edit, latest_hash: Text?
   claim if succeeds {
     @proposal is some(saved)
       and saved.number == number
-      and saved.based_on == change.based_on
+      and saved.based_on == seen.base.revision
       and saved.layout.value == change.layout
       and saved.author_id == change.author.id
       and saved.note == change.note
   }
 
   latest = @cell?.revision else fail ChangeRefusal.no_such_cell
-  check_base(change.based_on, change.based_on_hash, latest, latest_hash)
+  seen.refuse_if_stale(latest)
   check_holds(change.layout, floor)
 
   if @proposal is not none { panic("the same snapshot had no proposal with this number") }
   @proposal = Proposal {
     number,
-    based_on: change.based_on,
+    based_on: seen.base.revision,
     author_id: change.author.id,
     note: change.note,
     layout: json.AsText(change.layout),
@@ -116,13 +103,13 @@ fn ProposalRows.propose(edit self, number: Int, change: Edit, latest_hash: Text?
 }
 
 // Saves the edit as the cell's next proposal, and returns that proposal's number.
-pub fn propose(edit tx: Tx, cell_id: Int, change: Edit, floor: Length) -> Int {
+pub fn propose(edit tx: Tx, cell_id: Int, base: Base, change: Edit, floor: Length) -> Int {
   proved require not change.layout.parameters.has_swapped_speeds()
 
   claim if succeeds { ProposalRows.propose(number: result) returned _ }
-  claim before ProposalRows.propose(_, _, checked, found_hash, checked_at) {
+  claim before ProposalRows.propose(_, _, found, checked, checked_at) {
     identical(checked, change)
-      and hash_to_compare(_, _, cell_id, change.based_on_hash) returned found_hash
+      and Base.look_up(base, _, _, cell_id) returned found
       and checked_at == floor
   }
 
@@ -131,7 +118,7 @@ pub fn propose(edit tx: Tx, cell_id: Int, change: Edit, floor: Length) -> Int {
     select coalesce(max(number), 0) + 1 from {access.proposals(change.author)} where cell_id = {cell_id}
     """))
 
-  latest_hash = hash_to_compare(edit tx, change.author, cell_id, change.based_on_hash)
+  seen = base.look_up(edit tx, change.author, cell_id)
   _ = db_group.update_several(
     edit tx,
     ProposalRows {},
@@ -140,7 +127,7 @@ pub fn propose(edit tx: Tx, cell_id: Int, change: Edit, floor: Length) -> Int {
       groups.add(db_group.key(["{cell_id}"]), edit rows.cell, cell_table, _ => true)
       groups.add(proposal_key, edit rows.proposal, proposal_table, _ => true)
     },
-    rows => rows.propose(number, change, latest_hash, floor),
+    rows => rows.propose(number, seen, change, floor),
   )
 
   number

@@ -5,6 +5,7 @@ import ./layout { Zones }
 import ./zone { Rect }
 
 pub type StoredText = Text where not it.has('\0'), "can't have a NUL"
+pub type Note = StoredText where it.char_count() <= 2000, "can't have over 2000 characters"
 
 // A box's name is part of a saved type, whose rules can't be narrowed, so it's checked apart.
 pub fn check_box_names(zones: Zones) {
