@@ -6,15 +6,15 @@ import server/http { Created, SignedIn }
 import server/owned
 import server/verbs { Verbs }
 import ./access
-import ./base { Base }
+import ./base
 import ./bodies { CommissioningBody, EditBody }
+import ./edits { Edit }
 import ./layout { Layout, Margins, Shortfalls }
 import ./layout_hash
 import ./refusals { ChangeRefusal }
-import ./registry { Edit }
-import ./site_floor
-import ./stored_text { Note }
-import ./zone { Name }
+import ./registry
+import ./saving { Saved }
+import ./stored_text { Note, StoredName }
 
 pub fn add_routes(edit router: http.Router<Text>) {
   router.read("GET /cells", list_cells)
@@ -103,10 +103,7 @@ fn commission(engineer: SignedIn<Text>, edit tx: Tx, id: Int, body: Commissionin
   }
 }
 
-type CellName = Name where not it.has('\0'), "can't have a NUL"
-
-data NewCellBody is Json { name: CellName, layout: Layout, note: Note = "" }
-pub data Saved is Json { id: Int, revision: Int, margins: Margins }
+data NewCellBody is Json { name: StoredName, layout: Layout, note: Note = "" }
 
 fn add_cell(engineer: SignedIn<Text>, edit tx: Tx, body: NewCellBody) -> Created<Saved> {
   claim before registry.revise(_, cell_id, base, change, _) {
@@ -121,14 +118,9 @@ fn add_cell(engineer: SignedIn<Text>, edit tx: Tx, body: NewCellBody) -> Created
     registry.revise(_, result.value.id, _, _) returned 1 and result.value.revision == 1
   }
 
-  stored_text.check_box_names(body.layout.zones)
-  check_speeds(body.layout)
+  change = Edit(engineer, body.layout, body.note)
   id = registry.add_cell(edit tx, engineer, body.name)
-  save(edit tx, id, base.of_new_cell, Edit {
-    author: engineer,
-    note: body.note,
-    layout: body.layout,
-  })
+  saving.save_edit(edit tx, id, base.of_new_cell, change)
 }
 
 fn edit_cell(engineer: SignedIn<Text>, edit tx: Tx, id: Int, body: EditBody) -> Created<Saved> {
@@ -147,25 +139,5 @@ fn edit_cell(engineer: SignedIn<Text>, edit tx: Tx, id: Int, body: EditBody) -> 
     result.value.id == id and result.value.revision == body.based_on + 1
   }
 
-  stored_text.check_box_names(body.layout.zones)
-  check_speeds(body.layout)
-  save(edit tx, id, body.base(), Edit { author: engineer, note: body.note, layout: body.layout })
-}
-
-pub fn check_speeds(layout: Layout) {
-  claim fails
-    == (layout.parameters.slowdown_speed_mm_per_s > layout.parameters.warning_speed_mm_per_s)
-
-  if layout.parameters.has_swapped_speeds() { fail refusals.of_swapped_speeds() }
-}
-
-pub fn save(edit tx: Tx, id: Int, base: Base, change: Edit) -> Created<Saved> {
-  proved require not change.layout.parameters.has_swapped_speeds()
-
-  floor = site_floor.mm(edit tx)
-  revision = registry.revise(edit tx, id, base, change, floor) catch ChangeRefusal(refusal) {
-    fail refusals.of_change(refusal)
-  }
-
-  Created(Saved { id, revision, margins: change.layout.parameters.margins(floor) })
+  saving.save_edit(edit tx, id, body.base(), Edit(engineer, body.layout, body.note))
 }

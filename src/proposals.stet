@@ -15,13 +15,14 @@ import server/row_ids
 import server/verbs { Verbs }
 import ./access
 import ./bodies { EditBody }
-import ./cells { Saved }
 import ./changes { Changes }
 import ./database { accounts }
+import ./edits { Edit }
 import ./layout { Layout, Margins, Shortfalls }
 import ./layout_hash
 import ./refusals { ChangeRefusal, DecisionRefusal }
-import ./registry { Approval, Edit }
+import ./registry { Approval }
+import ./saving
 import ./site_floor
 import ./stored_layouts
 import ./stored_text { StoredText }
@@ -65,10 +66,7 @@ fn add_proposal(
       and layout_hash.of(body.layout) returned result.value.layout_hash
   }
 
-  stored_text.check_box_names(body.layout.zones)
-  cells.check_speeds(body.layout)
-  change = Edit { author: engineer, note: body.note, layout: body.layout }
-
+  change = Edit(engineer, body.layout, body.note)
   floor = site_floor.mm(edit tx)
   number = registry.propose(edit tx, id, body.base(), change, floor) catch ChangeRefusal(refusal) {
     fail refusals.of_change(refusal)
@@ -216,19 +214,6 @@ fn approve_proposal(
   members.confirm_caller(request, engineer, body.password, accounts)
   approval = Approval { approver: engineer, layout_hash: body.layout_hash }
   idempotency_sql.write(request, engineer, tx => {
-    http.json(201, json.encode(save_approval(edit tx, id, number, approval)))
+    http.json(201, json.encode(saving.save_approval(edit tx, id, number, approval)))
   })
-}
-
-fn save_approval(edit tx: Tx, id: Int, number: Int, approval: Approval) -> Saved {
-  floor = site_floor.mm(edit tx)
-  approved = registry.approve(edit tx, id, number, approval, floor) catch e {
-    match e {
-      DecisionRefusal(refusal) => fail refusals.of_decision(refusal)
-      ChangeRefusal(refusal) => fail refusals.of_change(refusal)
-      error.Error(other) => fail other
-    }
-  }
-
-  Saved { id, revision: approved.revision, margins: approved.margins }
 }

@@ -10,18 +10,11 @@ import server/http { SignedIn }
 import server/row
 import ./access
 import ./base { Base, BaseCheck, RevisionNumber }
+import ./edits { Edit }
 import ./layout { Layout, Margins, Shortfalls }
 import ./layout_hash
 import ./margin { Length }
 import ./refusals { ChangeRefusal, DecisionRefusal }
-
-// Only signing in makes a `SignedIn`, so no route can name another `author` than its caller.
-pub data Edit {
-  author: SignedIn<Text>,
-  note: Text,
-  layout: Layout,
-  reverted_to: Int? = none,  // The revision that a revert took the layout from.
-}
 
 data Cell is Row { revision: Int }
 
@@ -115,8 +108,6 @@ fn revision_table(edit revision: Revision?, edit tables: db_group.Tables) {
 
 // Saves the edit as the cell's next revision, and returns that revision's number.
 pub fn revise(edit tx: Tx, cell_id: Int, base: Base, change: Edit, floor: Length) -> Int {
-  proved require not change.layout.parameters.has_swapped_speeds()
-
   claim if succeeds {
     result == base.revision + 1 and layout.holds(change.layout, floor)
   }

@@ -6,9 +6,10 @@ import server/verbs { Verbs }
 import ./access
 import ./base { Base }
 import ./bodies { RevertBody }
-import ./cells { Saved }
+import ./edits { Edit }
 import ./refusals { ChangeRefusal }
-import ./registry { Edit }
+import ./registry
+import ./saving { Saved }
 import ./stored_layouts
 
 pub fn add_routes(edit router: http.Router<Text>) {
@@ -57,8 +58,8 @@ fn revert_cell(
       }
       or stored_layouts.read_or_fail failed _
       or stored_layouts.read_or_fail returned none
-      or cells.check_speeds failed _
-      or cells.save failed _
+      or Edit.new failed _
+      or saving.save_edit failed _
   }
 
   // The harms: a revision that's replaced unseen, and a revert to one that doesn't exist yet.
@@ -66,7 +67,7 @@ fn revert_cell(
     latest_revision(_, _, id) returned body.based_on and number < result.value.revision
   }
 
-  // These refusals come before an edit's. `save` checks its base again, under the cell's lock.
+  // These refusals come before an edit's. Saving checks the base again, under the cell's lock.
   latest = latest_revision(edit tx, engineer, id)
   if not 1 <= number <= latest { fail error.not_found() }
   base = body.base()
@@ -75,13 +76,7 @@ fn revert_cell(
   }
 
   layout = error.found(stored_layouts.read_or_fail(edit tx, engineer, id, number)).layout.value
-  cells.check_speeds(layout)
-  cells.save(edit tx, id, base, Edit {
-    author: engineer,
-    note: body.note,
-    layout,
-    reverted_to: number,
-  })
+  saving.save_edit(edit tx, id, base, Edit(engineer, layout, body.note, reverted_to: number))
 }
 
 fn latest_revision(edit tx: Tx, engineer: SignedIn<Text>, id: Int) -> Int {

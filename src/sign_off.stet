@@ -68,8 +68,6 @@ fn proposal_table(edit proposal: Proposal?, edit tables: db_group.Tables) {
 data ProposalRows { cell: Cell? = none, proposal: Proposal? = none }
 
 fn ProposalRows.propose(edit self, number: Int, seen: BaseCheck, change: Edit, floor: Length) {
-  proved require not change.layout.parameters.has_swapped_speeds()
-
   claim succeeds
     == ((old self).cell?.revision == seen.base.revision
       and seen.hash_matches()
@@ -104,8 +102,6 @@ fn ProposalRows.propose(edit self, number: Int, seen: BaseCheck, change: Edit, f
 
 // Saves the edit as the cell's next proposal, and returns that proposal's number.
 pub fn propose(edit tx: Tx, cell_id: Int, base: Base, change: Edit, floor: Length) -> Int {
-  proved require not change.layout.parameters.has_swapped_speeds()
-
   claim if succeeds { ProposalRows.propose(number: result) returned _ }
   claim before ProposalRows.propose(_, _, found, checked, checked_at) {
     identical(checked, change)

@@ -2,10 +2,17 @@
 // checked for one before anything else is done.
 import error
 import ./layout { Zones }
-import ./zone { Rect }
+import ./zone { Name, Rect }
 
-pub type StoredText = Text where not it.has('\0'), "can't have a NUL"
+fn can_store(text: Str) -> Bool { not text.has('\0') }
+
+pub type StoredText = Text where can_store(it), "can't have a NUL"
+pub type StoredName = Name where can_store(it), "can't have a NUL"
 pub type Note = StoredText where it.char_count() <= 2000, "can't have over 2000 characters"
+
+pub spec fn has_nul(zones: Zones) -> Bool {
+  any box in zones.warning + zones.slowdown + zones.stop { box.name.has('\0') }
+}
 
 // A box's name is part of a saved type, whose rules can't be narrowed, so it's checked apart.
 pub fn check_box_names(zones: Zones) {
@@ -15,7 +22,7 @@ pub fn check_box_names(zones: Zones) {
 }
 
 fn check_zone(zone_name: Str, boxes: [Rect]) {
-  at = boxes.find_where(box => box.name.has('\0')) else return
+  at = boxes.find_where(box => not can_store(box.name)) else return
   fail error.with_field(
     error.bad_request("can't have a NUL"),
     "layout.zones.{zone_name}[{at}].name",
