@@ -1,11 +1,14 @@
 // Saves cells and their revisions. Nothing else writes to those tables.
-part sign_off
+//
+// Each kind of change has a record of the rows that it locks, such as `EditRows`. A method on that
+// record has the rule, and a function beside it loads the rows, calls the method and saves them.
+part locked_rows, sign_off
 
 import error
 import json
 import sql { Row }
 import server/db { Tx }
-import server/db_group
+import server/db_group { Groups }
 import server/http { SignedIn }
 import server/row
 import ./access
@@ -99,13 +102,6 @@ fn check_holds(layout: Layout, floor: Length) {
   if not shortfalls.is_empty() { fail ChangeRefusal.falls_short(shortfalls) }
 }
 
-fn cell_table(edit cell: Cell?, edit tables: db_group.Tables) { tables.row("cell (id)", edit cell) }
-
-fn revision_table(edit revision: Revision?, edit tables: db_group.Tables) {
-  tables.lock_by(["cell_id"])
-  tables.row("revision (cell_id, number)", edit revision)
-}
-
 // Saves the edit as the cell's next revision, and returns that revision's number.
 pub fn revise(edit tx: Tx, cell_id: Int, base: Base, change: Edit, floor: Length) -> Int {
   claim if succeeds {
@@ -139,11 +135,9 @@ pub fn revise(edit tx: Tx, cell_id: Int, base: Base, change: Edit, floor: Length
     edit tx,
     EditRows {},
     (rows, groups) => {
-      cell_key = db_group.key(["{cell_id}"])
-      next_key = db_group.key(["{cell_id}", "{base.revision + 1}"])
-      groups.add(cell_key, edit rows.cell, cell_table, _ => true)
-      groups.add(cell_key, edit rows.commissioning, commissioning_table, _ => true)
-      groups.add(next_key, edit rows.next, revision_table, _ => true)
+      lock_cell(edit groups, edit rows.cell, cell_id)
+      lock_commissioning(edit groups, edit rows.commissioning, cell_id)
+      lock_revision(edit groups, edit rows.next, cell_id, base.revision + 1)
     },
     rows => rows.accept(seen, change, floor),
   )

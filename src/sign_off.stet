@@ -6,11 +6,6 @@ part of registry
 
 data Commissioning is Row { revision: Int, engineer_id: Text }
 
-fn commissioning_table(edit commissioning: Commissioning?, edit tables: db_group.Tables) {
-  tables.lock_by(["cell_id"])
-  tables.row("commissioning (cell_id)", edit commissioning)
-}
-
 data CommissioningRows { cell: Cell? = none, commissioning: Commissioning? = none }
 
 fn CommissioningRows.commission(edit self, seen: BaseCheck, engineer: SignedIn<Text>) {
@@ -40,9 +35,8 @@ pub fn commission(edit tx: Tx, cell_id: Int, base: Base, engineer: SignedIn<Text
     edit tx,
     CommissioningRows {},
     (rows, groups) => {
-      cell_key = db_group.key(["{cell_id}"])
-      groups.add(cell_key, edit rows.cell, cell_table, _ => true)
-      groups.add(cell_key, edit rows.commissioning, commissioning_table, _ => true)
+      lock_cell(edit groups, edit rows.cell, cell_id)
+      lock_commissioning(edit groups, edit rows.commissioning, cell_id)
     },
     rows => rows.commission(seen, engineer),
   )
@@ -59,11 +53,6 @@ type Proposal is Row {
   layout: json.AsText<Layout>,
 }
   claim not @layout.value.parameters.has_swapped_speeds()
-
-fn proposal_table(edit proposal: Proposal?, edit tables: db_group.Tables) {
-  tables.lock_by(["cell_id"])
-  tables.row("proposal (cell_id, number)", edit proposal)
-}
 
 data ProposalRows { cell: Cell? = none, proposal: Proposal? = none }
 
@@ -119,9 +108,8 @@ pub fn propose(edit tx: Tx, cell_id: Int, base: Base, change: Edit, floor: Lengt
     edit tx,
     ProposalRows {},
     (rows, groups) => {
-      proposal_key = db_group.key(["{cell_id}", "{number}"])
-      groups.add(db_group.key(["{cell_id}"]), edit rows.cell, cell_table, _ => true)
-      groups.add(proposal_key, edit rows.proposal, proposal_table, _ => true)
+      lock_cell(edit groups, edit rows.cell, cell_id)
+      lock_proposal(edit groups, edit rows.proposal, cell_id, number)
     },
     rows => rows.propose(number, seen, change, floor),
   )
@@ -134,11 +122,6 @@ pub fn propose(edit tx: Tx, cell_id: Int, base: Base, change: Edit, floor: Lengt
 // An approval has the revision that it made, and a rejection has a reason.
 data Decision is Row { engineer_id: Text, revision: Int? = none, reason: Text? = none }
 
-fn decision_table(edit decision: Decision?, edit tables: db_group.Tables) {
-  tables.lock_by(["cell_id"])
-  tables.row("decision (cell_id, proposal)", edit decision)
-}
-
 // `next` is the revision after the one that the proposal is based on. Only an approval loads it.
 data DecisionRows {
   cell: Cell? = none,
@@ -147,11 +130,10 @@ data DecisionRows {
   next: Revision? = none,
 }
 
-fn DecisionRows.add_groups(edit self, edit groups: db_group.Groups, cell_id: Int, number: Int) {
-  proposal_key = db_group.key(["{cell_id}", "{number}"])
-  groups.add(db_group.key(["{cell_id}"]), edit @cell, cell_table, _ => true)
-  groups.add(proposal_key, edit @proposal, proposal_table, _ => true)
-  groups.add(proposal_key, edit @decision, decision_table, _ => true)
+fn DecisionRows.lock(edit self, edit groups: Groups, cell_id: Int, number: Int) {
+  lock_cell(edit groups, edit @cell, cell_id)
+  lock_proposal(edit groups, edit @proposal, cell_id, number)
+  lock_decision(edit groups, edit @decision, cell_id, number)
 }
 
 spec fn DecisionRows.is_open(self) -> Bool {
@@ -184,7 +166,7 @@ pub fn reject(edit tx: Tx, cell_id: Int, number: Int, engineer: SignedIn<Text>, 
   _ = db_group.update_several(
     edit tx,
     DecisionRows {},
-    (rows, groups) => rows.add_groups(edit groups, cell_id, number),
+    (rows, groups) => rows.lock(edit groups, cell_id, number),
     rows => rows.reject(engineer, reason),
   )
 }
@@ -304,9 +286,8 @@ pub fn approve(
     DecisionRows {},
     (rows, groups) => {
       // The revision is saved first, since the decision refers to it.
-      next_key = db_group.key(["{cell_id}", "{origin.based_on + 1}"])
-      groups.add(next_key, edit rows.next, revision_table, _ => true)
-      rows.add_groups(edit groups, cell_id, number)
+      lock_revision(edit groups, edit rows.next, cell_id, origin.based_on + 1)
+      rows.lock(edit groups, cell_id, number)
     },
     rows => rows.approve(approval, is_author_disabled, floor),
   )
