@@ -15,13 +15,49 @@ import time
 import urllib.error
 import urllib.request
 from concurrent.futures import ThreadPoolExecutor
-from contextlib import contextmanager
+from contextlib import ExitStack, contextmanager
 from fractions import Fraction
 
 FLOOR = 3
 PASSWORD = "a password for this script"
 PORTS = [int(os.environ["PORT"]), int(os.environ["PORT"]) + 1]
 SETTINGS = {"ADMIN_NAME": "admin", "ADMIN_PASSWORD": PASSWORD, "MARGIN_FLOOR_MM": str(FLOOR)}
+
+
+@contextmanager
+def launched(settings, **streams):
+    """Runs the program with these settings, and stops it when the block ends."""
+    with subprocess.Popen([os.environ["PROGRAM"]], env={**os.environ, **settings}, **streams) as program:
+        try:
+            yield program
+        finally:
+            program.terminate()
+
+
+def failed_start(settings):
+    """Returns the exit code and the log of a start that should end by itself."""
+    with launched(settings, stderr=subprocess.PIPE) as program:
+        _, log = program.communicate(timeout=30)
+    return program.returncode, log
+
+
+def wait_until_up(server, port):
+    for _ in range(600):
+        assert server.poll() is None, "the server has exited"
+        try:
+            urllib.request.urlopen(f"http://127.0.0.1:{port}/healthz", timeout=5).close()
+            return
+        except OSError:
+            time.sleep(0.1)
+    raise AssertionError("the server didn't start")
+
+
+@contextmanager
+def both_copies():
+    with ExitStack() as running:
+        for port in PORTS:
+            wait_until_up(running.enter_context(launched({**SETTINGS, "PORT": str(port)})), port)
+        yield
 
 
 def call(path, token=None, body=None, port=PORTS[0]):
@@ -44,15 +80,36 @@ def expect(status, path, token=None, body=None, port=PORTS[0]):
     return reply
 
 
-def wait_until_up(server, port):
-    for _ in range(600):
-        assert server.poll() is None, "the server has exited"
-        try:
-            urllib.request.urlopen(f"http://127.0.0.1:{port}/healthz", timeout=5).close()
-            return
-        except OSError:
-            time.sleep(0.1)
-    raise AssertionError("the server didn't start")
+def log_in():
+    return expect(200, "/login", body={"name": "admin", "password": PASSWORD})["token"]
+
+
+def add_cell(token, name, first):
+    """Returns the cell's path and a key for its controller."""
+    path = f"/cells/{expect(201, '/cells', token, {'name': name, 'layout': first})['id']}"
+    return path, expect(201, f"{path}/keys", token, {"label": name, "password": PASSWORD})["key"]
+
+
+def add_engineer(token, name):
+    """Returns a token of theirs."""
+    code = expect(201, "/engineers", token, {"name": name})["code"]
+    expect(204, "/join", body={"code": code, "password": PASSWORD})
+    return expect(200, "/login", body={"name": name, "password": PASSWORD})["token"]
+
+
+def race(requests):
+    """Sends each (path, token, body) at once, to the copies in turn."""
+    with ThreadPoolExecutor(len(requests)) as pool:
+        return list(pool.map(lambda n: call(*requests[n], PORTS[n % 2]), range(len(requests))))
+
+
+def verdicts_of(replies):
+    return [(status, (reply or {}).get("code")) for status, reply in replies]
+
+
+def approval(path, number, token, reviewed):
+    body = {"password": PASSWORD, "layout_hash": model_hash(reviewed)}
+    return f"{path}/proposals/{number}/approve", token, body
 
 
 def square(name, x, y, half):
@@ -110,20 +167,11 @@ def model_hash(sent):
 
 def check_a_floor_is_required():
     for floor in [{}, {"MARGIN_FLOOR_MM": "-1"}, {"MARGIN_FLOOR_MM": "0.5"}]:
-        ended = subprocess.run(
-            [os.environ["PROGRAM"]], env={**os.environ, **floor}, capture_output=True, timeout=30
-        )
-        assert ended.returncode == 2 and b"MARGIN_FLOOR_MM" in ended.stderr, ended
+        code, log = failed_start(floor)
+        assert code == 2 and b"MARGIN_FLOOR_MM" in log, (code, log)
 
-    mistyped = {**os.environ, **SETTINGS, "LOWER_FLOOR_FROM_MM": "yes"}
-    ended = subprocess.run([os.environ["PROGRAM"]], env=mistyped, capture_output=True, timeout=30)
-    assert ended.returncode == 2 and b"LOWER_FLOOR_FROM_MM" in ended.stderr, ended
-
-
-def add_cell(token, name, first):
-    """Returns the cell's path and a key for its controller."""
-    path = f"/cells/{expect(201, '/cells', token, {'name': name, 'layout': first})['id']}"
-    return path, expect(201, f"{path}/keys", token, {"label": name, "password": PASSWORD})["key"]
+    code, log = failed_start({**SETTINGS, "LOWER_FLOOR_FROM_MM": "yes"})
+    assert code == 2 and b"LOWER_FLOOR_FROM_MM" in log, (code, log)
 
 
 def check_against_the_model(token):
@@ -172,12 +220,11 @@ def check_the_hash_of_odd_names(token):
 def check_racing_edits(token):
     path, key = add_cell(token, "race", plain_layout())
     for based_on in range(1, 11):
-        def send(n):
-            edit = {"based_on": based_on, "layout": plain_layout(300 + n)}
-            return call(f"{path}/revisions", token, edit, PORTS[n % 2])[0]
-
-        with ThreadPoolExecutor(8) as pool:
-            statuses = list(pool.map(send, range(8)))
+        replies = race([
+            (f"{path}/revisions", token, {"based_on": based_on, "layout": plain_layout(300 + n)})
+            for n in range(8)
+        ])
+        statuses = [status for status, _ in replies]
         assert sorted(statuses) == [201] + [409] * 7, statuses
         pulled = expect(200, "/controller/zones", key)
         assert pulled["revision"] == based_on + 1, pulled
@@ -186,36 +233,9 @@ def check_racing_edits(token):
 
 def check_racing_names(token):
     for number in range(10):
-        def send(n):
-            name = f"{('Weld', 'weld')[n // 4]} {' ' * (n % 4)}{number}"
-            return call("/cells", token, {"name": name, "layout": plain_layout()}, PORTS[n % 2])
-
-        with ThreadPoolExecutor(8) as pool:
-            replies = list(pool.map(send, range(8)))
-        verdicts = sorted((status, reply.get("code", "")) for status, reply in replies)
-        assert verdicts == [(201, "")] + [(409, "name_taken")] * 7, replies
-
-
-def add_engineer(token, name):
-    """Returns a token of theirs."""
-    code = expect(201, "/engineers", token, {"name": name})["code"]
-    expect(204, "/join", body={"code": code, "password": PASSWORD})
-    return expect(200, "/login", body={"name": name, "password": PASSWORD})["token"]
-
-
-def race(requests):
-    """Sends each (path, token, body) at once, to the copies in turn."""
-    with ThreadPoolExecutor(len(requests)) as pool:
-        return list(pool.map(lambda n: call(*requests[n], PORTS[n % 2]), range(len(requests))))
-
-
-def verdicts_of(replies):
-    return [(status, (reply or {}).get("code")) for status, reply in replies]
-
-
-def approval(path, number, token, reviewed):
-    body = {"password": PASSWORD, "layout_hash": model_hash(reviewed)}
-    return f"{path}/proposals/{number}/approve", token, body
+        names = [f"{word} {' ' * spaces}{number}" for word in ("Weld", "weld") for spaces in range(4)]
+        replies = race([("/cells", token, {"name": name, "layout": plain_layout()}) for name in names])
+        assert sorted(verdicts_of(replies)) == [(201, None)] + [(409, "name_taken")] * 7, replies
 
 
 def check_racing_commissions(token):
@@ -344,9 +364,8 @@ def check_failed_starts(token):
                 {"MARGIN_FLOOR_MM": "1500"},
                 {"MARGIN_FLOOR_MM": "0", "LOWER_FLOOR_FROM_MM": str(FLOOR)},
             ]:
-                given = {**os.environ, **SETTINGS, "PORT": str(PORTS[1] + 1), **mistake, **floor}
-                ended = subprocess.run([os.environ["PROGRAM"]], env=given, capture_output=True, timeout=30)
-                assert ended.returncode in (1, 2), ended
+                code, log = failed_start({**SETTINGS, "PORT": str(PORTS[1] + 1), **mistake, **floor})
+                assert code in (1, 2), (mistake, code, log)
                 assert expect(200, path, token)["floor_mm"] == FLOOR, (mistake, floor)
                 expect(200, "/controller/zones", key)
 
@@ -354,30 +373,8 @@ def check_failed_starts(token):
 def check_unusual_starts(_token):
     """These hold their ports in other ways, and still have to succeed."""
     for unusual in [{"PORT": "0"}, {"PORT": str(PORTS[1]), "STET_TAKE_OVER": f"127.0.0.1:{PORTS[1]}"}]:
-        given = {**os.environ, **SETTINGS, **unusual}
-        with subprocess.Popen([os.environ["PROGRAM"]], env=given, stdout=subprocess.PIPE) as server:
-            first_line = server.stdout.readline()
-            server.terminate()
-        assert first_line.startswith(b"ready"), unusual
-
-
-def log_in():
-    return expect(200, "/login", body={"name": "admin", "password": PASSWORD})["token"]
-
-
-@contextmanager
-def both_copies():
-    servers = []
-    try:
-        for port in PORTS:
-            settings = {**os.environ, **SETTINGS, "PORT": str(port)}
-            servers.append(subprocess.Popen([os.environ["PROGRAM"]], env=settings))
-            wait_until_up(servers[-1], port)
-        yield
-    finally:
-        for server in servers:
-            server.terminate()
-            server.wait()
+        with launched({**SETTINGS, **unusual}, stdout=subprocess.PIPE) as server:
+            assert server.stdout.readline().startswith(b"ready"), unusual
 
 
 def on_database(tool, *arguments):
@@ -392,6 +389,10 @@ def restore(backup):
 
 
 def check_restores():
+    """This has to come before any other cell is added, since it expects Welding to be cell 1.
+
+    That also keeps the other checks' rows, such as the largest layouts, out of the backup.
+    """
     with both_copies():
         token = log_in()
         welding, key = add_cell(token, "Welding", plain_layout())
@@ -418,7 +419,7 @@ def check_restores():
 
 def main():
     check_a_floor_is_required()
-    check_restores()
+    check_restores()  # It needs a site that has no cells yet.
     with both_copies():
         token = log_in()
         for check in (
