@@ -1,45 +1,71 @@
 # Cell Zone Configuration Registry
 
-An HTTP service on Postgres that stores each robot cell's warning, slowdown and stop zones as one
-unit. It accepts an edit only if every box of an inner zone lies inside one box of the zone around
-it, with this margin in millimeters on every side:
+This service keeps the safety zones of a site's robot cells, and refuses any change that would leave
+a robot too little room to stop. Engineers edit the zones over HTTP, and each cell's controller pulls
+the latest ones with its own key. Every accepted revision is kept in Postgres, so a site can see who
+changed what. Once a cell is commissioned, a second engineer has to sign off each change.
 
-    max(floor, ceil(top speed in the outer zone × stopping time / 1000) + reach)
+A cell has three zones, one inside another. Each is a set of boxes on the floor plan, in millimeters.
+- The **warning zone** is the outermost. Someone who enters it lights a beacon.
+- The **slowdown zone** is inside that. Someone who enters it cuts the robot's speed.
+- The **stop zone** is the innermost. Someone who enters it halts the arm.
 
-The slowdown zone's speed can't be above the warning zone's. Every accepted revision is kept, and each
-cell's controller pulls the latest with its own key. Once a cell is commissioned, a second engineer has
-to sign off each change. NOTES.md has the rules, and the open questions.
+Each box of an inner zone has to lie inside one box of the zone around it, with at least a *margin* on
+every side. The margin is how far the robot moves while it stops, plus an allowance for reach. It's
+never less than the site's own minimum, which is called the *floor*. With speeds in mm/s and times in ms:
 
-## Running it
-Build it with `stet build`. With DATABASE_URL naming a database on Postgres 14 or later:
+    margin = max(floor, ceil(top speed in the outer zone × stopping time / 1000) + reach)
 
-    export ADMIN_NAME=admin ADMIN_PASSWORD='choose a long secret' MARGIN_FLOOR_MM=100
-    tmp/main
+So the warning and slowdown zones each have a speed, and the stop zone has none. The slowdown speed may
+equal the warning speed. If it's higher, the speeds count as *swapped*, and are refused. A cell's zones,
+speeds, stopping time and reach make up its *layout*, which is always saved as one unit.
 
-It creates its tables and the admin, and listens on 127.0.0.1:8080 unless HOST or PORT is set. Several
-copies can share a database. Elsewhere than on one machine, put it behind a proxy that has TLS, and
-set HOSTS to its names and STET_BEHIND_PROXY to https.
+Start with [Getting started](#getting-started). The rest covers
+[an engineer's daily work](#an-engineers-daily-work), [controllers](#what-a-controller-should-do),
+[looking after a site](#looking-after-a-site), the [routes](#routes), and
+[what's proved](#whats-proved-and-what-isnt). NOTES.md has the rules that must always hold, and the limits.
 
-In another shell, log in, add a cell, and pull its zones as its controller:
+## Getting started
+You need an empty database on Postgres 14 or later, with its address in DATABASE_URL. Build the server
+with `stet build`, and start it with a first admin and a floor:
 
-    field() { python3 -c "import json, sys; print(json.load(sys.stdin)['$1'])"; }
-    api() { curl -s "127.0.0.1:8080$2" -H "Authorization: Bearer $1" ${3:+--json} ${3:+"$3"}; }
+```sh
+export ADMIN_NAME=admin ADMIN_PASSWORD='choose a long secret' MARGIN_FLOOR_MM=100
+tmp/main
+```
 
-    TOKEN=$(curl -s 127.0.0.1:8080/login --json '{"name": "admin", "password": "choose a long secret"}' | field token)
-    LAYOUT='{
-      "parameters": {"warning_speed_mm_per_s": 2000, "slowdown_speed_mm_per_s": 250,
-                     "stopping_time_ms": 300, "reach_mm": 200},
-      "zones": {
-        "warning":  [{"name": "aisle", "min_x": 0, "min_y": 0, "max_x": 6000, "max_y": 6000}],
-        "slowdown": [{"name": "fence", "min_x": 1000, "min_y": 1000, "max_x": 5000, "max_y": 5000}],
-        "stop":     [{"name": "arm", "min_x": 2000, "min_y": 2000, "max_x": 4000, "max_y": 4000}]}}'
-    api $TOKEN /cells '{"name": "Welding", "layout": '"$LAYOUT"'}'
-    KEY=$(api $TOKEN /cells/1/keys '{"label": "PLC", "password": "choose a long secret"}' | field key)
-    api $KEY /controller/zones
+It creates its tables and the admin, and listens on 127.0.0.1:8080 unless HOST or PORT is set.
 
-An edit that brings the arm's box too close to the fence is refused with 422:
+Run the examples in order, in a second shell. They need bash, python3, and curl 7.82 or later. This one
+does the main job. It logs in, adds a cell, and pulls its zones as its controller:
 
-    api $TOKEN /cells/1/revisions '{"based_on": 1, "layout": '"${LAYOUT/4000/4750}"'}'
+```sh
+field() { python3 -c "import json, sys; print(json.load(sys.stdin)['$1'])"; }
+api() { curl -s "127.0.0.1:8080$2" -H "Authorization: Bearer $1" ${3:+--json} ${3:+"$3"}; }
+
+TOKEN=$(curl -s 127.0.0.1:8080/login --json '{"name": "admin", "password": "choose a long secret"}' | field token)
+LAYOUT='{
+  "parameters": {"warning_speed_mm_per_s": 2000, "slowdown_speed_mm_per_s": 250,
+                 "stopping_time_ms": 300, "reach_mm": 200},
+  "zones": {
+    "warning":  [{"name": "aisle", "min_x": 0, "min_y": 0, "max_x": 6000, "max_y": 6000}],
+    "slowdown": [{"name": "fence", "min_x": 1000, "min_y": 1000, "max_x": 5000, "max_y": 5000}],
+    "stop":     [{"name": "arm", "min_x": 2000, "min_y": 2000, "max_x": 4000, "max_y": 4000}]}}'
+api $TOKEN /cells '{"name": "Welding", "layout": '"$LAYOUT"'}'
+KEY=$(api $TOKEN /cells/1/keys '{"label": "PLC", "password": "choose a long secret"}' | field key)
+api $KEY /controller/zones
+```
+
+## An engineer's daily work
+
+### Editing a cell
+An edit sends the whole new layout. If that holds, it becomes the cell's next revision. This one brings
+the arm's box too close to the fence, so it's refused with 422, and nothing is saved:
+
+```sh
+SEEN=$(api $TOKEN /cells/1 | field layout_hash)
+api $TOKEN /cells/1/revisions '{"based_on": 1, "based_on_hash": "'$SEEN'", "layout": '"${LAYOUT/4000/4750}"'}'
+```
 
 ```json
 {"error": "A box falls short of its margin.", "code": "shortfall", "shortfalls": {"slowdown": [], "stop": [
@@ -48,14 +74,11 @@ An edit that brings the arm's box too close to the fence is refused with 422:
 
 ### Saying which revision you saw
 An edit, a revert, a proposal and a commissioning name the current revision as `based_on`. **Send the
-`layout_hash` that you read with it too, as `based_on_hash`:**
+`layout_hash` that you read with it too, as `based_on_hash`,** as the edit above does.
 
-    SEEN=$(api $TOKEN /cells/1 | field layout_hash)
-    api $TOKEN /cells/1/revisions '{"based_on": 1, "based_on_hash": "'$SEEN'", "layout": '"${LAYOUT/4000/4750}"'}'
-
-That's the edit above, so it gets the same 422. If the hash isn't the current revision's, a request
-gets 409 `stale`, just as for a wrong number, and you have to read the cell again. A right hash doesn't
-excuse a wrong number. Anything but 64 lowercase hex digits gets 400, even a null.
+If the hash isn't the current revision's, a request gets 409 `stale`, just as for a wrong number, and
+you have to read the cell again. A right hash doesn't excuse a wrong number. Anything but 64 lowercase
+hex digits gets 400, even a null.
 
 The field is optional, but without it only the number is checked. After a restore, a number can stand
 for another layout, so such a request can replace or commission a revision that you never saw.
@@ -64,9 +87,11 @@ for another layout, so such a request can replace or commission a revision that 
 To undo a change, name the revision to go back to, with the current one as `based_on`. Here a second
 cell gets a longer reach as revision 2, and then goes back to revision 1:
 
-    api $TOKEN /cells '{"name": "Painting", "layout": '"$LAYOUT"'}'
-    api $TOKEN /cells/2/revisions '{"based_on": 1, "layout": '"${LAYOUT/'"reach_mm": 200'/'"reach_mm": 205'}"'}'
-    api $TOKEN /cells/2/revisions/1/revert '{"based_on": 2, "note": "tool taken off"}'
+```sh
+api $TOKEN /cells '{"name": "Painting", "layout": '"$LAYOUT"'}'
+api $TOKEN /cells/2/revisions '{"based_on": 1, "layout": '"${LAYOUT/'"reach_mm": 200'/'"reach_mm": 205'}"'}'
+api $TOKEN /cells/2/revisions/1/revert '{"based_on": 2, "note": "tool taken off"}'
+```
 
 ```json
 {"id": 2, "revision": 3, "margins": {"slowdown_mm": 800, "stop_mm": 275}}
@@ -90,27 +115,34 @@ if it had been sent as an edit:
 Commission the cell at the revision that you've checked. That can't be undone, and a direct edit or a
 revert then gets 409 `needs_sign_off`, even from an admin. So propose the change, here a longer reach:
 
-    api $TOKEN /cells/1/commission '{"based_on": 1}'
-    LONGER=${LAYOUT/'"reach_mm": 200'/'"reach_mm": 201'}
-    api $TOKEN /cells/1/proposals '{"based_on": 1, "note": "longer tool", "layout": '"$LONGER"'}'
+```sh
+api $TOKEN /cells/1/commission '{"based_on": 1}'
+LONGER=${LAYOUT/'"reach_mm": 200'/'"reach_mm": 201'}
+api $TOKEN /cells/1/proposals '{"based_on": 1, "note": "longer tool", "layout": '"$LONGER"'}'
+```
 
 The controller still gets revision 1. Another engineer has to approve it, so invite one:
 
-    CODE=$(api $TOKEN /engineers '{"name": "bob"}' | field code)
-    curl -s 127.0.0.1:8080/join --json '{"code": "'$CODE'", "password": "a secret of his own"}'
-    BOB=$(curl -s 127.0.0.1:8080/login --json '{"name": "bob", "password": "a secret of his own"}' | field token)
+```sh
+CODE=$(api $TOKEN /engineers '{"name": "bob"}' | field code)
+curl -s 127.0.0.1:8080/join --json '{"code": "'$CODE'", "password": "a secret of his own"}'
+BOB=$(curl -s 127.0.0.1:8080/login --json '{"name": "bob", "password": "a secret of his own"}' | field token)
+```
 
 Bob reads its `changes`, and compares its `margins` of 801 and 276 with `margins_before`. He approves
 it with his password and the hash of what he read, and the controller gets revision 2:
 
-    REVIEWED=$(api $BOB /cells/1/proposals/1); echo "$REVIEWED"
-    HASH=$(echo "$REVIEWED" | field layout_hash)
-    api $BOB /cells/1/proposals/1/approve '{"password": "a secret of his own", "layout_hash": "'$HASH'"}'
-    api $KEY /controller/zones
+```sh
+REVIEWED=$(api $BOB /cells/1/proposals/1); echo "$REVIEWED"
+HASH=$(echo "$REVIEWED" | field layout_hash)
+api $BOB /cells/1/proposals/1/approve '{"password": "a secret of his own", "layout_hash": "'$HASH'"}'
+api $KEY /controller/zones
+```
 
 Any engineer, including its author, could have rejected it with a `reason` instead. A proposal is
 `open` until it's `approved` or `rejected`, or until another revision makes it `superseded`. To go on
-with a superseded change, propose it again from the new revision.
+with a superseded change, propose it again from the new revision. A cell that isn't commissioned takes
+proposals too, and they also need a second engineer.
 
 A wrong password gets 403 `bad_password`. After that, an approval gets the first of these that applies:
 
@@ -126,19 +158,85 @@ A sign-off has limits:
 - **It tells accounts apart, not people.** Someone who knows two passwords can approve their own change.
 - **An admin could invite a second account** and use it, as above. So could whoever sets ADMIN_NAME.
   Check that each account in `GET /engineers` belongs to a different person.
+- **Engineers' names can look alike,** as "admin" does with a Cyrillic "а". So two accounts can read as
+  one in the history. A revision's `author_id` tells its author apart.
 - **A restore undoes later commissioning,** along with later proposals and decisions. Such a cell takes
   direct edits until it's commissioned again, so go through `GET /cells` afterwards.
 - **There's no emergency bypass.** A controller that a raised floor has refused gets no zones until two
   engineers have signed off some that hold. So mend commissioned cells before you raise the floor.
 
+### Sending a request again
+If a reply is lost, send the request again with the same `Idempotency-Key` header that it had. A new
+cell, an edit, a revert or a proposal that was saved within the last day then gets its first reply, and
+isn't saved twice. That holds even if the cell has been commissioned since.
+
+**Only a saved request's reply is kept.** A refused one is run again, so it may be saved this time, as
+when the floor has been lowered in between. An approval has a password, so its reply is never kept, and
+a repeat of one that was saved gets 409 `already_done`.
+
+### Cells' names
+A new cell gets 409 `name_taken` if its name equals another's once the case of A to Z is ignored,
+spaces at the ends are dropped, and each run of spaces counts as one. A name is stored as it was sent.
+
+The rule goes no further, so these can still be different cells:
+- names that differ in the case of any other letter, such as "Étau" and "étau", or in how an accent
+  is encoded
+- names that differ by a tab, a no-break space or an invisible character, or by having a space at
+  all, such as "Weld 1" and "Weld1"
+- names with characters that only look the same, such as O and 0, or a Latin and a Cyrillic A
+- look-alikes from before this rule, which keep working
+
+## What a controller should do
+A controller pulls `GET /controller/zones` with its key, which only opens its own cell's zones.
+
+**To tell whether they have changed, compare `layout_hash`, and not `revision`.** After a backup is
+restored, a number that was used before can stand for other zones.
+
+The hash is the SHA-256, as 64 lowercase hex digits, of the layout's JSON just as a reply spells it:
+- It's UTF-8, with no whitespace outside the names, and its numbers are plain integers.
+- Its fields are in the order of the first example, and its boxes in the order that they were sent.
+- In a name, only `"`, `\` and the characters under U+0020 are escaped, as `\"`, `\\`, `\b`, `\t`,
+  `\n`, `\f`, `\r`, or else `\u00xx` in lowercase.
+
+This works it out from a pull:
+
+```sh
+api $KEY /controller/zones | python3 -c 'import hashlib, json, sys
+text = json.dumps(json.load(sys.stdin)["layout"], separators=(",", ":"), ensure_ascii=False)
+print(hashlib.sha256(text.encode()).hexdigest())'
+```
+
+By now the cell is at revision 2, with the reach of 201 that Bob approved, so that prints:
+
+```text
+b8c13a46d2bf6ad015c8eb45425476ace66fef490ef1db04f7528450066eab4c
+```
+
+For revision 1 it was `a7d3ba813f3c7f189957ceb2acbc566c45f3d94a60df4d05b91ca73068de30b7`.
+
+## Looking after a site
+Several copies of the server can share a database. If it's used from other machines, put it behind a
+proxy that has TLS, and set HOSTS to its names and STET_BEHIND_PROXY to https.
+
+Don't let another program, such as an open psql transaction, hold a cell's lock for long. Edits that
+wait on that one cell can delay other cells' pulls.
+
+The commands below need the server's DATABASE_URL.
+
 ### Replacing an admin
-To replace an admin who has left, or whose password is lost or stolen, start it with a new ADMIN_NAME
-and ADMIN_PASSWORD. The new admin can then disable the old one, which ends every unused invitation.
-Go through `GET /engineers` too: invite anyone who hasn't joined again, and disable any account that
-nobody vouches for, since the old admin could have used its code.
+To replace an admin who has left, or whose password is lost or stolen:
+1. **Start the server with a new ADMIN_NAME and ADMIN_PASSWORD,** and check that they can log in. If the
+   password has under 8 characters, the server logs a warning and starts without that admin.
+2. **Have the new admin disable the old one.** That ends every unused invitation, whoever issued it.
+3. **Go through `GET /engineers`.** Invite anyone who hasn't joined again, and disable any account that
+   nobody vouches for, since the old admin could have used its code.
+4. **Go through each cell's `GET /cells/:id/keys`,** and replace and revoke any that the leaver may have.
+   A key works until it's revoked, even if whoever made it is disabled. So do this when any engineer
+   leaves.
 
 ### The floor
 The site has one floor, which is kept in the database. Every copy obeys it from its next request on.
+No request can change it.
 - The first start on a database that has no floor yet stores its MARGIN_FLOOR_MM.
 - A start with a higher value raises the floor.
 - A start with a lower value runs at the stored floor, and logs a warning with both numbers. It lowers
@@ -202,6 +300,14 @@ An upgrade from a build that kept no floor ends the unused invitations if an adm
 disabled before it: that is, if one is disabled, or one who has been replaced was ever disabled or
 changed their password.
 
+Older builds accepted swapped speeds, which can leave too small a gap around the slowdown zone. **Such a
+revision is still delivered, and nothing marks it,** so look for those after an upgrade. This lists the
+cells that need a new revision:
+
+    psql -d "$DATABASE_URL" -c "select id, name from cell
+      join revision on cell_id = id and number = cell.revision
+      where layout #> '{parameters,slowdown_speed_mm_per_s}' > layout #> '{parameters,warning_speed_mm_per_s}'"
+
 ## Routes
 | Route | Caller | What it does |
 |-|-|-|
@@ -230,43 +336,28 @@ changed their password.
 
 Each route that takes `based_on` also takes an optional `based_on_hash`.
 
-The lists of cells, revisions and proposals come 100 at a time. Pass a page's `next` as `?after=`. A
-new cell, an edit, a revert or a proposal that's sent again within a day with the same
-`Idempotency-Key` header gets its first reply. An approval has a password, so its reply isn't kept, and
-a repeat gets 409 `already_done`.
-
-### Cells' names
-A new cell gets 409 `name_taken` if its name equals another's once the case of A to Z is ignored,
-spaces at the ends are dropped, and each run of spaces counts as one. A name is stored as it was sent.
-
-The rule goes no further, so these can still be different cells:
-- names that differ in the case of any other letter, such as "Étau" and "étau", or in how an accent
-  is encoded
-- names that differ by a tab, a no-break space or an invisible character, or by having a space at
-  all, such as "Weld 1" and "Weld1"
-- names with characters that only look the same, such as O and 0, or a Latin and a Cyrillic A
-- look-alikes from before this rule, which keep working
-
-### Telling whether the zones have changed
-**A controller should compare `layout_hash`, and not `revision`.** After a backup is restored, a
-number that was used before can stand for other zones.
-
-The hash is the SHA-256, as 64 lowercase hex digits, of the layout's JSON just as a reply spells it:
-- It's UTF-8, with no whitespace outside the names, and its numbers are plain integers.
-- Its fields are in the order of the example above, and its boxes in the order that they were sent.
-- In a name, only `"`, `\` and the characters under U+0020 are escaped, as `\"`, `\\`, `\b`, `\t`,
-  `\n`, `\f`, `\r`, or else `\u00xx` in lowercase.
-
-This works it out from a pull:
-
-    api $KEY /controller/zones | python3 -c 'import hashlib, json, sys
-    text = json.dumps(json.load(sys.stdin)["layout"], separators=(",", ":"), ensure_ascii=False)
-    print(hashlib.sha256(text.encode()).hexdigest())'
-
-For the example it's `a7d3ba813f3c7f189957ceb2acbc566c45f3d94a60df4d05b91ca73068de30b7`.
+The lists of cells, revisions and proposals come 100 at a time. Pass a page's `next` as `?after=`.
 
 ## What's proved, and what isn't
-Proved, for every input:
+A proof covers every possible input, while a test covers the cases that it tries. In short:
+- **The geometry is proved.** Each margin is enough to stop and reach, and is never under the floor. A
+  layout passes the check exactly if every inner box has its margin. A refusal's list has just the boxes
+  that fall short, each with its exact shortfall.
+- **It's proved that the server neither saves nor delivers a layout that fails that check,** at the floor
+  that it has just read. It makes the check again on every pull.
+- **The decisions are proved, given the rows that were read.** A revision's number goes up by one, a
+  stale edit is refused, a commissioned cell takes no direct edit, and no account approves its own
+  proposal.
+- **The database checks the margins, revision numbers and sign-offs again** at each commit, and refuses
+  to rewrite the history. Whoever has DATABASE_URL can turn that off.
+- **The rest is only tested.** That includes who may call each route, that a key reaches only its own
+  cell, reading and saving the right rows, races, crashes, restores and the JSON of each reply.
+- **Nothing here can tell whether the speeds, times and boxes that were entered match the real cell.**
+
+To check it yourself, run `stet prove --thorough`, and then `stet test --thorough --scripts`. The
+details follow.
+
+### Proved, for every input
 - A margin is the least whole number of millimeters that covers the stopping distance and the reach
   and isn't under the floor. No larger parameter ever makes it smaller.
 - The check passes a layout exactly if every inner box is nested with its margin. In such a layout,
@@ -277,7 +368,8 @@ Proved, for every input:
   close as any, and a side on which that box lacks the whole shortfall.
 - None of those calculations can overflow or panic.
 - No route saves a layout whose slowdown speed is above its warning speed, so a new revision's outer
-  gap is enough for either speed. That check refuses no other layout. Older revisions aren't covered.
+  gap is enough for either speed. That check refuses no other layout, unless a box's name has a NUL.
+  Older revisions aren't covered.
 - Given the cell's rows, a direct edit that passed the check of its speeds is accepted exactly if the
   cell isn't commissioned, the edit is based on the current revision and its layout holds. The number
   then goes up by one, and the new revision has that number, the whole edit and its signed-in author.
@@ -325,7 +417,7 @@ whose a key is, or how a request or a reply is spelled. They trust Stet's librar
 A rule that begins with "Given" is proved of the step that decides, once its rows have been read. That
 the route around it refuses nothing more, and gives each refusal the right `code`, is only tested.
 
-Checked at run time:
+### Checked at run time
 - After each of those changes, the server reads the rows back by their keys, and rolls back unless
   they are the ones that the proof is about. That includes a revision's or a proposal's number.
 - The database refuses any commit, from this server or another program, that would:
@@ -343,7 +435,7 @@ Checked at run time:
     current one
   - change, delete or truncate a commissioning, a proposal or a decision
 
-The database's protection stops here:
+### Where the database's protection stops
 - It binds statements that write rows. Whoever owns the tables can drop or alter them, or turn the
   rules off, and so can a superuser. The server creates the tables, so anyone who has its
   DATABASE_URL is their owner. The registry wouldn't notice that.
@@ -354,9 +446,10 @@ The database's protection stops here:
   at the site's too. The database doesn't check the boxes' names, or that a zone has at most 1,000,
   and the server can't read a layout that breaks those rules. It answers 500 for that revision and
   for an edit based on the one before it. While it's current, the cell and its pull get 500 too. To
-  mend that, take its number from `GET /cells`, and base an edit on it, with no hash. The new revision
-  has no `changes`. Nor does the database refuse swapped speeds, and those are delivered. A revert to
-  an unreadable revision gets 500, and so does one to a layout with a field that the server doesn't know.
+  mend that, take its number from `GET /cells`, and base an edit on it. Send no hash, since none
+  matches it. The new revision has no `changes`. Nor does the database refuse swapped speeds, and those
+  are delivered. A revert to an unreadable revision gets 500, and so does one to a layout with a field
+  that the server doesn't know.
 - If the cell is commissioned, they have to add a proposal and an approval too, but can do that under
   any two names. An unreadable revision there is mended by a proposal, which is shown without
   `changes` or `margins_before`. Approving an older proposal that it superseded gets 500. The database
@@ -365,7 +458,7 @@ The database's protection stops here:
 - They can also rename a cell or an engineer, which changes the name that the history shows, and can
   change the floor, accounts and keys.
 
-Only tested:
+### Only tested
 - Locking, saving and reading the rows, including racing edits, crashes and lost replies, and that a
   pull's query finds the cell's current revision.
 - That racing proposals, decisions, commissionings and edits take turns, that proposals are numbered
@@ -398,5 +491,3 @@ Only tested:
 once, as an edit, a revert or a decision does. Three scenes do that: "an edit that an engineer could
 save changes and shows nothing if anyone else sends it", "a revert changes and shows nothing for a key,
 a disabled engineer or a stranger", and the like-named one for signing off.
-
-Nothing here can tell whether the speeds, times and boxes that were entered match the real cell.
